@@ -1,0 +1,27 @@
+// The office is a grid of squares, each of which has room for one desk.
+
+pub const columns = 288
+pub const rows = 180
+pub const squares = columns * rows
+
+pub type Column = Int where 0 <= it < columns
+pub type Row = Int where 0 <= it < rows
+
+// A square's place in a list that runs row by row from the top left.
+pub type Index = Int where 0 <= it < squares
+
+// x runs to the right, and y runs down.
+pub data Spot { x: Column, y: Row }
+
+pub fn Spot.index(self) -> Index { @y * columns + @x }
+
+pub fn Spot.at(index: Index) -> Spot {
+  claim result.index() == index
+
+  Spot { x: index % columns, y: index / columns }
+}
+
+// Returns none beyond the walls.
+pub fn Spot.inside(x: Int, y: Int) -> Spot? { Spot { x: try Column.of(x), y: try Row.of(y) } }
+
+pub fn all_spots() -> List<Spot> { List.filled_by(squares, index => Spot.at(index)) }
