@@ -1,7 +1,4 @@
-fn floor_of(seed: Int) -> Floor {
-  var rng = random.new(seed)
-  Floor.new(edit rng)
-}
+import ./helpers { floor_of }
 
 test "the seed sets the floor plan" {
   expect floor_of(7) == floor_of(7)

@@ -1,0 +1,61 @@
+// All that a fax machine can see: the seven by seven squares that it's in the middle of.
+import ./drawing { Drawing }
+import ./floor { Floor }
+import ./grid { Spot }
+
+pub const reach = 3
+pub const side = 2 * reach + 1
+
+pub type Sight = no_desk | dark | lit
+
+// `sights` runs row by row from the top left, as the floor does.
+pub data Glimpse { sights: List<Sight> } where sights.size == side * side
+
+pub fn Glimpse.from(viewer: Spot, floor: Floor, drawing: Drawing) -> Glimpse {
+  claim is_truthful(result, viewer, floor, drawing)
+
+  Glimpse {
+    sights: List.filled_by(
+      side * side,
+      k => sight_at(viewer.x - reach + k % side, viewer.y - reach + k / side, floor, drawing),
+    ),
+  }
+}
+
+fn sight_at(x: Int, y: Int, floor: Floor, drawing: Drawing) -> Sight {
+  spot = Spot.inside(x, y) else return :no_desk
+  if not floor.has_machine(spot) { return :no_desk }
+  if drawing.covers(spot) { :lit } else { :dark }
+}
+
+// A truthful picture has the viewer in its middle and is the right way up. It shows a desk wherever
+// there is one, and shows it lit just when a dab lies over it.
+pub spec fn is_truthful(picture: Glimpse, viewer: Spot, floor: Floor, drawing: Drawing) -> Bool {
+  every row in 0..7 {
+    every column in 0..7 {
+      picture.sights[row * 7 + column]
+        == match Spot.inside(viewer.x + column - 3, viewer.y + row - 3) {
+          some(spot) if floor.fixtures[spot.index()] == :desk => if drawing.dabs.any(
+            dab => dab.covers(spot)
+          ) {
+            Sight.lit
+          } else {
+            Sight.dark
+          }
+          else => Sight.no_desk
+        }
+    }
+  }
+}
+
+pub fn Glimpse.at(self, column: Int, row: Int) -> Sight {
+  require 0 <= column < side and 0 <= row < side
+
+  @sights[row * side + column]
+}
+
+pub fn Glimpse.is_viewer_lit(self) -> Bool { @at(reach, reach) == :lit }
+
+pub fn Glimpse.lit_count(self) -> Int { @sights.count(sight => sight == :lit) }
+
+pub fn Glimpse.desk_count(self) -> Int { @sights.count(sight => sight != :no_desk) }
