@@ -1,0 +1,45 @@
+import ./helpers { dot }
+
+fn Courtship.stranger(self) -> Spot {
+  @floor.machines().first_where(spot => spot != @admirer and spot != @home)
+    else panic("no machines")
+}
+
+test "the seed sets the sweetheart" {
+  expect Courtship(5).admirer == Courtship(5).admirer
+  expect Set.of(List.filled_by(20, seed => Courtship(seed).admirer)).size == 20
+}
+
+test "the admirer sees a few dozen desks, and its own in the middle" (seed: Int) {
+  var courtship = Courtship(seed)
+  reply =
+    courtship.send(dot(courtship.admirer.x, courtship.admirer.y, :fine)) else panic("no reply")
+  expect reply.is_viewer_lit() and reply.lit_count() == 1 and reply.desk_count() >= 36
+  expect courtship.paper == 29_699
+}
+
+test "twenty wrong numbers use up the roll, and then it's too late" {
+  var courtship = Courtship(1)
+  stranger = courtship.stranger()
+  for _ in 0..20 {
+    expect courtship.revealed() is none
+    expect courtship.dial(stranger) == :lunch_menu
+  }
+
+  expect courtship.stage == :out_of_paper and courtship.revealed() == courtship.admirer
+  expect courtship.dial(courtship.admirer) == :no_answer
+}
+
+test "a roll that's too short to draw on still allows a last call" {
+  var courtship = Courtship(1)
+  while courtship.send(dot(0, 0, :fine)) is not none {}
+  expect courtship.exchanges.size == 99 and courtship.paper == 201
+  expect courtship.dial(courtship.admirer) == :sweetheart
+}
+
+test "your own number and an aisle cost nothing" {
+  var courtship = Courtship(1)
+  expect courtship.dial(courtship.home) == :no_answer
+  expect courtship.dial(Spot { x: 0, y: 0 }) == :no_answer
+  expect courtship.paper == roll_length
+}
