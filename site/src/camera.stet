@@ -1,0 +1,94 @@
+// The part of the floor that the window shows. Places on the floor are measured in squares, and
+// places in the window in CSS pixels.
+import shading { Camera2d, Vec2, clamp, smoothstep, vec2 }
+import ./rules/grid { Spot }
+
+pub const floor_size: Vec2 = vec2(F32(grid.columns), F32(grid.rows))
+
+// The widest shot leaves this many squares around the walls.
+const margin: F32 = 7
+const largest_square: F32 = 150
+
+// At a `zoom` of 1 the whole floor fits, whatever the size of the window.
+pub data Shot { center: Vec2, zoom: F32 }
+
+pub const whole_floor = Shot { center: floor_size / 2, zoom: 1 }
+
+data Glide { from: Shot, to: Shot, seconds: F32, elapsed: F32 = 0 }
+
+pub type Camera {
+  pub window: Vec2 = vec2(960, 600),
+  pub readonly shot: Shot = whole_floor,
+  glide: Glide? = none,
+}
+
+pub fn Camera.new() -> Camera { Camera {} }
+
+pub fn middle_of(spot: Spot) -> Vec2 { vec2(F32(spot.x) + 0.5, F32(spot.y) + 0.5) }
+
+pub fn spot_at(place: Vec2) -> Spot? {
+  Spot.inside(try place.x.floor().to_int(), try place.y.floor().to_int())
+}
+
+fn Camera.smallest_square(self) -> F32 {
+  fit = @window / (floor_size + 2 * margin)
+  min(fit.x, fit.y)
+}
+
+// The width of one square, in pixels.
+pub fn Camera.square(self) -> F32 { @smallest_square() * @shot.zoom }
+
+pub fn Camera.to_floor(self, pixel: Vec2) -> Vec2 {
+  @shot.center + (pixel - @window / 2) / @square()
+}
+
+pub fn Camera.to_window(self, place: Vec2) -> Vec2 {
+  (place - @shot.center) * @square() + @window / 2
+}
+
+pub fn Camera.visible(self) -> Camera2d {
+  Camera2d { top_left: @to_floor(Vec2.zero()), size: @window / @square() }
+}
+
+pub fn Camera.closest_zoom(self) -> F32 { max(largest_square / @smallest_square(), 1) }
+
+// A shot that has this many squares across the window's shorter side.
+pub fn Camera.close_up(self, center: Vec2, squares: F32) -> Shot {
+  Shot { center, zoom: min(@window.x, @window.y) / squares / @smallest_square() }
+}
+
+// The closer the camera is, the nearer the walls it may go, so zooming out brings it to the middle.
+fn Camera.limited(self, shot: Shot) -> Shot {
+  zoom = clamp(shot.zoom, 1, @closest_zoom())
+  inset = floor_size / (2 * zoom * zoom)
+  Shot { center: shot.center.max(inset).min(floor_size - inset), zoom }
+}
+
+// The shot in which what was at the pixel `from` is at `to`, and is `growth` times as large.
+pub fn Camera.dragged(self, from: Vec2, to: Vec2, growth: F32) -> Shot {
+  zoom = clamp(@shot.zoom * growth, 1, @closest_zoom())
+  Shot { center: @to_floor(from) - (to - @window / 2) / (@smallest_square() * zoom), zoom }
+}
+
+pub fn Camera.cut_to(edit self, shot: Shot) { (@shot, @glide) = (@limited(shot), none) }
+
+pub fn Camera.glide_to(edit self, shot: Shot, seconds: F32) {
+  @glide = Glide { from: @shot, to: @limited(shot), seconds }
+}
+
+pub fn Camera.step(edit self, seconds: F32) {
+  glide = @glide else return
+  elapsed = glide.elapsed + seconds
+  if elapsed >= glide.seconds { return @cut_to(glide.to) }
+  @shot = glide.from.toward(glide.to, smoothstep(0, glide.seconds, elapsed))
+  @glide = Glide { ..glide, elapsed }
+}
+
+// The zoom changes by equal ratios, and the center keeps pace with the width of the view. Otherwise
+// the goal would swing out of sight on the way in.
+fn Shot.toward(self, goal: Shot, progress: F32) -> Shot {
+  ratio = goal.zoom / @zoom
+  growth = ratio.pow(progress)
+  traveled = if (ratio - 1).abs() < 0.01 { progress } else { (1 - 1 / growth) / (1 - 1 / ratio) }
+  Shot { center: @center.mix(goal.center, traveled), zoom: @zoom * growth }
+}
