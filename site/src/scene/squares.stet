@@ -1,0 +1,40 @@
+// What the GPU knows about each square of the floor.
+import gpu
+import graphics { Grid }
+import shading { Rgb, rgb }
+import ../rules/floor { Floor }
+import ../rules/grid { Spot }
+import ../rules/layout { Fixture }
+
+// `quirk` is a random number from 0 to 1, which keeps neighbors from looking and moving alike.
+pub data Square { fixture: Fixture, carpet: Rgb, quirk: F32 }
+
+const linoleum = rgb(0.035, 0.04, 0.06)
+
+const carpets: [Rgb; _] = [
+  rgb(0.1, 0.16, 0.3),
+  rgb(0.07, 0.22, 0.24),
+  rgb(0.22, 0.13, 0.27),
+  rgb(0.15, 0.15, 0.2),
+  rgb(0.3, 0.17, 0.15),
+]
+
+pub fn of(floor: Floor) -> Grid<Square> {
+  var squares = List.filled_by(grid.squares, index => Square {
+    fixture: floor.fixtures[index],
+    carpet: linoleum,
+    quirk: shading.random(index),
+  })
+
+  for room in floor.rooms {
+    for y in room.top..room.bottom {
+      for x in room.left..room.right {
+        squares[Spot { x, y }.index()].carpet = carpets[room.style % carpets.size]
+      }
+    }
+  }
+
+  var uploaded = Grid.filled(grid.columns, grid.rows, squares[0])
+  uploaded.cells = gpu.Buffer.of(squares)
+  uploaded
+}

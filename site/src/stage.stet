@@ -1,0 +1,62 @@
+// The canvas, and the loop that moves everything on and draws it.
+import browser
+import gpu
+import graphics
+import shading { vec2 }
+import ./game
+import ./scene/scene { Scene }
+import ./viewpoint
+
+// A hidden tab gets no frames, so the time between two is limited.
+const longest_frame_ms = 250.0
+
+var screen: HTMLCanvasElement? = none
+var has_gpu: Bool? = none
+
+// A browser may take its GPU away, as after a long sleep, and then have none for a while.
+task find_gpu {
+  loop {
+    @has_gpu = await gpu.start()
+    if @has_gpu == true {
+      await gpu.lost()
+      @has_gpu = none
+    }
+
+    await sleep(2s)
+  }
+}
+
+task open_floor {
+  restart on game.seed
+
+  viewpoint.pull_back_from(game.current.home)
+}
+
+task play {
+  run while @has_gpu == true and @screen is some(canvas)
+  restart on game.seed
+
+  var scene = Scene(game.current.floor)
+  var last_frame = await Window.next_frame()
+  loop {
+    now = await Window.next_frame()
+    seconds = F32(min(now - last_frame, longest_frame_ms) / 1000.0)
+    last_frame = now
+    graphics.resize_to_display(canvas)
+    viewpoint.step(
+      vec2(F32(max(canvas.client_width, 1)), F32(max(canvas.client_height, 1))),
+      seconds,
+    )
+    scene.step(seconds)
+    scene.draw(canvas, viewpoint.lens)
+  }
+}
+
+pub view Stage() {
+  <canvas
+    role="img"
+    aria-label="A dark office floor with forty thousand sleeping fax machines"
+    on.mount={@screen = element}
+  ></canvas>
+  if @has_gpu == false { <p class="no-gpu" role="alert">"This page needs WebGPU."</p> }
+}

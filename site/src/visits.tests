@@ -1,0 +1,45 @@
+// Helpers for tests that open the office in a tab with a GPU, and look at places on its floor.
+import shading { Vec2, vec2 }
+import test_tabs { BrowserTab, TestColor, css, open_blank_tab, wait }
+import ./camera { Camera, middle_of }
+import ./rules/courtship { Courtship }
+import ./rules/grid { Spot }
+
+// `lens` and `game` are the test's own copies, which say where things ought to be.
+pub data Visit { tab: BrowserTab, lens: Camera, game: Courtship }
+
+pub const canvas = css("canvas")
+
+// Returns once the camera has pulled back to show the whole floor.
+pub fn open_office(seed: Int = 7) -> Visit {
+  tab = open_blank_tab()
+  tab.add_gpu()
+  tab.resize(1000, 640)
+  tab.set_frame_rate(5)
+  tab.visit("/?seed={seed}")
+  tab.set_gpu_drawing(false)
+  wait(6s)
+  box = tab.bounding_box(canvas)
+  var lens = Camera()
+  lens.window = vec2(F32(box.width), F32(box.height))
+  Visit { tab, lens, game: Courtship(seed) }
+}
+
+// Drawing in software is slow, so it's off except for this one frame.
+pub fn Visit.look(self) {
+  @tab.set_gpu_drawing(true)
+  wait(210ms)
+  @tab.set_gpu_drawing(false)
+}
+
+pub fn Visit.color_at(self, place: Vec2) -> TestColor {
+  pixel = @lens.to_window(place)
+  @tab.color_at(canvas, F64(pixel.x), F64(pixel.y))
+}
+
+// `x` and `y` are measured from the middle of the square.
+pub fn Visit.color_of(self, spot: Spot, x: F32 = 0, y: F32 = 0) -> TestColor {
+  @color_at(middle_of(spot) + vec2(x, y))
+}
+
+pub fn brightness(color: TestColor) -> Int { (color.r + color.g + color.b) / 3 }
