@@ -18,3 +18,16 @@ test "the whole floor shows dim desks between darker aisles" {
 test "a browser with no GPU is told so" {
   expect open_tab("/").is_visible("This page needs WebGPU.")
 }
+
+test "up close, a machine sleeps on a wooden desk, with paper in its feeder and a dark display" {
+  set_time_limit(2m)
+  var visit = open_office()
+  spot = Spot { x: 60, y: 100 }
+  expect visit.game.floor.has_machine(spot)
+  visit.zoom_in_on(spot)
+  visit.look()
+  (sheet, display) = (visit.color_of(spot, 0.05, -0.3), visit.color_of(spot, 0.05, -0.15))
+  expect brightness(sheet) > brightness(display) + 25
+  wood = visit.color_of(spot, -0.39, 0.2)
+  expect wood.r > wood.g
+}

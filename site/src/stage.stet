@@ -3,6 +3,8 @@ import browser
 import gpu
 import graphics
 import shading { vec2 }
+import extra/zoomable/buttons
+import ./controls
 import ./game
 import ./scene/scene { Scene }
 import ./viewpoint
@@ -56,7 +58,21 @@ pub view Stage() {
   <canvas
     role="img"
     aria-label="A dark office floor with forty thousand sleeping fax machines"
+    tabindex="0"
+    autofocus
     on.mount={@screen = element}
+    on.pointerdown={controls.press(event)}
+    on.pointermove={controls.move(event)}
+    on.pointerup={controls.lift(event)}
+    on.pointercancel={controls.cancel(event)}
+    on.wheel={controls.turn_wheel(event)}
+    on.keydown={controls.press_key(event)}
+    on.contextmenu={event.prevent_default()}
   ></canvas>
+  <buttons.Buttons
+    can_zoom_in={viewpoint.lens.shot.zoom < viewpoint.lens.closest_zoom()}
+    can_zoom_out={viewpoint.lens.shot.zoom > 1}
+    on.zoom={viewpoint.zoom_by(F32(value))}
+  />
   if @has_gpu == false { <p class="no-gpu" role="alert">"This page needs WebGPU."</p> }
 }

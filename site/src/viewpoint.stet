@@ -1,6 +1,7 @@
 // Where the player is looking.
-import shading { Vec2 }
-import ./camera { Camera, middle_of, whole_floor }
+import shading { Vec2, vec2 }
+import extra/gestures { Motion }
+import ./camera { Camera, Shot, middle_of, whole_floor }
 import ./rules/grid { Spot }
 
 pub var lens = Camera()
@@ -14,4 +15,13 @@ pub fn step(window: Vec2, seconds: F32) {
 pub fn pull_back_from(spot: Spot) {
   @lens.cut_to(@lens.close_up(middle_of(spot), 6))
   @lens.glide_to(whole_floor, 5)
+}
+
+pub fn follow(motion: Motion) {
+  to = vec2(F32(motion.x), F32(motion.y))
+  @lens.cut_to(@lens.dragged(to - vec2(F32(motion.dx), F32(motion.dy)), to, F32(motion.scale)))
+}
+
+pub fn zoom_by(growth: F32) {
+  @lens.glide_to(Shot { ..@lens.shot, zoom: @lens.shot.zoom * growth }, 0.35)
 }

@@ -1,6 +1,7 @@
 // Helpers for tests that open the office in a tab with a GPU, and look at places on its floor.
 import shading { Vec2, vec2 }
 import test_tabs { BrowserTab, TestColor, css, open_blank_tab, wait }
+import extra/gestures
 import ./camera { Camera, middle_of }
 import ./rules/courtship { Courtship }
 import ./rules/grid { Spot }
@@ -43,3 +44,38 @@ pub fn Visit.color_of(self, spot: Spot, x: F32 = 0, y: F32 = 0) -> TestColor {
 }
 
 pub fn brightness(color: TestColor) -> Int { (color.r + color.g + color.b) / 3 }
+
+pub fn Visit.point_at(self, spot: Spot) {
+  pixel = @lens.to_window(middle_of(spot))
+  @tab.point_at(canvas, F64(pixel.x), F64(pixel.y))
+}
+
+// Turns the wheel until a square is at least this many pixels wide, keeping it near the middle.
+pub fn Visit.zoom_in_on(edit self, spot: Spot, width: F32 = 100) {
+  middle = @lens.window / 2
+  growth = gestures.wheel(PointerEvent { dy: -100.0 }, always_zooms: true).scale
+  while @lens.square() < width {
+    @tab.scroll_by(canvas, 0.0, -100.0)
+    @lens.cut_to(@lens.dragged(middle, middle, F32(growth)))
+    offset = middle - @lens.to_window(middle_of(spot))
+    if offset.length() > 80 {
+      @pan(offset.min(middle - 1).max(-middle + 1).map(shading.round))
+    }
+  }
+}
+
+fn Visit.pan(edit self, pixels: Vec2) {
+  (from, to) = (@lens.window / 2, @lens.window / 2 + pixels)
+  @tab.key_down("shift")
+  @tab.point_at(canvas, F64(from.x), F64(from.y))
+  @tab.pointer_down()
+  @tab.point_at(canvas, F64(to.x), F64(to.y))
+  @tab.pointer_up()
+  @tab.key_up("shift")
+  @lens.cut_to(@lens.dragged(from, to, 1))
+}
+
+pub fn Visit.zoom_out(edit self) {
+  @tab.press_in(canvas, "0")
+  @lens.cut_to(camera.whole_floor)
+}
