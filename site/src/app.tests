@@ -31,3 +31,28 @@ test "up close, a machine sleeps on a wooden desk, with paper in its feeder and 
   wood = visit.color_of(spot, -0.39, 0.2)
   expect wood.r > wood.g
 }
+
+test "your own desk has a warm lamp, and the ponds glow blue" {
+  set_time_limit(2m)
+  visit = open_office()
+  visit.look()
+  lamplit = visit.color_of(visit.game.home, x: 1)
+  expect lamplit.r > 150 and lamplit.r > lamplit.b + 30
+  water = visit.color_of(visit.find(:pond))
+  expect water.b > water.r + 50
+}
+
+test "a plant has a clay pot, and a water cooler a blue bottle" {
+  set_time_limit(2m)
+  var visit = open_office()
+  visit.zoom_in_on(visit.find(:plant))
+  visit.look()
+  pot = visit.color_of(visit.find(:plant), y: 0.17)
+  expect pot.r > pot.g + 15
+
+  visit.zoom_out()
+  visit.zoom_in_on(visit.find(:cooler))
+  visit.look()
+  bottle = visit.color_of(visit.find(:cooler), -0.09, -0.22)
+  expect bottle.b > bottle.r + 100
+}

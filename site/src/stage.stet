@@ -38,7 +38,7 @@ task play {
   run while @has_gpu == true and @screen is some(canvas)
   restart on game.seed
 
-  var scene = Scene(game.current.floor)
+  var scene = Scene(game.current.floor, game.current.home)
   var last_frame = await Window.next_frame()
   loop {
     now = await Window.next_frame()

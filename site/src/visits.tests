@@ -5,6 +5,7 @@ import extra/gestures
 import ./camera { Camera, middle_of }
 import ./rules/courtship { Courtship }
 import ./rules/grid { Spot }
+import ./rules/layout { Fixture }
 
 // `lens` and `game` are the test's own copies, which say where things ought to be.
 pub data Visit { tab: BrowserTab, lens: Camera, game: Courtship }
@@ -78,4 +79,10 @@ fn Visit.pan(edit self, pixels: Vec2) {
 pub fn Visit.zoom_out(edit self) {
   @tab.press_in(canvas, "0")
   @lens.cut_to(camera.whole_floor)
+}
+
+// One square that has this fixture.
+pub fn Visit.find(self, fixture: Fixture) -> Spot {
+  found = grid.all_spots().filter(spot => @game.floor.fixtures[spot.index()] == fixture)
+  found[found.size / 2]
 }

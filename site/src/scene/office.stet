@@ -1,37 +1,61 @@
 // The color of the office at any place. From afar each desk is a soft dot, and as the camera comes
 // closer that fades into a drawing of it.
-import graphics { Grid }
+import graphics { Grid, Texture }
 import math { tau }
 import shading { Rgb, Vec2, cos, floor, fract, modulo, noise, rgb, smoothstep }
+import ../camera { floor_size }
+import ../rules/grid
+import ./furniture
+import ./garden
 import ./machine
 import ./night
 import ./shapes { Paint }
 import ./squares { Square }
 
 // `blur` is the width of a pixel, in squares.
-pub fn color_at(place: Vec2, squares: Grid<Square>, blur: F32, time: F32) -> Rgb {
+pub fn color_at(place: Vec2, squares: Grid<Square>, lamps: Texture, blur: F32, time: F32) -> Rgb {
   if night.beyond_walls(place) >= 0 { return night.outdoors(place, blur, time) }
-  square = squares.at(place.x.to_int_clamped(0, 999), place.y.to_int_clamped(0, 999))
-  light = night.light(place, time)
-  distant = from_afar(place.map(fract) - 0.5, square, blur).under(light)
+  square = squares.at(place.x.to_int_clamped(0, grid.columns), place.y.to_int_clamped(0, grid.rows))
+  lamplight = lamps.sample(place / floor_size).rgb()
   detail = smoothstep(1 / 6.0, 1 / 12.0, blur)
-  if detail == 0 { return distant }
-  distant.mix(up_close(place, square, blur, time).under(light), detail)
+
+  // The eye gets used to the dark as it comes closer.
+  light = night.light(place, time) * (0.55 + 0.55 * smoothstep(1 / 6.0, 1 / 40.0, blur)) + lamplight
+  var color = from_afar(place.map(fract) - 0.5, square, blur).under(light)
+  if detail > 0 {
+    color = color.mix(up_close(place, square, squares, blur, time).under(light), detail)
+  }
+
+  // Some of the lamplight catches the dust in the air.
+  color + lamplight * 0.03
 }
 
 // A dot is made of cosines, which don't shimmer when it's only a few pixels wide.
 fn from_afar(at: Vec2, square: Square, blur: F32) -> Paint {
   contrast = smoothstep(0.55, 0.3, blur)
   dot = (1 + contrast * cos(at.x * tau)) * (1 + contrast * cos(at.y * tau)) / 4
-  if square.fixture != :desk { return Paint { color: square.carpet, blur } }
-  Paint { color: square.carpet.mix(rgb(0.75, 0.7, 0.62), dot), blur }
+  color = match square.fixture {
+    :desk => square.carpet.mix(rgb(0.75, 0.7, 0.62), dot)
+    :lawn | :plant => garden.grass
+    else => square.carpet * 0.8
+  }
+
+  Paint { color, glow: square.radiance() * (0.1 + dot * 0.4), blur }
 }
 
-fn up_close(place: Vec2, square: Square, blur: F32, time: F32) -> Paint {
+fn up_close(place: Vec2, square: Square, squares: Grid<Square>, blur: F32, time: F32) -> Paint {
   checker = modulo(floor(place.x * 2) + floor(place.y * 2), 2)
-  var paint = Paint { color: square.carpet * (0.8 + checker * 0.2 + noise(place * 40) * 0.2), blur }
-  if square.fixture == :desk {
-    machine.draw(edit paint, place.map(fract) - 0.5, square, time)
+  var paint = Paint { color: square.carpet * (0.7 + checker * 0.2 + noise(place * 40) * 0.2), blur }
+  at = place.map(fract) - 0.5
+  match square.fixture {
+    :desk => machine.draw(edit paint, at, square, time)
+    :lawn | :pond => garden.draw(edit paint, place, square, squares, time)
+    :plant => furniture.plant(edit paint, at, square.quirk, time)
+    :cabinet => furniture.cabinet(edit paint, at, square.quirk, time)
+    :cooler => furniture.cooler(edit paint, at, square.quirk, time)
+    :vending => furniture.vending_machine(edit paint, at, square.quirk)
+    :sofa => furniture.sofa(edit paint, at, square.quirk)
+    :aisle => {}
   }
 
   paint

@@ -4,21 +4,24 @@ import graphics { Frame, Grid }
 import shading { black }
 import ../camera { Camera }
 import ../rules/floor { Floor }
+import ../rules/grid { Spot }
+import ./lamplight
 import ./office
 import ./squares { Square }
 
 pub type Scene { squares: Grid<Square>, time: F32 = 0 }
 
-pub fn Scene.new(floor: Floor) -> Scene { Scene { squares: squares.of(floor) } }
+pub fn Scene.new(floor: Floor, home: Spot) -> Scene { Scene { squares: squares.of(floor, home) } }
 
 pub fn Scene.step(edit self, seconds: F32) { @time += seconds }
 
 pub fn Scene.draw(self, canvas: HTMLCanvasElement, camera: Camera) {
-  frame = Frame.new(canvas)
+  var frame = Frame.new(canvas)
+  lamps = lamplight.render(edit frame, @squares)
   visible = camera.visible()
   blur = visible.size.y / F32(frame.height)
   frame.render_to_screen(black, (edit pass) => {
     pass.camera = visible
-    pass.fill(pixel => office.color_at(pixel.position_2d(), @squares, blur, @time))
+    pass.fill(pixel => office.color_at(pixel.position_2d(), @squares, lamps, blur, @time))
   })
 }

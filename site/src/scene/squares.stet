@@ -1,13 +1,13 @@
 // What the GPU knows about each square of the floor.
 import gpu
 import graphics { Grid }
-import shading { Rgb, rgb }
+import shading { Rgb, black, rgb }
 import ../rules/floor { Floor }
 import ../rules/grid { Spot }
 import ../rules/layout { Fixture }
 
 // `quirk` is a random number from 0 to 1, which keeps neighbors from looking and moving alike.
-pub data Square { fixture: Fixture, carpet: Rgb, quirk: F32 }
+pub data Square { fixture: Fixture, carpet: Rgb, quirk: F32, water: F32, is_home: Bool = false }
 
 const linoleum = rgb(0.035, 0.04, 0.06)
 
@@ -19,11 +19,12 @@ const carpets: [Rgb; _] = [
   rgb(0.3, 0.17, 0.15),
 ]
 
-pub fn of(floor: Floor) -> Grid<Square> {
+pub fn of(floor: Floor, home: Spot) -> Grid<Square> {
   var squares = List.filled_by(grid.squares, index => Square {
     fixture: floor.fixtures[index],
     carpet: linoleum,
     quirk: shading.random(index),
+    water: if floor.fixtures[index] == :pond { 1 } else { 0 },
   })
 
   for room in floor.rooms {
@@ -34,7 +35,19 @@ pub fn of(floor: Floor) -> Grid<Square> {
     }
   }
 
+  squares[home.index()].is_home = true
   var uploaded = Grid.filled(grid.columns, grid.rows, squares[0])
   uploaded.cells = gpu.Buffer.of(squares)
   uploaded
+}
+
+// The light that a square sheds around it.
+pub fn Square.radiance(self) -> Rgb {
+  match @fixture {
+    :desk if @is_home => rgb(22, 11, 3.5)
+    :vending => rgb(3, 1.3, 0.4)
+    :cooler => rgb(0.1, 0.4, 1.2)
+    :pond => rgb(0.03, 0.2, 0.5)
+    else => black
+  }
 }
