@@ -1,8 +1,8 @@
-// The color of the office at any place. From afar each desk is a soft dot, and as the camera comes
+// Draws the whole office. From afar each desk is a soft dot, and as the camera comes
 // closer that fades into a drawing of it.
-import graphics { Grid, Texture }
+import graphics { Grid, RenderPass, Texture }
 import math { tau }
-import shading { Rgb, Vec2, cos, floor, fract, modulo, noise, rgb, smoothstep }
+import shading { Rgb, Vec2, cos, floor, fract, modulo, noise, rgb, smoothstep, transparent }
 import ../camera { floor_size }
 import ../rules/grid
 import ./furniture
@@ -12,22 +12,38 @@ import ./night
 import ./shapes { Paint }
 import ./squares { Square }
 
-// `blur` is the width of a pixel, in squares.
-pub fn color_at(place: Vec2, squares: Grid<Square>, lamps: Texture, blur: F32, time: F32) -> Rgb {
-  if night.beyond_walls(place) >= 0 { return night.outdoors(place, blur, time) }
-  square = squares.at(place.x.to_int_clamped(0, grid.columns), place.y.to_int_clamped(0, grid.rows))
-  lamplight = lamps.sample(place / floor_size).rgb()
+// `blur` is the width of a pixel, in squares. The two looks are separate draws, so that a frame
+// only pays for those that show.
+pub fn draw(edit pass: RenderPass, squares: Grid<Square>, lamps: Texture, blur: F32, time: F32) {
   detail = smoothstep(1 / 6.0, 1 / 12.0, blur)
+  pass.fill(pixel => {
+    place = pixel.position_2d()
+    if night.beyond_walls(place) >= 0 { return night.outdoors(place, blur, time) }
+    illuminate(
+      from_afar(place.map(fract) - 0.5, square_at(place, squares), blur),
+      place,
+      lamps,
+      time,
+    )
+  })
 
-  // The eye gets used to the dark as it comes closer.
-  light = night.light(place, time) * (0.55 + 0.55 * smoothstep(1 / 6.0, 1 / 40.0, blur)) + lamplight
-  var color = from_afar(place.map(fract) - 0.5, square, blur).under(light)
-  if detail > 0 {
-    color = color.mix(up_close(place, square, squares, blur, time).under(light), detail)
-  }
+  if detail == 0 { return }
+  pass.fill_with_alpha(:alpha, pixel => {
+    place = pixel.position_2d()
+    if night.beyond_walls(place) >= 0 { return transparent }
+    illuminate(up_close(place, squares, blur, time), place, lamps, time).with_alpha(detail)
+  })
+}
 
-  // Some of the lamplight catches the dust in the air.
-  color + lamplight * 0.03
+fn square_at(place: Vec2, squares: Grid<Square>) -> Square {
+  squares.at(place.x.to_int_clamped(0, grid.columns), place.y.to_int_clamped(0, grid.rows))
+}
+
+// The eye gets used to the dark as it comes closer, and some lamplight catches the dust in the air.
+fn illuminate(paint: Paint, place: Vec2, lamps: Texture, time: F32) -> Rgb {
+  lamplight = lamps.sample(place / floor_size).rgb()
+  exposure = 0.55 + 0.55 * smoothstep(1 / 6.0, 1 / 40.0, paint.blur)
+  paint.under(night.light(place, time) * exposure + lamplight) + lamplight * 0.03
 }
 
 // A dot is made of cosines, which don't shimmer when it's only a few pixels wide.
@@ -43,7 +59,8 @@ fn from_afar(at: Vec2, square: Square, blur: F32) -> Paint {
   Paint { color, glow: square.radiance() * (0.1 + dot * 0.4), blur }
 }
 
-fn up_close(place: Vec2, square: Square, squares: Grid<Square>, blur: F32, time: F32) -> Paint {
+fn up_close(place: Vec2, squares: Grid<Square>, blur: F32, time: F32) -> Paint {
+  square = square_at(place, squares)
   checker = modulo(floor(place.x * 2) + floor(place.y * 2), 2)
   var paint = Paint { color: square.carpet * (0.7 + checker * 0.2 + noise(place * 40) * 0.2), blur }
   at = place.map(fract) - 0.5

@@ -22,6 +22,6 @@ pub fn Scene.draw(self, canvas: HTMLCanvasElement, camera: Camera) {
   blur = visible.size.y / F32(frame.height)
   frame.render_to_screen(black, (edit pass) => {
     pass.camera = visible
-    pass.fill(pixel => office.color_at(pixel.position_2d(), @squares, lamps, blur, @time))
+    office.draw(edit pass, @squares, lamps, blur, @time)
   })
 }
