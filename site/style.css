@@ -1,6 +1,8 @@
 @import "stet/look";
 @palette { color: #ff7aa8; gray: cool }
 
+:root { --glow: #7dffab; }
+
 html, body { height: 100%; overflow: hidden; background: #0b0c18; }
 main { position: fixed; inset: 0; display: flex; }
 

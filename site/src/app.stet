@@ -1,8 +1,11 @@
 // The page: the office floor, with the correspondence beside it.
+import widgets/tooltips
 import ./stage { Stage }
+import ./views/toolbar { Toolbar }
 
 view Page() {
   <main class="dark">
-    <section class="office"><Stage/></section>
+    <section class="office"><Stage/><Toolbar/></section>
+    <tooltips.Tooltips/>
   </main>
 }

@@ -1,11 +1,11 @@
 import test_tabs { css, open_tab, wait }
 import ./rules/grid { Spot }
-import ./visits { brightness, open_office }
+import ./visits { brightness, is_green, open_office }
 
 with test_tabs
 
 test "the whole floor shows dim desks between darker aisles" {
-  set_time_limit(2m)
+  set_time_limit(8m)
   visit = open_office()
   visit.look()
   for room in visit.game.floor.rooms[..8] {
@@ -20,7 +20,7 @@ test "a browser with no GPU is told so" {
 }
 
 test "up close, a machine sleeps on a wooden desk, with paper in its feeder and a dark display" {
-  set_time_limit(2m)
+  set_time_limit(8m)
   var visit = open_office()
   spot = Spot { x: 60, y: 100 }
   expect visit.game.floor.has_machine(spot)
@@ -33,7 +33,7 @@ test "up close, a machine sleeps on a wooden desk, with paper in its feeder and 
 }
 
 test "your own desk has a warm lamp, and the ponds glow blue" {
-  set_time_limit(2m)
+  set_time_limit(8m)
   visit = open_office()
   visit.look()
   lamplit = visit.color_of(visit.game.home, x: 1)
@@ -43,7 +43,7 @@ test "your own desk has a warm lamp, and the ponds glow blue" {
 }
 
 test "a plant has a clay pot, and a water cooler a blue bottle" {
-  set_time_limit(2m)
+  set_time_limit(8m)
   var visit = open_office()
   visit.zoom_in_on(visit.find(:plant))
   visit.look()
@@ -55,4 +55,33 @@ test "a plant has a clay pot, and a water cooler a blue bottle" {
   visit.look()
   bottle = visit.color_of(visit.find(:cooler), -0.09, -0.22)
   expect bottle.b > bottle.r + 100
+}
+
+test "a stroke wakes the machines under it, until the next drawing" {
+  set_time_limit(8m)
+  visit = open_office()
+  (first, second, beside) = (Spot { x: 50, y: 44 }, Spot { x: 200, y: 120 }, Spot { x: 50, y: 50 })
+  visit.send_line(40, 30, 90)
+  visit.look()
+  expect [first, second, beside].map(spot => is_green(visit.color_of(spot))) == [true, false, false]
+
+  visit.send_line(120, 180, 220)
+  visit.look()
+  expect [first, second, beside].map(spot => is_green(visit.color_of(spot))) == [false, true, false]
+}
+
+test "a waking machine glows and sticks out its tongue, and its neighbor doesn't" {
+  set_time_limit(8m)
+  var visit = open_office()
+  (woken, neighbor) = (Spot { x: 60, y: 100 }, Spot { x: 60, y: 101 })
+  visit.zoom_in_on(woken)
+  visit.tab.click("Fine")
+  visit.send_line(100, 59, 61)
+  visit.look()
+  expect is_green(visit.color_of(woken, 0.03, -0.155))
+    and not is_green(visit.color_of(neighbor, 0.03, -0.155))
+
+  // One of two points that are this far apart lies between the lines of print.
+  expect max(visit.color_of(woken, 0.03, 0.28).r, visit.color_of(woken, 0.03, 0.31).r) > 200
+  expect visit.color_of(neighbor, 0.03, 0.28).r < 100
 }

@@ -7,6 +7,9 @@ pub const floor_size: Vec2 = vec2(F32(grid.columns), F32(grid.rows))
 
 // The widest shot leaves this many squares around the walls.
 const margin: F32 = 7
+
+// These are in pixels. The bars lie over the top and the bottom of the window.
+const bars_height: F32 = 100
 const largest_square: F32 = 150
 
 // At a `zoom` of 1 the whole floor fits, whatever the size of the window.
@@ -31,7 +34,7 @@ pub fn spot_at(place: Vec2) -> Spot? {
 }
 
 fn Camera.smallest_square(self) -> F32 {
-  fit = @window / (floor_size + 2 * margin)
+  fit = (@window - vec2(0, min(bars_height, @window.y / 4))) / (floor_size + 2 * margin)
   min(fit.x, fit.y)
 }
 

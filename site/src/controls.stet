@@ -1,19 +1,64 @@
 // What the mouse, the fingers and the keys do on the floor.
+import shading { Vec2, vec2 }
 import extra/gestures
+import ./pen
+import ./rules/drawing { Nib }
 import ./viewpoint
 
 var pointers = gestures.Pointers.new()
 
-pub fn press(event: PointerEvent) { @pointers.press(event) }
+// Whether a plain drag moves the view, in place of drawing.
+pub var is_moving = false
+
+// Whether the pointer that's down is a pen.
+var has_pen = false
+
+pub fn take_hand() { @is_moving = true }
+
+pub fn take_pen(nib: Nib) {
+  @is_moving = false
+  pen.choose(nib)
+}
+
+pub fn press(event: PointerEvent) {
+  @pointers.press(event)
+  pen.hold()
+  viewpoint.hold_still()
+
+  // A second finger means that the first was the start of a pinch.
+  if @has_pen { pen.take_back_stroke() }
+  @has_pen = @pointers.count() == 1 and event.button == 0 and not event.shift and not @is_moving
+}
 
 pub fn move(event: PointerEvent) {
   motion = @pointers.move(event) else return
-  viewpoint.follow(motion)
+  if @has_pen {
+    pen.draw(
+      place_under(motion.x - motion.dx, motion.y - motion.dy),
+      place_under(motion.x, motion.y),
+    )
+  } else {
+    viewpoint.follow(motion)
+  }
 }
 
-pub fn lift(event: PointerEvent) { @pointers.lift(event) }
+pub fn lift(event: PointerEvent) {
+  @pointers.lift(event)
+  put_down_pen()
+}
 
-pub fn cancel(event: PointerEvent) { @pointers.cancel(event) }
+pub fn cancel(event: PointerEvent) {
+  @pointers.cancel(event)
+  if @has_pen { pen.take_back_stroke() }
+  put_down_pen()
+}
+
+fn put_down_pen() {
+  @has_pen = false
+  pen.lift()
+}
+
+fn place_under(x: F64, y: F64) -> Vec2 { viewpoint.lens.to_floor(vec2(F32(x), F32(y))) }
 
 pub fn turn_wheel(event: PointerEvent) {
   event.prevent_default()

@@ -6,6 +6,7 @@ import shading { vec2 }
 import extra/zoomable/buttons
 import ./controls
 import ./game
+import ./pen
 import ./scene/scene { Scene }
 import ./viewpoint
 
@@ -49,6 +50,7 @@ task play {
       vec2(F32(max(canvas.client_width, 1)), F32(max(canvas.client_height, 1))),
       seconds,
     )
+    scene.show(if pen.is_drawing { pen.draft } else { game.shown })
     scene.step(seconds)
     scene.draw(canvas, viewpoint.lens)
   }

@@ -25,3 +25,5 @@ pub fn follow(motion: Motion) {
 pub fn zoom_by(growth: F32) {
   @lens.glide_to(Shot { ..@lens.shot, zoom: @lens.shot.zoom * growth }, 0.35)
 }
+
+pub fn hold_still() { @lens.cut_to(@lens.shot) }

@@ -86,3 +86,21 @@ pub fn Visit.find(self, fixture: Fixture) -> Spot {
   found = grid.all_spots().filter(spot => @game.floor.fixtures[spot.index()] == fixture)
   found[found.size / 2]
 }
+
+// Draws one stroke through these squares.
+pub fn Visit.stroke(self, corners: [Spot]) {
+  @point_at(corners[0])
+  @tab.pointer_down()
+  for corner in corners[1..] { @point_at(corner) }
+  @tab.pointer_up()
+}
+
+// Draws along a row, and waits for the reply.
+pub fn Visit.send_line(self, y: Int, from: Int, to: Int) {
+  @stroke([Spot { x: from, y }, Spot { x: to, y }])
+  wait(2s)
+}
+
+pub fn is_green(color: TestColor) -> Bool {
+  color.g > 170 and color.g > color.r + 40 and color.g > color.b + 30
+}

@@ -22,8 +22,11 @@ pub fn Dab.covers(self, spot: Spot) -> Bool {
 }
 
 // `inked` saves going through the dabs for each square that's asked about.
-pub type Drawing { pub readonly dabs: List<Dab>, pub readonly price: Size, inked: List<Bool> }
-  where inked.size == grid.squares
+pub type Drawing {
+  pub readonly dabs: List<Dab>,
+  pub readonly price: Size,
+  pub readonly inked: List<Bool>,
+} where inked.size == grid.squares
   claim every spot: Spot { @inked[spot.index()] == @dabs.any(dab => dab.covers(spot)) }
   claim @price == cover_sheet + @dabs.sum(dab => dab.nib.price)
 

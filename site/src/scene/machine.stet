@@ -1,6 +1,7 @@
 // A fax machine on its desk, seen from the front and a little above. Places run from -0.5 to 0.5
 // across its square.
-import shading { Rgb, Vec2, abs, fract, gray, rgb, sin, vec2 }
+import shading { Rgb, Vec2, abs, fract, gray, modulo, rgb, sin, smoothstep, vec2 }
+import ./face
 import ./shapes { Paint, disc, line, outline, slab }
 import ./squares { Square }
 
@@ -11,12 +12,20 @@ pub fn draw(edit paint: Paint, at: Vec2, square: Square, time: F32) {
   draw_desk(edit paint, at, square.quirk)
   draw_clutter(edit paint, at, fract(square.quirk * 17))
 
-  // It swells from its feet as it breathes.
+  // It swells from its feet as it breathes, and jumps as it wakes.
   breath = sin(time * 1.5 + square.quirk * 60) * 0.03
-  body = vec2(at.x + 0.02, (at.y - 0.15) * (1 + breath) + 0.15)
+  jump = if square.is_inked { square.wakefulness * (1 - square.wakefulness) * 0.35 } else { 0 }
+  body = vec2(at.x + 0.02, (at.y - 0.15) * (1 + breath) + 0.15 + jump)
   draw_case(edit paint, body, square.quirk)
-  draw_face(edit paint, body)
-  draw_snore(edit paint, at, time * 0.12 + square.quirk * 31)
+  face.draw(edit paint, body - vec2(0.05, -0.095), square, time)
+
+  // A waking machine lights its own desk most, so that it's never mistaken for a sleeping neighbor.
+  paint.glow += paint.color * rgb(0.08, 0.62, 0.24)
+    * (square.brightness() * smoothstep(0.75, 0.2, at.length()))
+  draw_tongue(edit paint, body - vec2(0.05, 0.09), square.wakefulness, time * 4 + square.quirk * 70)
+  if square.wakefulness == 0 and not square.is_home {
+    draw_snore(edit paint, at, time * 0.12 + square.quirk * 31)
+  }
 }
 
 fn draw_desk(edit paint: Paint, at: Vec2, quirk: F32) {
@@ -57,15 +66,16 @@ fn draw_case(edit paint: Paint, at: Vec2, quirk: F32) {
   paint.fill(slab(vec2(at.x, abs(at.y + 0.08)), -0.23, 0.12, 0.125, 0.1, 0.04), plastic * 0.32)
 }
 
-fn draw_face(edit paint: Paint, at: Vec2) {
-  display = slab(at, 0.05, -0.095, 0.34, 0.17, 0.04)
-  paint.fill(display - 0.014, charcoal)
-  paint.shine(display, rgb(0.004, 0.014, 0.018))
-
-  // The face is the same on both sides, so only one eye is worked out.
-  eye = vec2(abs(at.x - 0.05) - 0.075, at.y + 0.11)
-  paint.shine(max(outline(eye.length() - 0.034, 0.015), 0.008 - eye.y), rgb(0.08, 0.24, 0.26))
-  paint.fill(slab(at, 0.05, 0.09, 0.3, 0.03, 0.015), charcoal)
+// `at` is measured from the slot.
+fn draw_tongue(edit paint: Paint, at: Vec2, wakefulness: F32, phase: F32) {
+  paint.fill(slab(at, 0, 0, 0.3, 0.03 + wakefulness * 0.03, 0.015), charcoal)
+  if wakefulness == 0 { return }
+  length = wakefulness * (0.31 + sin(phase * 0.6) * 0.03)
+  wagged = vec2(at.x + sin(phase - at.y * 9) * at.y * 0.12, at.y)
+  sheet = max(slab(wagged, 0, 0, 0.23, length * 2, min(length, 0.09)), -at.y)
+  paint.shine(sheet, rgb(0.75, 0.95, 0.72) * (0.4 + smoothstep(0, 0.1, at.y) * 0.6))
+  print = slab(vec2(wagged.x, modulo(at.y - length, 0.06)), 0, 0.03, 0.14, 0.014, 0)
+  paint.shine(max(print, sheet + 0.04), rgb(0.15, 0.4, 0.2))
 }
 
 // Once in each cycle, a Z grows and floats up.

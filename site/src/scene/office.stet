@@ -2,7 +2,7 @@
 // closer that fades into a drawing of it.
 import graphics { Grid, RenderPass, Texture }
 import math { tau }
-import shading { Rgb, Vec2, cos, floor, fract, modulo, noise, rgb, smoothstep, transparent }
+import shading { Rgb, Vec2, black, cos, floor, fract, modulo, noise, rgb, smoothstep, transparent }
 import ../camera { floor_size }
 import ../rules/grid
 import ./furniture
@@ -56,7 +56,13 @@ fn from_afar(at: Vec2, square: Square, blur: F32) -> Paint {
     else => square.carpet * 0.8
   }
 
-  Paint { color, glow: square.radiance() * (0.1 + dot * 0.4), blur }
+  display = if square.fixture == :desk {
+    rgb(0.2, 0.7, 0.3) * (square.brightness() * dot)
+  } else {
+    black
+  }
+
+  Paint { color, glow: square.radiance() * (0.06 + dot * 0.3) + display, blur }
 }
 
 fn up_close(place: Vec2, squares: Grid<Square>, blur: F32, time: F32) -> Paint {

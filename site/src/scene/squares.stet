@@ -1,13 +1,24 @@
 // What the GPU knows about each square of the floor.
 import gpu
 import graphics { Grid }
-import shading { Rgb, black, rgb }
+import shading { Rgb, black, rgb, saturate }
 import ../rules/floor { Floor }
 import ../rules/grid { Spot }
 import ../rules/layout { Fixture }
 
 // `quirk` is a random number from 0 to 1, which keeps neighbors from looking and moving alike.
-pub data Square { fixture: Fixture, carpet: Rgb, quirk: F32, water: F32, is_home: Bool = false }
+// `wakefulness` eases toward 1 while the square is under the ink, and otherwise toward 0.
+pub data Square {
+  fixture: Fixture,
+  carpet: Rgb,
+  quirk: F32,
+  water: F32,
+  is_home: Bool = false,
+  is_inked: Bool = false,
+  wakefulness: F32 = 0,
+}
+
+pub const phosphor = rgb(0.1, 1, 0.28)
 
 const linoleum = rgb(0.035, 0.04, 0.06)
 
@@ -41,10 +52,22 @@ pub fn of(floor: Floor, home: Spot) -> Grid<Square> {
   uploaded
 }
 
+// Machines wake with a start, and nod off slowly, each at its own pace.
+pub fn Square.step(edit self, seconds: F32) {
+  pace = if @is_inked { 2.2 + @quirk * 1.5 } else { -1.3 - @quirk * 2 }
+  @wakefulness = saturate(@wakefulness + pace * seconds)
+}
+
+// A machine flashes as it wakes, and settles to 1.
+pub fn Square.brightness(self) -> F32 {
+  if @is_inked { @wakefulness * (1 + 7 * (1 - @wakefulness)) } else { @wakefulness * @wakefulness }
+}
+
 // The light that a square sheds around it.
 pub fn Square.radiance(self) -> Rgb {
   match @fixture {
     :desk if @is_home => rgb(22, 11, 3.5)
+    :desk => phosphor * (@brightness() * 0.5)
     :vending => rgb(3, 1.3, 0.4)
     :cooler => rgb(0.1, 0.4, 1.2)
     :pond => rgb(0.03, 0.2, 0.5)

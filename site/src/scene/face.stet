@@ -1,0 +1,41 @@
+// A fax machine's display, which is its face. Places are measured from its middle.
+import shading { Vec2, abs, fract, gray, rgb, sin, vec2 }
+import ./shapes { Paint, disc, outline, slab }
+import ./squares { Square, phosphor }
+
+const unlit = rgb(0.004, 0.014, 0.018)
+
+pub fn draw(edit paint: Paint, at: Vec2, square: Square, time: F32) {
+  display = slab(at, 0, 0, 0.34, 0.17, 0.04)
+  paint.fill(display - 0.014, gray(0.03))
+  paint.shine(display, unlit + phosphor * square.brightness())
+
+  is_awake = square.wakefulness > 0.4
+  ink = if is_awake {
+    unlit
+  } else if square.is_home {
+    rgb(1, 0.7, 0.3)
+  } else {
+    rgb(0.08, 0.2, 0.28)
+  }
+
+  is_blinking = fract(time * 0.25 + square.quirk * 23) < 0.04
+  if (is_awake or square.is_home) and not is_blinking {
+    paint.shine(open_eyes(at + vec2(sin(time * 0.7 + square.quirk * 50) * 0.025, 0)), ink)
+  } else {
+    paint.shine(closed_eyes(at), ink)
+  }
+}
+
+// A face is the same on both sides, so this measures from whichever eye is nearer.
+fn from_eye(at: Vec2) -> Vec2 { vec2(abs(at.x) - 0.075, at.y + 0.012) }
+
+fn closed_eyes(at: Vec2) -> F32 {
+  eye = from_eye(at)
+  max(outline(eye.length() - 0.034, 0.015), 0.008 - eye.y)
+}
+
+fn open_eyes(at: Vec2) -> F32 {
+  smile = max(outline(disc(at, 0, 0.02, 0.03), 0.013), 0.032 - at.y)
+  min(slab(from_eye(at), 0, 0, 0.044, 0.072, 0.022), smile)
+}

@@ -1,0 +1,10 @@
+.toolbar {
+  position: absolute; bottom: 0.5rem; left: 50%; translate: -50%;
+  display: flex; gap: 2px; padding: 4px;
+  border: 1px solid #ffffff1c; border-radius: 12px; background: #12142aee;
+}
+button[aria-pressed="true"] { color: var(--glow); background: #5dff9a22; }
+.nib { width: var(--size); height: var(--size); border-radius: 50%; background: currentColor; }
+.nib-broad { --size: 16px; }
+.nib-felt { --size: 9px; }
+.nib-fine { --size: 4px; }
