@@ -1,7 +1,14 @@
 @import "stet/look";
 @palette { color: #ff7aa8; gray: cool }
 
-:root { --glow: #7dffab; }
+:root {
+  --glow: #7dffab;
+  --blush: #ff6f9f;
+  --paper: #f6efdf;
+  --ink: #2b2438;
+  --typewriter: ui-monospace, "DejaVu Sans Mono", Menlo, Consolas, monospace;
+  --handwriting: Georgia, "Iowan Old Style", "Times New Roman", serif;
+}
 
 html, body { height: 100%; overflow: hidden; background: #0b0c18; }
 main { position: fixed; inset: 0; display: flex; }
@@ -9,3 +16,7 @@ main { position: fixed; inset: 0; display: flex; }
 .office { position: relative; flex: 1; min-width: 0; min-height: 0; overflow: hidden; }
 .office canvas { position: absolute; inset: 0; width: 100%; height: 100%; touch-action: none; }
 .no-gpu { position: absolute; inset: 45% 0 auto; text-align: center; }
+
+@media (max-width: 700px) {
+  main { flex-direction: column; }
+}

@@ -2,10 +2,12 @@
 import widgets/tooltips
 import ./stage { Stage }
 import ./views/toolbar { Toolbar }
+import ./views/tray { Tray }
 
 view Page() {
   <main class="dark">
     <section class="office"><Stage/><Toolbar/></section>
+    <Tray/>
     <tooltips.Tooltips/>
   </main>
 }

@@ -7,9 +7,16 @@ import ./rules/drawing { Drawing }
 pub var seed = router.query("seed")?.to_int() else Random.below(9999) + 1
 pub var current = Courtship(@seed)
 
-// The drawing that lights the floor while no other is being drawn.
-pub var shown = Drawing()
+// Which exchange's drawing lights the floor, while no other is being drawn.
+pub var shown_index: Int? = none
+
+pub live shown = match @current.exchanges.get(@shown_index else -1) {
+  some(:letter(sent, _)) => sent
+  else => Drawing()
+}
 
 pub fn send(drawing: Drawing) {
-  if @current.send(drawing) is not none { @shown = drawing }
+  if @current.send(drawing) is not none { @shown_index = @current.exchanges.size - 1 }
 }
+
+pub fn show_again(index: Int) { @shown_index = index }

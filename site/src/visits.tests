@@ -6,6 +6,7 @@ import ./camera { Camera, middle_of }
 import ./rules/courtship { Courtship }
 import ./rules/grid { Spot }
 import ./rules/layout { Fixture }
+import ./rules/thoughtful
 
 // `lens` and `game` are the test's own copies, which say where things ought to be.
 pub data Visit { tab: BrowserTab, lens: Camera, game: Courtship }
@@ -103,4 +104,11 @@ pub fn Visit.send_line(self, y: Int, from: Int, to: Int) {
 
 pub fn is_green(color: TestColor) -> Bool {
   color.g > 170 and color.g > color.r + 40 and color.g > color.b + 30
+}
+
+// Tests can't read the secret either, so this plays a copy of the game to its end.
+pub fn Visit.admirer(self) -> Spot {
+  var played = copy @game
+  thoughtful.play(edit played)
+  played.revealed() else panic("the thoughtful player always wins")
 }

@@ -75,6 +75,13 @@ fn choose_couple(floor: Floor, edit rng: Rng) -> (Spot, Spot) {
   }
 }
 
+// The picture that the admirer sends first, for free, while the whole floor is dark.
+pub fn Courtship.introduction(self) -> Glimpse {
+  claim glimpse.is_truthful(result, @admirer, @floor, Drawing.new())
+
+  Glimpse.from(@admirer, @floor, Drawing.new())
+}
+
 pub fn Courtship.can_afford(self, price: Int) -> Bool { @stage == :courting and price <= @paper }
 
 // Returns the admirer's reply, or none if the game is over or the roll is too short.

@@ -2,7 +2,9 @@
 // closer that fades into a drawing of it.
 import graphics { Grid, RenderPass, Texture }
 import math { tau }
-import shading { Rgb, Vec2, black, cos, floor, fract, modulo, noise, rgb, smoothstep, transparent }
+import shading {
+  Rgb, Vec2, black, cos, floor, fract, mix, modulo, noise, rgb, smoothstep, transparent,
+}
 import ../camera { floor_size }
 import ../rules/grid
 import ./furniture
@@ -42,8 +44,9 @@ fn square_at(place: Vec2, squares: Grid<Square>) -> Square {
 // The eye gets used to the dark as it comes closer, and some lamplight catches the dust in the air.
 fn illuminate(paint: Paint, place: Vec2, lamps: Texture, time: F32) -> Rgb {
   lamplight = lamps.sample(place / floor_size).rgb()
-  exposure = 0.55 + 0.55 * smoothstep(1 / 6.0, 1 / 40.0, paint.blur)
-  paint.under(night.light(place, time) * exposure + lamplight) + lamplight * 0.03
+  closeness = smoothstep(1 / 6.0, 1 / 40.0, paint.blur)
+  moonlight = night.light(place, time) * mix(0.55, 1.1, closeness)
+  paint.under(moonlight + lamplight) + lamplight * mix(0.18, 0.025, closeness)
 }
 
 // A dot is made of cosines, which don't shimmer when it's only a few pixels wide.

@@ -1,0 +1,13 @@
+p { margin: 0; }
+.love-note { display: grid; gap: 0.6rem; align-content: start; }
+.sender {
+  display: flex; justify-content: space-between; grid-column: 1 / -1;
+  font: 0.68rem var(--typewriter); letter-spacing: 0.08em; text-transform: uppercase; opacity: 0.75;
+}
+.picture { width: var(--picture-width, 13.5rem); justify-self: center; }
+.note { font: italic 1rem/1.3 var(--handwriting); }
+
+@media (max-width: 700px) {
+  .love-note { --picture-width: 7.5rem; grid-template-columns: auto 1fr; gap: 0.3rem 0.7rem; }
+  .note { font-size: 0.85rem; }
+}

@@ -1,0 +1,41 @@
+aside { display: flex; flex-direction: column; width: 19.5rem; background: #12132a; border-left: 1px solid #ffffff14; }
+
+header {
+  z-index: 1; display: grid; gap: 0.55rem; padding: 0.8rem 1rem;
+  color: var(--ink); background: linear-gradient(#d9cdb4, #bfb197);
+  border-bottom: 7px solid #37303a; border-radius: 0 0 12px 12px; box-shadow: 0 8px 14px #0008;
+}
+h1 { margin: 0; color: inherit; font: italic bold 1.35rem/1.1 var(--handwriting); }
+.display {
+  min-height: 3.3rem; margin: 0; padding: 0.5rem 0.65rem; border-radius: 6px;
+  color: var(--glow); background: #0c2018; box-shadow: inset 0 2px 6px #000;
+  font: 0.8rem/1.4 var(--typewriter); text-shadow: 0 0 8px #3dff8a88;
+}
+
+.roll { display: flex; gap: 0.6rem; align-items: center; font: bold 0.8rem var(--typewriter); white-space: nowrap; }
+progress { flex: 1; min-width: 0; height: 0.7rem; border: 0; outline: 2px solid #4d4550; border-radius: 4px; background: #4d4550; }
+progress::-webkit-progress-bar { height: 100%; background: none; }
+progress::-webkit-progress-value { border-radius: 2px; background: var(--paper); }
+progress::-moz-progress-bar { border-radius: 2px; background: var(--paper); }
+
+ol { flex: 1; margin: 0; padding: 0 0.9rem 1rem; list-style: none; overflow: auto; scrollbar-width: thin; }
+li {
+  margin: 0; padding: 0.9rem 1rem; color: var(--ink); background: var(--paper);
+  border-bottom: 2px dashed #2b243840; overflow: hidden;
+}
+li:first-child { animation: print 1.1s steps(22); }
+@keyframes print { from { margin-top: -22rem; } }
+
+.relight { margin-top: 0.4rem; color: #a3245a; font: 0.7rem var(--typewriter); text-decoration: underline; }
+.relight:disabled { color: #1b6b3c; text-decoration: none; opacity: 1; }
+
+@media (max-width: 700px) {
+  aside { width: auto; border: 0; }
+  header { grid-template-columns: auto 1fr; gap: 0.35rem 0.7rem; padding: 0.45rem 0.7rem; border-bottom-width: 4px; }
+  h1 { font-size: 1rem; }
+  .display { order: 1; grid-column: 1 / -1; min-height: 2.5rem; padding: 0.25rem 0.5rem; font-size: 0.7rem; }
+  progress { width: 0; }
+  ol { flex: none; display: flex; gap: 0.5rem; height: 12rem; padding: 0 0.7rem 0.4rem; }
+  li { flex: 0 0 88%; padding: 0.5rem 0.7rem; overflow: auto; }
+  @keyframes print { from { margin-left: -88%; } }
+}

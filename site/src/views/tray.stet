@@ -1,0 +1,59 @@
+// The player's own machine: its roll, its display, and the pages that it has printed, newest first.
+import ../game
+import ../pen
+import ../rules/courtship { roll_length }
+import ./sheets { FirstPage, ReplyPage }
+
+live advice = if pen.is_drawing {
+  "Lift the pen a moment to send."
+} else if game.current.exchanges.is_empty() {
+  "Drag across the office to draw something big."
+} else {
+  "Which part of your drawing can they see?"
+}
+
+pub fn meters(millimeters: Int) -> Text { "{(F64(millimeters) / 1000.0).to_fixed(2)} m" }
+
+pub view Tray() {
+  <aside aria-label="Your fax machine">
+    <header>
+      <h1>"Love by Wrong Number"</h1>
+      <p class="display" role="status">{@advice}</p>
+      <div class="roll">
+        <progress aria-label="Paper left" max={roll_length} value={pen.paper_left}></progress>
+        <span class="paper-left">{meters(pen.paper_left)}</span>
+      </div>
+    </header>
+    <Pages/>
+  </aside>
+}
+
+view Pages() {
+  task show_newest {
+    restart on game.current.exchanges.size
+
+    Window.scroll("pages", 0, 0)
+  }
+
+  <ol id="pages" aria-live="polite">
+    for index, exchange in reverse game.current.exchanges key index {
+      <li>
+        if exchange is :letter(_, reply) {
+          <ReplyPage reply={reply} index={index}/>
+          <button
+            class="plain relight"
+            disabled={game.shown_index == index}
+            on.click={game.show_again(index)}
+          >
+            if game.shown_index == index {
+              "This drawing is on the floor"
+            } else {
+              "Show this drawing again"
+            }
+          </button>
+        }
+      </li>
+    }
+    <li><FirstPage/></li>
+  </ol>
+}

@@ -1,0 +1,55 @@
+import test_tabs { BrowserTab, css, wait }
+import ../rules/grid { Spot }
+import ../visits { is_green, open_office }
+
+with test_tabs
+
+// Where the desks of one kind are laid out in the newest picture, as (column, row).
+fn desks_shown(tab: BrowserTab, kind: Str) -> List<(Int, Int)> {
+  picture = tab.bounding_box(css("li:first-child .scrap"))
+  tab.bounding_boxes(css("li:first-child .desk.{kind}")).map(
+    desk => (
+      ((desk.x + desk.width / 2.0 - picture.x) / picture.width * 7.0).floor().to_int_clamped(0, 9),
+      ((desk.y + desk.height / 2.0 - picture.y) / picture.height * 7.0).floor()
+        .to_int_clamped(0, 9),
+    )
+  )
+}
+
+test "a reply shows the end of a stroke where it is, and the roll pays for it" {
+  set_time_limit(8m)
+  var visit = open_office()
+  (tab, admirer) = (visit.tab, visit.admirer())
+  expect tab.texts(css(".paper-left")) == ["30.00 m"] and tab.count(css(".desk.lit")) == 0
+
+  visit.zoom_in_on(admirer, width: 20)
+  tab.click("Fine")
+  visit.send_line(admirer.y - 2, admirer.x + 1, admirer.x + 10)
+  expect desks_shown(tab, "lit") == [(4, 1), (5, 1), (6, 1)]
+  expect tab.texts(css(".note"))[0].starts_with("A light, up to the right!")
+  expect tab.texts(css(".paper-left")) == ["29.69 m"]
+
+  pictured = desks_shown(tab, "dark") + desks_shown(tab, "lit")
+  for k in 0..49 {
+    spot = Spot { x: admirer.x + k % 7 - 3, y: admirer.y + k / 7 - 3 }
+    expect pictured.has((k % 7, k / 7)) == visit.game.floor.has_machine(spot)
+  }
+}
+
+test "quick strokes are one drawing, which can be shown again for free" {
+  set_time_limit(8m)
+  visit = open_office()
+  visit.stroke([Spot { x: 30, y: 40 }, Spot { x: 90, y: 40 }])
+  wait(500ms)
+  visit.send_line(100, 30, 90)
+  visit.send_line(120, 180, 220)
+  expect visit.tab.count(css(".scrap")) == 3
+
+  paper = visit.tab.texts(css(".paper-left"))
+  visit.tab.click("Show this drawing again")
+  wait(1s)
+  visit.look()
+  spots = [Spot { x: 50, y: 44 }, Spot { x: 60, y: 100 }, Spot { x: 200, y: 120 }]
+  expect spots.map(spot => is_green(visit.color_of(spot))) == [true, true, false]
+  expect visit.tab.texts(css(".paper-left")) == paper
+}
