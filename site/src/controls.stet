@@ -2,6 +2,7 @@
 import shading { Vec2, vec2 }
 import extra/gestures
 import ./pen
+import ./phone
 import ./rules/drawing { Nib }
 import ./viewpoint
 
@@ -43,7 +44,7 @@ pub fn move(event: PointerEvent) {
 }
 
 pub fn lift(event: PointerEvent) {
-  @pointers.lift(event)
+  if @pointers.lift(event) and event.button == 0 { phone.tap(place_under(event.x, event.y)) }
   put_down_pen()
 }
 
@@ -66,6 +67,8 @@ pub fn turn_wheel(event: PointerEvent) {
 }
 
 pub fn press_key(event: KeyEvent) {
+  if event.key == "Enter" { phone.tap(viewpoint.lens.shot.center) }
+  if event.key == "Escape" { phone.hang_up() }
   window = viewpoint.lens.window.to_f64()
   if gestures.key(event, window.x, window.y) is some(motion) { viewpoint.follow(motion) }
 }

@@ -2,6 +2,7 @@
 import router
 import ./rules/courtship { Courtship }
 import ./rules/drawing { Drawing }
+import ./rules/grid { Spot }
 
 // The address may name a floor, as in /?seed=7.
 pub var seed = router.query("seed")?.to_int() else Random.below(9999) + 1
@@ -15,8 +16,15 @@ pub live shown = match @current.exchanges.get(@shown_index else -1) {
   else => Drawing()
 }
 
+pub live wrong_numbers = @current.exchanges.filter_map(exchange => match exchange {
+  :wrong_number(dialed, _) => some(dialed)
+  :letter(_, _) => none
+})
+
 pub fn send(drawing: Drawing) {
   if @current.send(drawing) is not none { @shown_index = @current.exchanges.size - 1 }
 }
 
 pub fn show_again(index: Int) { @shown_index = index }
+
+pub fn dial(spot: Spot) { _ = @current.dial(spot) }

@@ -27,3 +27,5 @@ pub fn zoom_by(growth: F32) {
 }
 
 pub fn hold_still() { @lens.cut_to(@lens.shot) }
+
+pub fn move_in_on(spot: Spot) { @lens.glide_to(@lens.close_up(middle_of(spot), 15), 0.9) }

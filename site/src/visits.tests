@@ -112,3 +112,5 @@ pub fn Visit.admirer(self) -> Spot {
   thoughtful.play(edit played)
   played.revealed() else panic("the thoughtful player always wins")
 }
+
+pub fn Visit.tap(self, spot: Spot) { @stroke([spot]) }

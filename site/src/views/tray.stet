@@ -2,7 +2,7 @@
 import ../game
 import ../pen
 import ../rules/courtship { roll_length }
-import ./sheets { FirstPage, ReplyPage }
+import ./sheets { FirstPage, MenuPage, ReplyPage }
 
 live advice = if pen.is_drawing {
   "Lift the pen a moment to send."
@@ -38,22 +38,23 @@ view Pages() {
   <ol id="pages" aria-live="polite">
     for index, exchange in reverse game.current.exchanges key index {
       <li>
-        if exchange is :letter(_, reply) {
-          <ReplyPage reply={reply} index={index}/>
-          <button
-            class="plain relight"
-            disabled={game.shown_index == index}
-            on.click={game.show_again(index)}
-          >
-            if game.shown_index == index {
-              "This drawing is on the floor"
-            } else {
-              "Show this drawing again"
-            }
-          </button>
+        match exchange {
+          :letter(_, reply) => {
+            <ReplyPage reply={reply} index={index}/>
+            <Relight index={index}/>
+          }
+          :wrong_number(dialed, _) => <MenuPage dialed={dialed} index={index}/>
         }
       </li>
     }
     <li><FirstPage/></li>
   </ol>
+}
+
+view Relight(index: Int) {
+  live is_shown = game.shown_index == index
+
+  <button class="plain relight" disabled={@is_shown} on.click={game.show_again(index)}>
+    if @is_shown { "This drawing is on the floor" } else { "Show this drawing again" }
+  </button>
 }

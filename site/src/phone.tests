@@ -1,0 +1,49 @@
+import test_tabs { css, wait }
+import ./visits { open_office }
+
+with test_tabs
+
+test "a wrong number sends a menu and uses paper, and can't be dialed twice" {
+  set_time_limit(8m)
+  var visit = open_office()
+  (tab, first_desk) = (visit.tab, Spot { x: 2, y: 2 })
+  visit.zoom_in_on(first_desk, width: 30)
+  visit.tap(first_desk)
+  expect tab.is_visible("Ext. 00001")
+  tab.click("Dare to dial")
+  expect tab.is_disabled("Ringing…")
+  wait(3s)
+  expect tab.is_visible(css("span", text: "From: ext. 00001")) and tab.count(css(".dish")) == 4
+  expect tab.texts(css(".paper-left")) == ["28.50 m"]
+
+  visit.tap(first_desk)
+  expect tab.is_visible("You have their menu.") and not tab.is_visible("Dare to dial")
+}
+
+test "a tap from afar zooms in, and the next one picks" {
+  set_time_limit(8m)
+  visit = open_office()
+  visit.tap(visit.game.home)
+  wait(2s)
+  expect not visit.tab.is_visible("That's you.")
+  visit.tab.press_in(visits.canvas, "enter")
+  expect visit.tab.is_visible("That's you.")
+}
+
+test "hanging up costs nothing, and a stroke made while it rings is paid for first" {
+  set_time_limit(8m)
+  var visit = open_office()
+  (tab, stranger) = (visit.tab, Spot { x: 60, y: 100 })
+  visit.zoom_in_on(stranger, width: 30)
+  visit.tap(stranger)
+  tab.click("Dare to dial")
+  tab.click("Hang up")
+  wait(3s)
+  expect tab.texts(css(".paper-left")) == ["30.00 m"]
+
+  visit.tap(stranger)
+  tab.click("Dare to dial")
+  wait(2s)
+  visit.send_line(100, 58, 62)
+  expect tab.count(css("li:first-child .dish")) == 4 and tab.count(css(".scrap")) == 2
+}

@@ -1,0 +1,35 @@
+// The card for the machine that's been picked.
+import icons { Icon }
+import ../game
+import ../phone
+import ../rules/courtship { menu_length }
+import ../rules/grid { Spot }
+import ../words/directory
+import ./tray { meters }
+
+pub view Dialer(spot: Spot) {
+  <div class="dialer">
+    <div>
+      <strong>"Ext. {directory.number(game.current.floor, spot)}"</strong>
+      <small>{directory.department(game.current.floor, spot)}</small>
+    </div>
+    if spot == game.current.home {
+      <em>"That's you."</em>
+    } else if game.wrong_numbers.has(spot) {
+      <em>"You have their menu."</em>
+    } else {
+      <button
+        class="primary"
+        disabled={phone.is_ringing}
+        data-tip="A wrong number uses {meters(menu_length)} of paper."
+        on.click={phone.dial(spot)}
+      >
+        <Icon name={icons.phone}/>
+        if phone.is_ringing { "Ringing…" } else { "Dare to dial" }
+      </button>
+    }
+    <button class="ghost icon" aria-label="Hang up" on.click={phone.hang_up()}>
+      <Icon name={icons.x}/>
+    </button>
+  </div>
+}
