@@ -14,7 +14,8 @@ html, body { height: 100%; overflow: hidden; background: #0b0c18; }
 main { position: fixed; inset: 0; display: flex; }
 
 .office { position: relative; flex: 1; min-width: 0; min-height: 0; overflow: hidden; }
-.office canvas { position: absolute; inset: 0; width: 100%; height: 100%; touch-action: none; }
+.office canvas { position: absolute; inset: 0; width: 100%; height: 100%; touch-action: none; cursor: crosshair; }
+.office canvas.moving { cursor: grab; }
 .no-gpu { position: absolute; inset: 45% 0 auto; text-align: center; }
 
 @media (max-width: 700px) {

@@ -14,6 +14,9 @@ pub var is_moving = false
 // Whether the pointer that's down is a pen.
 var has_pen = false
 
+// Where the mouse is in the window, if it's over the floor.
+pub var hover: Vec2? = none
+
 pub fn take_hand() { @is_moving = true }
 
 pub fn take_pen(nib: Nib) {
@@ -32,6 +35,7 @@ pub fn press(event: PointerEvent) {
 }
 
 pub fn move(event: PointerEvent) {
+  @hover = if event.touch { none } else { vec2(F32(event.x), F32(event.y)) }
   motion = @pointers.move(event) else return
   if @has_pen {
     pen.draw(
@@ -53,6 +57,8 @@ pub fn cancel(event: PointerEvent) {
   if @has_pen { pen.take_back_stroke() }
   put_down_pen()
 }
+
+pub fn leave() { @hover = none }
 
 fn put_down_pen() {
   @has_pen = false

@@ -16,11 +16,6 @@ pub live shown = match @current.exchanges.get(@shown_index else -1) {
   else => Drawing()
 }
 
-pub live wrong_numbers = @current.exchanges.filter_map(exchange => match exchange {
-  :wrong_number(dialed, _) => some(dialed)
-  :letter(_, _) => none
-})
-
 pub fn send(drawing: Drawing) {
   if @current.send(drawing) is not none { @shown_index = @current.exchanges.size - 1 }
 }

@@ -1,5 +1,5 @@
 import test_tabs { css, wait }
-import ./visits { open_office }
+import ./visits { is_pink, open_office }
 
 with test_tabs
 
@@ -46,4 +46,25 @@ test "hanging up costs nothing, and a stroke made while it rings is paid for fir
   wait(2s)
   visit.send_line(100, 58, 62)
   expect tab.count(css("li:first-child .dish")) == 4 and tab.count(css(".scrap")) == 2
+}
+
+test "a frame shows what the picked machine sees, and a wrong number turns amber" {
+  set_time_limit(8m)
+  var visit = open_office()
+  stranger = Spot { x: 60, y: 100 }
+  visit.zoom_in_on(stranger, width: 30)
+  visit.tap(stranger)
+  visit.look()
+  for (x, y) in [(-3.5, 0.0), (3.5, 2.0), (1.0, -3.5), (0.0, 3.5)] {
+    expect is_pink(visit.color_of(stranger, F32(x), F32(y)))
+  }
+
+  expect not is_pink(visit.color_of(stranger, x: 2.5))
+
+  visit.tab.click("Dare to dial")
+  wait(3s)
+  visit.zoom_out()
+  visit.look()
+  sulking = visit.color_of(stranger)
+  expect sulking.r > sulking.g + 30 and sulking.g > sulking.b
 }

@@ -4,9 +4,12 @@ import gpu
 import graphics
 import shading { vec2 }
 import extra/zoomable/buttons
+import ./camera { middle_of }
 import ./controls
 import ./game
 import ./pen
+import ./phone
+import ./scene/marks { Mark }
 import ./scene/scene { Scene }
 import ./viewpoint
 
@@ -51,15 +54,31 @@ task play {
       seconds,
     )
     scene.show(if pen.is_drawing { pen.draft } else { game.shown })
+    scene.follow(game.current)
     scene.step(seconds)
-    scene.draw(canvas, viewpoint.lens)
+    scene.draw(canvas, viewpoint.lens, guides())
   }
+}
+
+fn guides() -> List<Mark> {
+  var all = List<Mark>()
+  if controls.hover is some(pixel) and not controls.is_moving and game.current.stage == :courting {
+    all.push(Mark { kind: :nib, center: viewpoint.lens.to_floor(pixel), radius: F32(pen.nib.radius) + 0.5 })
+  }
+
+  if phone.picked is some(spot) {
+    all.push(Mark { kind: :frame, center: middle_of(spot), radius: marks.frame_radius })
+    if phone.is_ringing { all.push(Mark { kind: :ringing, center: middle_of(spot), radius: 5 }) }
+  }
+
+  all
 }
 
 pub view Stage() {
   <canvas
     role="img"
     aria-label="A dark office floor with forty thousand sleeping fax machines"
+    class.moving={controls.is_moving}
     tabindex="0"
     autofocus
     on.mount={@screen = element}
@@ -67,6 +86,7 @@ pub view Stage() {
     on.pointermove={controls.move(event)}
     on.pointerup={controls.lift(event)}
     on.pointercancel={controls.cancel(event)}
+    on.pointerleave={controls.leave()}
     on.wheel={controls.turn_wheel(event)}
     on.keydown={controls.press_key(event)}
     on.contextmenu={event.prevent_default()}

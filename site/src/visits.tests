@@ -114,3 +114,5 @@ pub fn Visit.admirer(self) -> Spot {
 }
 
 pub fn Visit.tap(self, spot: Spot) { @stroke([spot]) }
+
+pub fn is_pink(color: TestColor) -> Bool { color.r > color.g + 40 and color.b > color.g }

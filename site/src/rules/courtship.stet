@@ -130,6 +130,13 @@ pub fn Courtship.dial(edit self, spot: Spot) -> Answer {
   :lunch_menu
 }
 
+pub fn Courtship.wrong_numbers(self) -> List<Spot> {
+  @exchanges.filter_map(exchange => match exchange {
+    :wrong_number(dialed, _) => some(dialed)
+    :letter(_, _) => none
+  })
+}
+
 // The admirer comes forward only when the game is over.
 pub fn Courtship.revealed(self) -> Spot? {
   claim result == (if @stage == :courting { none } else { some(@admirer) })

@@ -1,7 +1,7 @@
 // A fax machine's display, which is its face. Places are measured from its middle.
-import shading { Vec2, abs, fract, gray, rgb, sin, vec2 }
-import ./shapes { Paint, disc, outline, slab }
-import ./squares { Square, phosphor }
+import shading { Rgb, Vec2, abs, fract, gray, rgb, sin, vec2 }
+import ./shapes { Paint, disc, line, outline, slab }
+import ./squares { Square, amber, phosphor }
 
 const unlit = rgb(0.004, 0.014, 0.018)
 
@@ -10,21 +10,20 @@ pub fn draw(edit paint: Paint, at: Vec2, square: Square, time: F32) {
   paint.fill(display - 0.014, gray(0.03))
   paint.shine(display, unlit + phosphor * square.brightness())
 
-  is_awake = square.wakefulness > 0.4
-  ink = if is_awake {
-    unlit
-  } else if square.is_home {
-    rgb(1, 0.7, 0.3)
-  } else {
-    rgb(0.08, 0.2, 0.28)
-  }
+  paint.shine(features(at, square, time), ink(square))
+}
 
+fn ink(square: Square) -> Rgb {
+  if square.is_awake() { return unlit }
+  if square.is_home { return rgb(1, 0.7, 0.3) }
+  if square.mood == :cross { amber } else { rgb(0.08, 0.2, 0.28) }
+}
+
+fn features(at: Vec2, square: Square, time: F32) -> F32 {
+  if square.mood == :cross { return scowl(at) }
   is_blinking = fract(time * 0.25 + square.quirk * 23) < 0.04
-  if (is_awake or square.is_home) and not is_blinking {
-    paint.shine(open_eyes(at + vec2(sin(time * 0.7 + square.quirk * 50) * 0.025, 0)), ink)
-  } else {
-    paint.shine(closed_eyes(at), ink)
-  }
+  if is_blinking or not (square.is_awake() or square.is_home) { return closed_eyes(at) }
+  open_eyes(at + vec2(sin(time * 0.7 + square.quirk * 50) * 0.025, 0))
 }
 
 // A face is the same on both sides, so this measures from whichever eye is nearer.
@@ -38,4 +37,9 @@ fn closed_eyes(at: Vec2) -> F32 {
 fn open_eyes(at: Vec2) -> F32 {
   smile = max(outline(disc(at, 0, 0.02, 0.03), 0.013), 0.032 - at.y)
   min(slab(from_eye(at), 0, 0, 0.044, 0.072, 0.022), smile)
+}
+
+fn scowl(at: Vec2) -> F32 {
+  brow = line(from_eye(at), vec2(-0.035, -0.005), vec2(0.035, -0.04), 0.009)
+  min(min(brow, disc(from_eye(at), 0, 0.005, 0.02)), slab(at, 0, 0.052, 0.07, 0.014, 0.007))
 }

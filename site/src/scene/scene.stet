@@ -4,14 +4,16 @@ import gpu
 import graphics { Frame, Grid }
 import shading { black }
 import ../camera { Camera }
+import ../rules/courtship { Courtship }
 import ../rules/drawing { Dab, Drawing }
 import ../rules/floor { Floor }
 import ../rules/grid { Spot }
 import ./lamplight
+import ./marks { Mark }
 import ./office
 import ./squares { Square }
 
-pub type Scene { squares: Grid<Square>, dabs: List<Dab> = [], time: F32 = 0 }
+pub type Scene { squares: Grid<Square>, dabs: List<Dab> = [], exchanges_seen: Int = 0, time: F32 = 0 }
 
 pub fn Scene.new(floor: Floor, home: Spot) -> Scene { Scene { squares: squares.of(floor, home) } }
 
@@ -23,18 +25,27 @@ pub fn Scene.show(edit self, drawing: Drawing) {
   @squares.cells.each((index, edit square) => { square.is_inked = inked.items()[index] })
 }
 
+// Brings the machines' moods up to date with the correspondence.
+pub fn Scene.follow(edit self, courtship: Courtship) {
+  if courtship.exchanges.size == @exchanges_seen { return }
+  @exchanges_seen = courtship.exchanges.size
+  moods = gpu.Buffer.of(squares.moods(courtship))
+  @squares.cells.each((index, edit square) => { square.mood = moods.items()[index] })
+}
+
 pub fn Scene.step(edit self, seconds: F32) {
   @time += seconds
   @squares.cells.each((_, edit square) => square.step(seconds))
 }
 
-pub fn Scene.draw(self, canvas: HTMLCanvasElement, camera: Camera) {
+pub fn Scene.draw(self, canvas: HTMLCanvasElement, camera: Camera, marks: [Mark]) {
   var frame = Frame.new(canvas)
   lamps = lamplight.render(edit frame, @squares)
   visible = camera.visible()
-  blur = visible.size.y / F32(frame.height)
+  (blur, time) = (visible.size.y / F32(frame.height), @time)
   frame.render_to_screen(black, (edit pass) => {
     pass.camera = visible
-    office.draw(edit pass, @squares, lamps, blur, @time)
+    office.draw(edit pass, @squares, lamps, blur, time)
+    pass.draw_quads(gpu.Buffer.of(marks), :alpha, mark => mark.quad(blur), (pixel, mark) => mark.color_at(pixel.position_2d(), blur, time))
   })
 }

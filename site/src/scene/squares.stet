@@ -2,9 +2,12 @@
 import gpu
 import graphics { Grid }
 import shading { Rgb, black, rgb, saturate }
+import ../rules/courtship { Courtship }
 import ../rules/floor { Floor }
 import ../rules/grid { Spot }
 import ../rules/layout { Fixture }
+
+pub type Mood = calm | cross
 
 // `quirk` is a random number from 0 to 1, which keeps neighbors from looking and moving alike.
 // `wakefulness` eases toward 1 while the square is under the ink, and otherwise toward 0.
@@ -14,11 +17,13 @@ pub data Square {
   quirk: F32,
   water: F32,
   is_home: Bool = false,
+  mood: Mood = :calm,
   is_inked: Bool = false,
   wakefulness: F32 = 0,
 }
 
 pub const phosphor = rgb(0.1, 1, 0.28)
+pub const amber = rgb(1, 0.3, 0.02)
 
 const linoleum = rgb(0.035, 0.04, 0.06)
 
@@ -52,11 +57,19 @@ pub fn of(floor: Floor, home: Spot) -> Grid<Square> {
   uploaded
 }
 
+pub fn moods(courtship: Courtship) -> List<Mood> {
+  var all = List.filled(grid.squares, Mood.calm)
+  for spot in courtship.wrong_numbers() { all[spot.index()] = :cross }
+  all
+}
+
 // Machines wake with a start, and nod off slowly, each at its own pace.
 pub fn Square.step(edit self, seconds: F32) {
   pace = if @is_inked { 2.2 + @quirk * 1.5 } else { -1.3 - @quirk * 2 }
   @wakefulness = saturate(@wakefulness + pace * seconds)
 }
+
+pub fn Square.is_awake(self) -> Bool { @wakefulness > 0.4 }
 
 // A machine flashes as it wakes, and settles to 1.
 pub fn Square.brightness(self) -> F32 {
@@ -67,6 +80,7 @@ pub fn Square.brightness(self) -> F32 {
 pub fn Square.radiance(self) -> Rgb {
   match @fixture {
     :desk if @is_home => rgb(22, 11, 3.5)
+    :desk if @mood == :cross => amber * 1.5
     :desk => phosphor * (@brightness() * 0.5)
     :vending => rgb(3, 1.3, 0.4)
     :cooler => rgb(0.1, 0.4, 1.2)

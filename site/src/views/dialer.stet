@@ -15,7 +15,7 @@ pub view Dialer(spot: Spot) {
     </div>
     if spot == game.current.home {
       <em>"That's you."</em>
-    } else if game.wrong_numbers.has(spot) {
+    } else if game.current.wrong_numbers().has(spot) {
       <em>"You have their menu."</em>
     } else {
       <button
