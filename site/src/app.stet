@@ -1,15 +1,18 @@
 // The page: the office floor, with the correspondence beside it.
 import widgets/tooltips
+import ./game
 import ./phone
 import ./stage { Stage }
 import ./views/dialer { Dialer }
 import ./views/toolbar { Toolbar }
 import ./views/tray { Tray }
+import ./words/advice
 
 view Page() {
   <main class="dark">
     <section class="office">
       <Stage/>
+      <p class="gossip">{advice.gossip(game.current)}</p>
       <Toolbar/>
       if phone.picked is some(spot) { <Dialer spot={spot}/> }
     </section>

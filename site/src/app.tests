@@ -1,6 +1,6 @@
 import test_tabs { css, open_tab, wait }
 import ./rules/grid { Spot }
-import ./visits { brightness, is_green, open_office }
+import ./visits { brightness, is_green, is_pink, open_office }
 
 with test_tabs
 
@@ -84,4 +84,22 @@ test "a waking machine glows and sticks out its tongue, and its neighbor doesn't
   // One of two points that are this far apart lies between the lines of print.
   expect max(visit.color_of(woken, 0.03, 0.28).r, visit.color_of(woken, 0.03, 0.31).r) > 200
   expect visit.color_of(neighbor, 0.03, 0.28).r < 100
+}
+
+test "machines blush until a reply rules them out" {
+  set_time_limit(8m)
+  visit = open_office()
+  admirer = visit.admirer()
+  expect visit.tab.is_visible("40,000 fax machines. One is in love with yours.")
+
+  visit.send_line(admirer.y, 200, 280)
+  expect visit.tab.is_visible("They saw it! But which part? Draw something more telling.")
+  visit.send_line(150, 20, 40)
+  expect visit.tab.is_visible("They saw none of that. Draw over the machines that blush.")
+  visit.look()
+  expect is_pink(visit.color_of(admirer)) and not is_pink(visit.color_of(admirer, y: 20))
+
+  // The stroke and all that can see it make a band of about 100 by 21 squares, less the aisles.
+  count = visit.tab.texts(css(".gossip"))[0].cut(' ').0.replace(",", "").to_int()
+  expect count is some(1200..=2100)
 }

@@ -63,12 +63,18 @@ task play {
 fn guides() -> List<Mark> {
   var all = List<Mark>()
   if controls.hover is some(pixel) and not controls.is_moving and game.current.stage == :courting {
-    all.push(Mark { kind: :nib, center: viewpoint.lens.to_floor(pixel), radius: F32(pen.nib.radius) + 0.5 })
+    all.push(Mark {
+      kind: :nib,
+      center: viewpoint.lens.to_floor(pixel),
+      radius: F32(pen.nib.radius) + 0.5,
+    })
   }
 
   if phone.picked is some(spot) {
     all.push(Mark { kind: :frame, center: middle_of(spot), radius: marks.frame_radius })
-    if phone.is_ringing { all.push(Mark { kind: :ringing, center: middle_of(spot), radius: 5 }) }
+    if phone.is_ringing {
+      all.push(Mark { kind: :ringing, center: middle_of(spot), radius: 5 })
+    }
   }
 
   all

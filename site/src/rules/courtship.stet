@@ -28,16 +28,20 @@ pub fn Exchange.paper_used(self) -> Int {
 }
 
 // `home` is the player's own machine. No other module can read `admirer`, so the page learns of it
-// only as the player does.
+// only as the player does. `suspects` is the office gossip, which knows whether each reply had any
+// light in it, but hasn't seen the pictures.
 pub type Courtship {
   pub readonly floor: Floor,
   pub readonly home: Spot,
   pub readonly paper: Paper = roll_length,
   pub readonly exchanges: List<Exchange> = [],
   pub readonly stage: Stage = :courting,
+  pub readonly suspects: List<Spot>,
   admirer: Spot,
 }
   claim @floor.has_machine(@admirer) and @floor.has_machine(@home) and @admirer != @home
+  // The gossip never rules out the real admirer.
+  claim @suspects.has(@admirer)
   // Every millimeter is either on the roll or in the correspondence.
   claim @paper + @exchanges.sum(exchange => exchange.paper_used()) == roll_length
   // Every reply shows the same neighborhood, and the admirer never sends a menu.
@@ -57,7 +61,8 @@ pub fn Courtship.new(seed: Int) -> Courtship {
   var rng = random.new(seed)
   floor = Floor.new(edit rng)
   (home, admirer) = choose_couple(floor, edit rng)
-  Courtship { floor, home, admirer }
+  suspects = floor.machines().filter(spot => spot != home)
+  Courtship { floor, home, suspects, admirer }
 }
 
 fn choose_couple(floor: Floor, edit rng: Rng) -> (Spot, Spot) {
@@ -98,6 +103,8 @@ pub fn Courtship.send(edit self, take drawing: Drawing) -> Glimpse? {
 
   if not @can_afford(drawing.price) { return none }
   reply = Glimpse.from(@admirer, @floor, drawing)
+  saw_light = reply.has_light()
+  @suspects = @suspects.filter(spot => glimpse.sees_light(spot, @floor, drawing) == saw_light)
   @paper -= drawing.price
   @exchanges.push(:letter(drawing, reply))
   reply
@@ -124,6 +131,7 @@ pub fn Courtship.dial(edit self, spot: Spot) -> Answer {
   }
 
   menu = min(menu_length, @paper)
+  @suspects.retain(suspect => suspect != spot)
   @paper -= menu
   @exchanges.push(:wrong_number(spot, menu))
   if @paper == 0 { @stage = :out_of_paper }

@@ -43,3 +43,18 @@ test "your own number and an aisle cost nothing" {
   expect courtship.dial(Spot { x: 0, y: 0 }) == :no_answer
   expect courtship.paper == roll_length
 }
+
+test "the gossip keeps the machines that saw light if the admirer did, and otherwise the rest" {
+  var courtship = Courtship(7)
+  Spot { x, y } = courtship.admirer
+  expect courtship.suspects.size == 39_999
+
+  _ = courtship.send(dot(x, y, :fine))
+  expect courtship.suspects.size == courtship.introduction().desk_count()
+  _ = courtship.send(dot(x + 4, y, :fine))
+  expect courtship.suspects.all(spot => x - 3 <= spot.x <= x)
+
+  expect courtship.suspects.has(Spot { x: x - 1, y })
+  _ = courtship.dial(Spot { x: x - 1, y })
+  expect not courtship.suspects.has(Spot { x: x - 1, y })
+}

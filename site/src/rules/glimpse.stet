@@ -14,16 +14,23 @@ pub data Glimpse { sights: List<Sight> } where sights.size == side * side
 pub fn Glimpse.from(viewer: Spot, floor: Floor, drawing: Drawing) -> Glimpse {
   claim is_truthful(result, viewer, floor, drawing)
 
-  Glimpse {
-    sights: List.filled_by(
-      side * side,
-      k => sight_at(viewer.x - reach + k % side, viewer.y - reach + k / side, floor, drawing),
-    ),
-  }
+  Glimpse { sights: List.filled_by(side * side, k => sight(k, viewer, floor, drawing)) }
 }
 
-fn sight_at(x: Int, y: Int, floor: Floor, drawing: Drawing) -> Sight {
-  spot = Spot.inside(x, y) else return :no_desk
+// This makes no picture, so it's quick enough to ask of every machine.
+pub fn sees_light(viewer: Spot, floor: Floor, drawing: Drawing) -> Bool {
+  claim result == Glimpse.from(viewer, floor, drawing).has_light()
+
+  for k in 0..side * side {
+    if sight(k, viewer, floor, drawing) == :lit { return true }
+  }
+
+  false
+}
+
+fn sight(position: Size, viewer: Spot, floor: Floor, drawing: Drawing) -> Sight {
+  (across, down) = (position % side - reach, position / side - reach)
+  spot = Spot.inside(viewer.x + across, viewer.y + down) else return :no_desk
   if not floor.has_machine(spot) { return :no_desk }
   if drawing.covers(spot) { :lit } else { :dark }
 }
@@ -55,6 +62,8 @@ pub fn Glimpse.at(self, column: Int, row: Int) -> Sight {
 }
 
 pub fn Glimpse.is_viewer_lit(self) -> Bool { @at(reach, reach) == :lit }
+
+pub fn Glimpse.has_light(self) -> Bool { @sights.has(:lit) }
 
 pub fn Glimpse.lit_count(self) -> Int { @sights.count(sight => sight == :lit) }
 

@@ -1,7 +1,7 @@
 // A fax machine's display, which is its face. Places are measured from its middle.
 import shading { Rgb, Vec2, abs, fract, gray, rgb, sin, vec2 }
 import ./shapes { Paint, disc, line, outline, slab }
-import ./squares { Square, amber, phosphor }
+import ./squares { Square, amber, phosphor, rose }
 
 const unlit = rgb(0.004, 0.014, 0.018)
 
@@ -10,13 +10,22 @@ pub fn draw(edit paint: Paint, at: Vec2, square: Square, time: F32) {
   paint.fill(display - 0.014, gray(0.03))
   paint.shine(display, unlit + phosphor * square.brightness())
 
+  paint.tint(display, rose * (square.visible_blush() * 0.25))
+  if square.mood == :blushing {
+    paint.shine(slab(from_eye(at), 0.05, 0.062, 0.075, 0.04, 0.02), rose)
+  }
+
   paint.shine(features(at, square, time), ink(square))
 }
 
 fn ink(square: Square) -> Rgb {
   if square.is_awake() { return unlit }
   if square.is_home { return rgb(1, 0.7, 0.3) }
-  if square.mood == :cross { amber } else { rgb(0.08, 0.2, 0.28) }
+  if square.mood == :cross {
+    amber
+  } else {
+    rgb(0.08, 0.2, 0.28).mix(rgb(1, 0.6, 0.7), square.blush)
+  }
 }
 
 fn features(at: Vec2, square: Square, time: F32) -> F32 {

@@ -18,9 +18,11 @@ pub fn Mark.color_at(self, place: Vec2, blur: F32, time: F32) -> Rgba {
   at = place - @center
   width = blur * 2 + 0.03
   match @kind {
-    :nib => rgb(0.4, 1, 0.55).with_alpha(0.5 * coverage(outline(at.length() - @radius, blur * 1.5), blur))
+    :nib =>
+      rgb(0.4, 1, 0.55).with_alpha(0.5 * coverage(outline(at.length() - @radius, blur * 1.5), blur))
     :frame => {
-      edge = min(abs(slab(at, 0, 0, @radius * 2, @radius * 2, 0.15)), abs(slab(at, 0, 0, 1, 1, 0.2)))
+      edge =
+        min(abs(slab(at, 0, 0, @radius * 2, @radius * 2, 0.15)), abs(slab(at, 0, 0, 1, 1, 0.2)))
       pink.with_alpha(coverage(edge - width / 2, blur))
     }
     :ringing => {

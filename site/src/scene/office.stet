@@ -12,7 +12,7 @@ import ./garden
 import ./machine
 import ./night
 import ./shapes { Paint }
-import ./squares { Square }
+import ./squares { Square, rose }
 
 // `blur` is the width of a pixel, in squares. The two looks are separate draws, so that a frame
 // only pays for those that show.
@@ -53,19 +53,20 @@ fn illuminate(paint: Paint, place: Vec2, lamps: Texture, time: F32) -> Rgb {
 fn from_afar(at: Vec2, square: Square, blur: F32) -> Paint {
   contrast = smoothstep(0.55, 0.3, blur)
   dot = (1 + contrast * cos(at.x * tau)) * (1 + contrast * cos(at.y * tau)) / 4
-  color = match square.fixture {
-    :desk => square.carpet.mix(rgb(0.75, 0.7, 0.62), dot)
-    :lawn | :plant => garden.grass
-    else => square.carpet * 0.8
+  glow = square.radiance() * (0.06 + dot * 0.3)
+  match square.fixture {
+    :desk => {
+      dimming: F32 = if square.mood == :ruled_out { 0.45 } else { 1 }
+      display = rgb(0.2, 0.7, 0.3) * square.brightness() + rose * (square.visible_blush() * 0.4)
+      Paint {
+        color: square.carpet.mix(rgb(0.75, 0.7, 0.62), dot) * dimming,
+        glow: glow + display * dot,
+        blur,
+      }
+    }
+    :lawn | :plant => Paint { color: garden.grass, blur }
+    else => Paint { color: square.carpet * 0.8, glow, blur }
   }
-
-  display = if square.fixture == :desk {
-    rgb(0.2, 0.7, 0.3) * (square.brightness() * dot)
-  } else {
-    black
-  }
-
-  Paint { color, glow: square.radiance() * (0.06 + dot * 0.3) + display, blur }
 }
 
 fn up_close(place: Vec2, squares: Grid<Square>, blur: F32, time: F32) -> Paint {

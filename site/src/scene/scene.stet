@@ -13,7 +13,13 @@ import ./marks { Mark }
 import ./office
 import ./squares { Square }
 
-pub type Scene { squares: Grid<Square>, dabs: List<Dab> = [], exchanges_seen: Int = 0, time: F32 = 0 }
+pub type Scene {
+  squares: Grid<Square>,
+  dabs: List<Dab> = [],
+  exchanges_seen: Int = 0,
+  fluster: F32 = 0,
+  time: F32 = 0,
+}
 
 pub fn Scene.new(floor: Floor, home: Spot) -> Scene { Scene { squares: squares.of(floor, home) } }
 
@@ -29,13 +35,17 @@ pub fn Scene.show(edit self, drawing: Drawing) {
 pub fn Scene.follow(edit self, courtship: Courtship) {
   if courtship.exchanges.size == @exchanges_seen { return }
   @exchanges_seen = courtship.exchanges.size
+
+  // The fewer suspects are left, the more deeply each one blushes.
+  @fluster = min(8 / F32(courtship.suspects.size).pow(0.38), 1)
   moods = gpu.Buffer.of(squares.moods(courtship))
   @squares.cells.each((index, edit square) => { square.mood = moods.items()[index] })
 }
 
 pub fn Scene.step(edit self, seconds: F32) {
   @time += seconds
-  @squares.cells.each((_, edit square) => square.step(seconds))
+  (time, fluster) = (@time, @fluster)
+  @squares.cells.each((_, edit square) => square.step(seconds, time, fluster))
 }
 
 pub fn Scene.draw(self, canvas: HTMLCanvasElement, camera: Camera, marks: [Mark]) {
@@ -46,6 +56,11 @@ pub fn Scene.draw(self, canvas: HTMLCanvasElement, camera: Camera, marks: [Mark]
   frame.render_to_screen(black, (edit pass) => {
     pass.camera = visible
     office.draw(edit pass, @squares, lamps, blur, time)
-    pass.draw_quads(gpu.Buffer.of(marks), :alpha, mark => mark.quad(blur), (pixel, mark) => mark.color_at(pixel.position_2d(), blur, time))
+    pass.draw_quads(
+      gpu.Buffer.of(marks),
+      :alpha,
+      mark => mark.quad(blur),
+      (pixel, mark) => mark.color_at(pixel.position_2d(), blur, time),
+    )
   })
 }

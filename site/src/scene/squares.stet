@@ -1,13 +1,13 @@
 // What the GPU knows about each square of the floor.
 import gpu
 import graphics { Grid }
-import shading { Rgb, black, rgb, saturate }
+import shading { Rgb, black, mix, rgb, saturate, sin }
 import ../rules/courtship { Courtship }
 import ../rules/floor { Floor }
 import ../rules/grid { Spot }
 import ../rules/layout { Fixture }
 
-pub type Mood = calm | cross
+pub type Mood = calm | blushing | ruled_out | cross
 
 // `quirk` is a random number from 0 to 1, which keeps neighbors from looking and moving alike.
 // `wakefulness` eases toward 1 while the square is under the ink, and otherwise toward 0.
@@ -20,9 +20,11 @@ pub data Square {
   mood: Mood = :calm,
   is_inked: Bool = false,
   wakefulness: F32 = 0,
+  blush: F32 = 0,
 }
 
 pub const phosphor = rgb(0.1, 1, 0.28)
+pub const rose = rgb(1, 0.12, 0.36)
 pub const amber = rgb(1, 0.3, 0.02)
 
 const linoleum = rgb(0.035, 0.04, 0.06)
@@ -58,15 +60,22 @@ pub fn of(floor: Floor, home: Spot) -> Grid<Square> {
 }
 
 pub fn moods(courtship: Courtship) -> List<Mood> {
-  var all = List.filled(grid.squares, Mood.calm)
+  var all = List.filled(grid.squares, Mood.ruled_out)
+  for spot in courtship.suspects { all[spot.index()] = :blushing }
   for spot in courtship.wrong_numbers() { all[spot.index()] = :cross }
   all
 }
 
-// Machines wake with a start, and nod off slowly, each at its own pace.
-pub fn Square.step(edit self, seconds: F32) {
+// Machines wake with a start, and nod off slowly, each at its own pace. `fluster` is how deeply
+// the suspects blush.
+pub fn Square.step(edit self, seconds: F32, time: F32, fluster: F32) {
   pace = if @is_inked { 2.2 + @quirk * 1.5 } else { -1.3 - @quirk * 2 }
   @wakefulness = saturate(@wakefulness + pace * seconds)
+
+  // Blushes come and go, so a crowd of them twinkles and the room stays dark.
+  flush = 0.12 + 9 * saturate(sin(time * (0.5 + @quirk * 0.5) + @quirk * 900)).powi(60)
+  wanted = if @mood == :blushing { min(fluster * (flush + fluster), 1.5) } else { 0 }
+  @blush = mix(@blush, wanted, saturate(seconds * 4))
 }
 
 pub fn Square.is_awake(self) -> Bool { @wakefulness > 0.4 }
@@ -76,12 +85,15 @@ pub fn Square.brightness(self) -> F32 {
   if @is_inked { @wakefulness * (1 + 7 * (1 - @wakefulness)) } else { @wakefulness * @wakefulness }
 }
 
+// Green light outshines a blush.
+pub fn Square.visible_blush(self) -> F32 { @blush * (1 - @wakefulness) }
+
 // The light that a square sheds around it.
 pub fn Square.radiance(self) -> Rgb {
   match @fixture {
     :desk if @is_home => rgb(22, 11, 3.5)
     :desk if @mood == :cross => amber * 1.5
-    :desk => phosphor * (@brightness() * 0.5)
+    :desk => phosphor * (@brightness() * 0.5) + rose * (@visible_blush() * 0.3)
     :vending => rgb(3, 1.3, 0.4)
     :cooler => rgb(0.1, 0.4, 1.2)
     :pond => rgb(0.03, 0.2, 0.5)

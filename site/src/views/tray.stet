@@ -2,14 +2,13 @@
 import ../game
 import ../pen
 import ../rules/courtship { roll_length }
+import ../words/advice
 import ./sheets { FirstPage, MenuPage, ReplyPage }
 
-live advice = if pen.is_drawing {
+live message = if pen.is_drawing {
   "Lift the pen a moment to send."
-} else if game.current.exchanges.is_empty() {
-  "Drag across the office to draw something big."
 } else {
-  "Which part of your drawing can they see?"
+  advice.next_step(game.current)
 }
 
 pub fn meters(millimeters: Int) -> Text { "{(F64(millimeters) / 1000.0).to_fixed(2)} m" }
@@ -18,7 +17,7 @@ pub view Tray() {
   <aside aria-label="Your fax machine">
     <header>
       <h1>"Love by Wrong Number"</h1>
-      <p class="display" role="status">{@advice}</p>
+      <p class="display" role="status">{@message}</p>
       <div class="roll">
         <progress aria-label="Paper left" max={roll_length} value={pen.paper_left}></progress>
         <span class="paper-left">{meters(pen.paper_left)}</span>

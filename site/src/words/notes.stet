@@ -1,7 +1,7 @@
 // The admirer's cover notes. They're bashful, but they never contradict the picture.
 import ../rules/glimpse { Glimpse, reach, side }
 
-pub const first = "Forgive the hour. I have loved your fax since it once dialed me by mistake. This is all I can see from my desk. I'm the one in the middle. Would you draw me something?"
+pub const first = "Forgive the hour. I have loved your fax since it once dialed me by mistake. This is all I can see from my desk. I'm the one in the middle, and the gaps have no desks. Would you draw me something?"
 
 const in_the_dark: [Str; _] = [
   "All dark here. I'm sure it was lovely, wherever it was.",
@@ -39,7 +39,7 @@ const nearby: [Str; _] = [
 
 // Replies whose `turn`s are consecutive get different notes.
 pub fn cover_note(reply: Glimpse, turn: Int) -> Text {
-  if reply.lit_count() == 0 { return pick(in_the_dark, turn) }
+  if not reply.has_light() { return pick(in_the_dark, turn) }
   if reply.lit_count() == reply.desk_count() { return pick(in_the_thick, turn) }
   if reply.is_viewer_lit() { return pick(on_the_edge, turn) }
   "A light, {bearing(reply)}! {pick(nearby, turn)}"

@@ -1,0 +1,28 @@
+// What the display on the player's machine suggests doing next.
+import ../rules/courtship { Courtship }
+import ../rules/drawing { Nib, cover_sheet }
+
+// With no more suspects than this, they can all be compared with a reply by eye.
+const few_suspects = 150
+
+pub fn next_step(game: Courtship) -> Str {
+  if not game.can_afford(cover_sheet + Nib.broad.price) {
+    return "Too little paper to draw. You have one last call."
+  }
+
+  match game.exchanges.last() {
+    none => "Drag across the office to draw something big."
+    some(:wrong_number(_, _)) => "Wrong number. Match the frame to a reply, gaps and all."
+    some(:letter(_, reply)) if not reply.has_light() =>
+      "They saw none of that. Draw over the machines that blush."
+    some(_) if game.suspects.size <= few_suspects =>
+      "Zoom in, and tap the machine whose view matches the reply."
+    some(_) => "They saw it! But which part? Draw something more telling."
+  }
+}
+
+pub fn gossip(game: Courtship) -> Text {
+  if game.exchanges.is_empty() { return "40,000 fax machines. One is in love with yours." }
+  if game.suspects.size == 1 { return "Only one machine is still blushing." }
+  "{game.suspects.size.with_commas()} machines are still blushing."
+}
