@@ -13,7 +13,7 @@ view Page() {
     <section class="office">
       <Stage/>
       <p class="gossip">{advice.gossip(game.current)}</p>
-      <Toolbar/>
+      if game.current.stage == :courting { <Toolbar/> }
       if phone.picked is some(spot) { <Dialer spot={spot}/> }
     </section>
     <Tray/>

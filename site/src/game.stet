@@ -22,4 +22,7 @@ pub fn send(drawing: Drawing) {
 
 pub fn show_again(index: Int) { @shown_index = index }
 
-pub fn dial(spot: Spot) { _ = @current.dial(spot) }
+pub fn dial(spot: Spot) {
+  _ = @current.dial(spot)
+  if @current.stage != :courting { @shown_index = none }
+}

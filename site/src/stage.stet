@@ -38,6 +38,15 @@ task open_floor {
   viewpoint.pull_back_from(game.current.home)
 }
 
+// The camera goes to meet the admirer, and then follows the streamer if there is one.
+task film_ending {
+  run while game.current.revealed() is some(admirer)
+
+  viewpoint.move_in_on(admirer, squares: 6)
+  await sleep(1400ms)
+  if game.current.stage == :united { viewpoint.pull_back(seconds: 2.6) }
+}
+
 task play {
   run while @has_gpu == true and @screen is some(canvas)
   restart on game.seed

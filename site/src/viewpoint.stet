@@ -14,8 +14,10 @@ pub fn step(window: Vec2, seconds: F32) {
 // Starts close to one machine, and pulls back to show how many there are.
 pub fn pull_back_from(spot: Spot) {
   @lens.cut_to(@lens.close_up(middle_of(spot), 6))
-  @lens.glide_to(whole_floor, 5)
+  pull_back()
 }
+
+pub fn pull_back(seconds: F32 = 5) { @lens.glide_to(whole_floor, seconds) }
 
 pub fn follow(motion: Motion) {
   to = vec2(F32(motion.x), F32(motion.y))
@@ -28,4 +30,6 @@ pub fn zoom_by(growth: F32) {
 
 pub fn hold_still() { @lens.cut_to(@lens.shot) }
 
-pub fn move_in_on(spot: Spot) { @lens.glide_to(@lens.close_up(middle_of(spot), 15), 0.9) }
+pub fn move_in_on(spot: Spot, squares: F32 = 15) {
+  @lens.glide_to(@lens.close_up(middle_of(spot), squares), 0.9)
+}

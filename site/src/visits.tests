@@ -116,3 +116,11 @@ pub fn Visit.admirer(self) -> Spot {
 pub fn Visit.tap(self, spot: Spot) { @stroke([spot]) }
 
 pub fn is_pink(color: TestColor) -> Bool { color.r > color.g + 40 and color.b > color.g }
+
+// Zooms in on a machine, dials it, and waits for it to answer.
+pub fn Visit.dial(edit self, spot: Spot) {
+  @zoom_in_on(spot, width: 20)
+  @tap(spot)
+  @tab.click("Dare to dial")
+  wait(2300ms)
+}

@@ -1,6 +1,6 @@
 // A fax machine's display, which is its face. Places are measured from its middle.
 import shading { Rgb, Vec2, abs, fract, gray, rgb, sin, vec2 }
-import ./shapes { Paint, disc, line, outline, slab }
+import ./shapes { Paint, disc, heart, line, outline, slab }
 import ./squares { Square, amber, phosphor, rose }
 
 const unlit = rgb(0.004, 0.014, 0.018)
@@ -19,6 +19,7 @@ pub fn draw(edit paint: Paint, at: Vec2, square: Square, time: F32) {
 }
 
 fn ink(square: Square) -> Rgb {
+  if square.mood == :smitten { return rgb(1, 0.1, 0.25) }
   if square.is_awake() { return unlit }
   if square.is_home { return rgb(1, 0.7, 0.3) }
   if square.mood == :cross {
@@ -30,6 +31,7 @@ fn ink(square: Square) -> Rgb {
 
 fn features(at: Vec2, square: Square, time: F32) -> F32 {
   if square.mood == :cross { return scowl(at) }
+  if square.mood == :smitten { return heart_eyes(at, time) }
   is_blinking = fract(time * 0.25 + square.quirk * 23) < 0.04
   if is_blinking or not (square.is_awake() or square.is_home) { return closed_eyes(at) }
   open_eyes(at + vec2(sin(time * 0.7 + square.quirk * 50) * 0.025, 0))
@@ -51,4 +53,9 @@ fn open_eyes(at: Vec2) -> F32 {
 fn scowl(at: Vec2) -> F32 {
   brow = line(from_eye(at), vec2(-0.035, -0.005), vec2(0.035, -0.04), 0.009)
   min(min(brow, disc(from_eye(at), 0, 0.005, 0.02)), slab(at, 0, 0.052, 0.07, 0.014, 0.007))
+}
+
+fn heart_eyes(at: Vec2, time: F32) -> F32 {
+  size = 0.058 + sin(time * 7) * 0.007
+  heart((from_eye(at) - vec2(0, 0.008)) / size) * size
 }

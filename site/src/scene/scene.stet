@@ -2,16 +2,19 @@
 import browser
 import gpu
 import graphics { Frame, Grid }
-import shading { black }
-import ../camera { Camera }
-import ../rules/courtship { Courtship }
+import shading { black, vec2 }
+import ../camera { Camera, middle_of }
+import ../rules/courtship { Courtship, Stage }
 import ../rules/drawing { Dab, Drawing }
 import ../rules/floor { Floor }
 import ../rules/grid { Spot }
+import ./confetti
 import ./lamplight
+import ./machine
 import ./marks { Mark }
 import ./office
 import ./squares { Square }
+import ./streamer { Streamer }
 
 pub type Scene {
   squares: Grid<Square>,
@@ -19,6 +22,8 @@ pub type Scene {
   exchanges_seen: Int = 0,
   fluster: F32 = 0,
   time: F32 = 0,
+  streamer: Streamer? = none,
+  stage_seen: Stage = :courting,
 }
 
 pub fn Scene.new(floor: Floor, home: Spot) -> Scene { Scene { squares: squares.of(floor, home) } }
@@ -33,8 +38,15 @@ pub fn Scene.show(edit self, drawing: Drawing) {
 
 // Brings the machines' moods up to date with the correspondence.
 pub fn Scene.follow(edit self, courtship: Courtship) {
-  if courtship.exchanges.size == @exchanges_seen { return }
-  @exchanges_seen = courtship.exchanges.size
+  if (courtship.exchanges.size, courtship.stage) == (@exchanges_seen, @stage_seen) { return }
+  (@exchanges_seen, @stage_seen) = (courtship.exchanges.size, courtship.stage)
+  if courtship.stage == :united and courtship.revealed() is some(admirer) {
+    @streamer = Streamer {
+      from: middle_of(admirer) + machine.slot,
+      to: middle_of(courtship.home) + machine.slot,
+      age: 0,
+    }
+  }
 
   // The fewer suspects are left, the more deeply each one blushes.
   @fluster = min(8 / F32(courtship.suspects.size).pow(0.38), 1)
@@ -46,6 +58,11 @@ pub fn Scene.step(edit self, seconds: F32) {
   @time += seconds
   (time, fluster) = (@time, @fluster)
   @squares.cells.each((_, edit square) => square.step(seconds, time, fluster))
+  if edit @streamer is some(thrown) {
+    thrown.age += seconds
+    (from, age) = (thrown.from, thrown.age)
+    @squares.update((x, y, edit square) => square.cheer(vec2(F32(x), F32(y)) + 0.5 - from, age))
+  }
 }
 
 pub fn Scene.draw(self, canvas: HTMLCanvasElement, camera: Camera, marks: [Mark]) {
@@ -56,6 +73,11 @@ pub fn Scene.draw(self, canvas: HTMLCanvasElement, camera: Camera, marks: [Mark]
   frame.render_to_screen(black, (edit pass) => {
     pass.camera = visible
     office.draw(edit pass, @squares, lamps, blur, time)
+    if @streamer is some(thrown) {
+      thrown.draw(edit pass, blur)
+      confetti.draw(edit pass, thrown.age)
+    }
+
     pass.draw_quads(
       gpu.Buffer.of(marks),
       :alpha,

@@ -43,3 +43,10 @@ pub fn line(at: Vec2, from: Vec2, to: Vec2, radius: F32) -> F32 {
 }
 
 pub fn outline(distance: F32, width: F32) -> F32 { abs(distance) - width / 2 }
+
+// A heart that reaches about 1 from the origin. This grows in step with `at`, so each of its
+// contours is a heart too.
+pub fn heart(at: Vec2) -> F32 {
+  lift = (abs(at.x) * at.length()).sqrt() * 0.62 - at.length() * 0.3
+  vec2(at.x, at.y * 1.15 + lift).length() - 0.9
+}

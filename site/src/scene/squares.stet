@@ -1,13 +1,14 @@
 // What the GPU knows about each square of the floor.
 import gpu
 import graphics { Grid }
-import shading { Rgb, black, mix, rgb, saturate, sin }
+import shading { Rgb, Vec2, black, fract, mix, rgb, saturate, sin }
 import ../rules/courtship { Courtship }
 import ../rules/floor { Floor }
 import ../rules/grid { Spot }
 import ../rules/layout { Fixture }
+import ./shapes { heart }
 
-pub type Mood = calm | blushing | ruled_out | cross
+pub type Mood = calm | blushing | ruled_out | cross | smitten
 
 // `quirk` is a random number from 0 to 1, which keeps neighbors from looking and moving alike.
 // `wakefulness` eases toward 1 while the square is under the ink, and otherwise toward 0.
@@ -60,9 +61,17 @@ pub fn of(floor: Floor, home: Spot) -> Grid<Square> {
 }
 
 pub fn moods(courtship: Courtship) -> List<Mood> {
+  if courtship.revealed() is some(admirer) { return final_moods(courtship, admirer) }
   var all = List.filled(grid.squares, Mood.ruled_out)
   for spot in courtship.suspects { all[spot.index()] = :blushing }
   for spot in courtship.wrong_numbers() { all[spot.index()] = :cross }
+  all
+}
+
+fn final_moods(courtship: Courtship, admirer: Spot) -> List<Mood> {
+  var all = List.filled(grid.squares, Mood.calm)
+  all[admirer.index()] = :smitten
+  if courtship.stage == :united { all[courtship.home.index()] = :smitten }
   all
 }
 
@@ -78,6 +87,12 @@ pub fn Square.step(edit self, seconds: F32, time: F32, fluster: F32) {
   @blush = mix(@blush, wanted, saturate(seconds * 4))
 }
 
+// Good news spreads from the admirer in heart-shaped waves. `offset` is the way from there to here.
+pub fn Square.cheer(edit self, offset: Vec2, age: F32) {
+  waves_passed = (age * age / (age + 3) * 24 - heart(offset)) / 64
+  if waves_passed > 0 and fract(waves_passed) < 0.05 { @blush = 1.3 }
+}
+
 pub fn Square.is_awake(self) -> Bool { @wakefulness > 0.4 }
 
 // A machine flashes as it wakes, and settles to 1.
@@ -91,6 +106,7 @@ pub fn Square.visible_blush(self) -> F32 { @blush * (1 - @wakefulness) }
 // The light that a square sheds around it.
 pub fn Square.radiance(self) -> Rgb {
   match @fixture {
+    :desk if @mood == :smitten => rgb(20, 5, 8)
     :desk if @is_home => rgb(22, 11, 3.5)
     :desk if @mood == :cross => amber * 1.5
     :desk => phosphor * (@brightness() * 0.5) + rose * (@visible_blush() * 0.3)

@@ -1,11 +1,14 @@
 // What the display on the player's machine suggests doing next.
 import ../rules/courtship { Courtship }
 import ../rules/drawing { Nib, cover_sheet }
+import ./directory
 
 // With no more suspects than this, they can all be compared with a reply by eye.
 const few_suspects = 150
 
 pub fn next_step(game: Courtship) -> Str {
+  if game.stage == :united { return "Connected. Neither of you is going to hang up." }
+  if game.stage == :out_of_paper { return "Out of paper. They were here all along." }
   if not game.can_afford(cover_sheet + Nib.broad.price) {
     return "Too little paper to draw. You have one last call."
   }
@@ -22,6 +25,7 @@ pub fn next_step(game: Courtship) -> Str {
 }
 
 pub fn gossip(game: Courtship) -> Text {
+  if game.revealed() is some(admirer) { return "It was {directory.listing(game.floor, admirer)}." }
   if game.exchanges.is_empty() { return "40,000 fax machines. One is in love with yours." }
   if game.suspects.size == 1 { return "Only one machine is still blushing." }
   "{game.suspects.size.with_commas()} machines are still blushing."

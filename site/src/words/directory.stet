@@ -28,3 +28,7 @@ pub fn department(floor: Floor, spot: Spot) -> Text {
   room = floor.rooms.first_where(room => room.has(spot)) else return "The Corridor"
   departments[room.style % departments.size]
 }
+
+pub fn listing(floor: Floor, spot: Spot) -> Text {
+  "ext. {number(floor, spot)}, in {department(floor, spot)}"
+}
