@@ -25,3 +25,9 @@ main { position: fixed; inset: 0; display: flex; }
 @media (max-width: 700px) {
   main { flex-direction: column; }
 }
+
+/* Only the keepsake is printed. */
+@media print {
+  html, body, main, .office { position: static; display: block; height: auto; overflow: visible; background: white; }
+  main > :not(.office), .office > :not(dialog) { display: none !important; }
+}

@@ -4,6 +4,7 @@ import ./game
 import ./phone
 import ./stage { Stage }
 import ./views/dialer { Dialer }
+import ./views/keepsake { Ending }
 import ./views/toolbar { Toolbar }
 import ./views/tray { Tray }
 import ./words/advice
@@ -13,7 +14,7 @@ view Page() {
     <section class="office">
       <Stage/>
       <p class="gossip">{advice.gossip(game.current)}</p>
-      if game.current.stage == :courting { <Toolbar/> }
+      if game.current.revealed() is some(admirer) { <Ending admirer={admirer}/> } else { <Toolbar/> }
       if phone.picked is some(spot) { <Dialer spot={spot}/> }
     </section>
     <Tray/>

@@ -26,3 +26,9 @@ pub fn dial(spot: Spot) {
   _ = @current.dial(spot)
   if @current.stage != :courting { @shown_index = none }
 }
+
+pub fn go_upstairs() {
+  @seed = @seed +% 1
+  (@current, @shown_index) = (Courtship(@seed), none)
+  router.replace("?seed={@seed}")
+}

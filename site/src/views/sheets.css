@@ -4,7 +4,7 @@ p { margin: 0; }
   display: flex; justify-content: space-between; grid-column: 1 / -1;
   font: 0.68rem var(--typewriter); letter-spacing: 0.08em; text-transform: uppercase; opacity: 0.75;
 }
-.picture { width: var(--picture-width, 13.5rem); justify-self: center; }
+.picture { width: var(--picture-width, 13.5rem); justify-self: var(--picture-side, center); }
 .note { font: italic 1rem/1.3 var(--handwriting); }
 
 .lunch { font: 0.78rem/1.6 var(--typewriter); }
@@ -14,8 +14,3 @@ p { margin: 0; }
 }
 .dish { display: flex; justify-content: space-between; border-bottom: 1px dotted; }
 .small-print { margin-top: 0.5rem; font-size: 0.68rem; text-align: center; }
-
-@media (max-width: 700px) {
-  .love-note { --picture-width: 7.5rem; grid-template-columns: auto 1fr; gap: 0.3rem 0.7rem; }
-  .note { font-size: 0.85rem; }
-}

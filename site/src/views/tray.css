@@ -37,5 +37,7 @@ li:first-child { animation: print 1.1s steps(22); }
   progress { width: 0; }
   ol { flex: none; display: flex; gap: 0.5rem; height: 12rem; padding: 0 0.7rem 0.4rem; }
   li { flex: 0 0 88%; padding: 0.5rem 0.7rem; overflow: auto; }
+  li :global(.love-note) { --picture-width: 7.5rem; grid-template-columns: auto 1fr; gap: 0.3rem 0.7rem; }
+  li :global(.love-note .note) { font-size: 0.85rem; }
   @keyframes print { from { margin-left: -88%; } }
 }

@@ -19,6 +19,7 @@ pub view Tray() {
       <h1>"Love by Wrong Number"</h1>
       <p class="display" role="status">{@message}</p>
       <div class="roll">
+        <span>"Floor {game.seed}"</span>
         <progress aria-label="Paper left" max={roll_length} value={pen.paper_left}></progress>
         <span class="paper-left">{meters(pen.paper_left)}</span>
       </div>

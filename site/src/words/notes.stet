@@ -3,6 +3,10 @@ import ../rules/glimpse { Glimpse, reach, side }
 
 pub const first = "Forgive the hour. I have loved your fax since it once dialed me by mistake. This is all I can see from my desk. I'm the one in the middle, and the gaps have no desks. Would you draw me something?"
 
+pub const found = "It's you. It's really you. I let it ring twice, so as not to seem eager. I have kept every line you drew, even the ones I never saw. Stay on the line?"
+
+pub const missed = "Your light is blinking, so I know the roll has run out. It was me. I should have just said so. If you ever find more paper, I haven't moved."
+
 const in_the_dark: [Str; _] = [
   "All dark here. I'm sure it was lovely, wherever it was.",
   "Nothing. I polished my scanner glass and looked again.",
