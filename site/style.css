@@ -16,10 +16,6 @@ main { position: fixed; inset: 0; display: flex; }
 .office { position: relative; flex: 1; min-width: 0; min-height: 0; overflow: hidden; }
 .office canvas { position: absolute; inset: 0; width: 100%; height: 100%; touch-action: none; cursor: crosshair; }
 .office canvas.moving { cursor: grab; }
-.gossip {
-  position: absolute; top: 0.5rem; left: 0.5rem; margin: 0; padding: 0.4rem 0.9rem; pointer-events: none;
-  border-radius: 12px; color: #ffc2d6; background: #12142add; font: italic 1.05rem var(--handwriting);
-}
 .no-gpu { position: absolute; inset: 45% 0 auto; text-align: center; }
 
 @media (max-width: 700px) {

@@ -6,14 +6,14 @@ import ./stage { Stage }
 import ./views/dialer { Dialer }
 import ./views/keepsake { Ending }
 import ./views/toolbar { Toolbar }
+import ./views/topbar { Topbar }
 import ./views/tray { Tray }
-import ./words/advice
 
 view Page() {
   <main class="dark">
     <section class="office">
       <Stage/>
-      <p class="gossip">{advice.gossip(game.current)}</p>
+      <Topbar/>
       if game.current.revealed() is some(admirer) { <Ending admirer={admirer}/> } else { <Toolbar/> }
       if phone.picked is some(spot) { <Dialer spot={spot}/> }
     </section>

@@ -1,6 +1,7 @@
 // What the mouse, the fingers and the keys do on the floor.
 import shading { Vec2, vec2 }
 import extra/gestures
+import ./cupid
 import ./pen
 import ./phone
 import ./rules/drawing { Nib }
@@ -26,6 +27,7 @@ pub fn take_pen(nib: Nib) {
 
 pub fn press(event: PointerEvent) {
   @pointers.press(event)
+  cupid.give_back_pen()
   pen.hold()
   viewpoint.hold_still()
 

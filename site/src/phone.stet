@@ -1,6 +1,6 @@
 // Picking a machine, and dialing it.
 import shading { Vec2 }
-import ./camera { spot_at }
+import ./camera { middle_of, spot_at }
 import ./game
 import ./pen
 import ./rules/grid { Spot }
@@ -18,7 +18,7 @@ pub live is_ringing = dial.running
 // A tap from afar zooms in. Up close it picks a machine, or lets go of the one that was picked.
 pub fn tap(place: Vec2) {
   spot = spot_at(place) else return
-  if viewpoint.lens.square() < smallest_target { return viewpoint.move_in_on(spot) }
+  if viewpoint.lens.square() < smallest_target { return viewpoint.move_in_on(middle_of(spot)) }
   if @is_ringing or game.current.stage != :courting { return }
   @picked = if game.current.floor.has_machine(spot) and @picked != spot { spot } else { none }
 }

@@ -42,7 +42,7 @@ task open_floor {
 task film_ending {
   run while game.current.revealed() is some(admirer)
 
-  viewpoint.move_in_on(admirer, squares: 6)
+  viewpoint.move_in_on(middle_of(admirer), squares: 6)
   await sleep(1400ms)
   if game.current.stage == :united { viewpoint.pull_back(seconds: 2.6) }
 }

@@ -30,6 +30,6 @@ pub fn zoom_by(growth: F32) {
 
 pub fn hold_still() { @lens.cut_to(@lens.shot) }
 
-pub fn move_in_on(spot: Spot, squares: F32 = 15) {
-  @lens.glide_to(@lens.close_up(middle_of(spot), squares), 0.9)
+pub fn move_in_on(place: Vec2, squares: F32 = 15) {
+  @lens.glide_to(@lens.close_up(place, squares), 0.9)
 }

@@ -1,11 +1,14 @@
 // The player's own machine: its roll, its display, and the pages that it has printed, newest first.
+import ../cupid
 import ../game
 import ../pen
 import ../rules/courtship { roll_length }
 import ../words/advice
 import ./sheets { FirstPage, MenuPage, ReplyPage }
 
-live message = if pen.is_drawing {
+live message = if cupid.is_busy {
+  "Cupid has the pen. Touch the floor to take it back."
+} else if pen.is_drawing {
   "Lift the pen a moment to send."
 } else {
   advice.next_step(game.current)
@@ -52,7 +55,7 @@ view Pages() {
 }
 
 view Relight(index: Int) {
-  live is_shown = game.shown_index == index
+  live is_shown = game.shown_index == index and not pen.is_drawing
 
   <button class="plain relight" disabled={@is_shown} on.click={game.show_again(index)}>
     if @is_shown { "This drawing is on the floor" } else { "Show this drawing again" }

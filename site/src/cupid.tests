@@ -1,0 +1,23 @@
+import test_tabs { becomes_true, css, open_tab, wait }
+
+with test_tabs
+
+test "Cupid plays a whole game" {
+  set_time_limit(8m)
+  tab = open_tab("/?seed=7")
+  tab.click("Watch Cupid")
+  expect becomes_true(3m, () => tab.is_visible("Our Correspondence"))
+}
+
+test "Cupid can draw just one doodle, or be stopped partway through another" {
+  tab = open_tab("/?seed=7")
+  tab.click("Doodle for me")
+  wait(20s)
+  expect tab.count(css(".scrap")) == 2
+
+  tab.click("Watch Cupid")
+  wait(2s)
+  tab.click("Stop Cupid")
+  wait(20s)
+  expect tab.count(css(".scrap")) == 3
+}

@@ -1,0 +1,24 @@
+import ./rules/drawing { Drawing }
+import ./strokes
+
+fn drawn(doodle: Doodle, paper: Int) -> Drawing {
+  var drawing = Drawing()
+  for k in 0..100 {
+    strokes.add_line(
+      edit drawing,
+      doodle.place(F32(k) / 100),
+      doodle.place(F32(k + 1) / 100),
+      doodle.nib(),
+      paper,
+    )
+  }
+
+  drawing
+}
+
+test "hearts and squiggles find the admirer too, with paper to spare for three menus" {
+  var game = Courtship(each(0..40))
+  while not is_time_to_dial(game) { _ = game.send(drawn(most_telling(game), game.paper)) }
+  expect game.dial(best_match(game)) == :sweetheart
+  expect game.paper > 4_500
+}
