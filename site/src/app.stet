@@ -14,7 +14,11 @@ view Page() {
     <section class="office">
       <Stage/>
       <Topbar/>
-      if game.current.revealed() is some(admirer) { <Ending admirer={admirer}/> } else { <Toolbar/> }
+      if game.current.revealed() is some(admirer) {
+        <Ending admirer={admirer}/>
+      } else {
+        <Toolbar/>
+      }
       if phone.picked is some(spot) { <Dialer spot={spot}/> }
     </section>
     <Tray/>

@@ -8,13 +8,16 @@ pub fn Curve.trace(self, along: F32) -> Vec2 {
   match self {
     :heart => heart(along)
     :spiral => direction(along.sqrt() * 2.2 * tau) * along.sqrt()
-    :star => star_corner(floor(along * 10)).mix(star_corner(floor(along * 10) + 1), fract(along * 10))
+    :star =>
+      star_corner(floor(along * 10)).mix(star_corner(floor(along * 10) + 1), fract(along * 10))
     :squiggle => vec2(along * 2 - 1, sin(along * 2.5 * tau) * 0.6)
     :flower => direction(along * tau) * (0.5 + 0.5 * abs(sin(along * 2.5 * tau)))
   }
 }
 
-fn star_corner(number: F32) -> Vec2 { direction((number / 10 - 0.25) * tau) * (1 - modulo(number, 2) * 0.55) }
+fn star_corner(number: F32) -> Vec2 {
+  direction((number / 10 - 0.25) * tau) * (1 - modulo(number, 2) * 0.55)
+}
 
 // It starts and ends at the tip.
 pub fn heart(along: F32) -> Vec2 {

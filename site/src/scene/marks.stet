@@ -1,4 +1,6 @@
 // The guides that lie over the floor: the nib's outline, and a frame around the picked machine.
+import gpu
+import graphics { RenderPass }
 import shading { Quad, Rgba, Vec2, abs, fract, rgb, smoothstep }
 import ../rules/glimpse
 import ./shapes { coverage, outline, slab }
@@ -12,9 +14,18 @@ pub const frame_radius = F32(glimpse.side) / 2
 
 const pink = rgb(1, 0.2, 0.4)
 
-pub fn Mark.quad(self, blur: F32) -> Quad { Quad.square(@center, @radius + 0.1 + blur * 4) }
+pub fn draw(edit pass: RenderPass, marks: [Mark], blur: F32, time: F32) {
+  pass.draw_quads(
+    gpu.Buffer.of(marks),
+    :alpha,
+    mark => mark.quad(blur),
+    (pixel, mark) => mark.color_at(pixel.position_2d(), blur, time),
+  )
+}
 
-pub fn Mark.color_at(self, place: Vec2, blur: F32, time: F32) -> Rgba {
+fn Mark.quad(self, blur: F32) -> Quad { Quad.square(@center, @radius + 0.1 + blur * 4) }
+
+fn Mark.color_at(self, place: Vec2, blur: F32, time: F32) -> Rgba {
   at = place - @center
   width = blur * 2 + 0.03
   match @kind {
@@ -26,7 +37,7 @@ pub fn Mark.color_at(self, place: Vec2, blur: F32, time: F32) -> Rgba {
       pink.with_alpha(coverage(edge - width / 2, blur))
     }
     :ringing => {
-      wave = (fract(at.length() - time * 2.5) - 0.5)
+      wave = fract(at.length() - time * 2.5) - 0.5
       fade = smoothstep(@radius, 1, at.length()) * smoothstep(0.5, 0.9, at.length())
       rgb(1, 0.7, 0.75).with_alpha(coverage(outline(wave, width), blur) * fade * 0.7)
     }

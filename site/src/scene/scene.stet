@@ -8,16 +8,19 @@ import ../rules/courtship { Courtship, Stage }
 import ../rules/drawing { Dab, Drawing }
 import ../rules/floor { Floor }
 import ../rules/grid { Spot }
+import ../rules/layout { Room }
 import ./confetti
 import ./lamplight
 import ./machine
 import ./marks { Mark }
 import ./office
+import ./polishers
 import ./squares { Square }
 import ./streamer { Streamer }
 
 pub type Scene {
   squares: Grid<Square>,
+  rooms: List<Room>,
   dabs: List<Dab> = [],
   exchanges_seen: Int = 0,
   fluster: F32 = 0,
@@ -26,7 +29,9 @@ pub type Scene {
   stage_seen: Stage = :courting,
 }
 
-pub fn Scene.new(floor: Floor, home: Spot) -> Scene { Scene { squares: squares.of(floor, home) } }
+pub fn Scene.new(floor: Floor, home: Spot) -> Scene {
+  Scene { squares: squares.of(floor, home), rooms: floor.rooms }
+}
 
 // Wakes the machines under this drawing, and lets the rest sleep.
 pub fn Scene.show(edit self, drawing: Drawing) {
@@ -65,7 +70,7 @@ pub fn Scene.step(edit self, seconds: F32) {
   }
 }
 
-pub fn Scene.draw(self, canvas: HTMLCanvasElement, camera: Camera, marks: [Mark]) {
+pub fn Scene.draw(self, canvas: HTMLCanvasElement, camera: Camera, guides: [Mark]) {
   var frame = Frame.new(canvas)
   lamps = lamplight.render(edit frame, @squares)
   visible = camera.visible()
@@ -73,16 +78,12 @@ pub fn Scene.draw(self, canvas: HTMLCanvasElement, camera: Camera, marks: [Mark]
   frame.render_to_screen(black, (edit pass) => {
     pass.camera = visible
     office.draw(edit pass, @squares, lamps, blur, time)
+    polishers.draw(edit pass, @rooms, blur, time)
     if @streamer is some(thrown) {
       thrown.draw(edit pass, blur)
       confetti.draw(edit pass, thrown.age)
     }
 
-    pass.draw_quads(
-      gpu.Buffer.of(marks),
-      :alpha,
-      mark => mark.quad(blur),
-      (pixel, mark) => mark.color_at(pixel.position_2d(), blur, time),
-    )
+    marks.draw(edit pass, guides, blur, time)
   })
 }

@@ -2,6 +2,7 @@
 import icons { Icon }
 import ../cupid
 import ../game
+import ../speaker { SoundButton }
 import ../words/advice
 
 pub view Topbar() {
@@ -9,6 +10,7 @@ pub view Topbar() {
     <p class="gossip">{advice.gossip(game.current)}</p>
     <div class="helpers">
       if game.current.stage == :courting { <CupidButtons/> }
+      <SoundButton/>
     </div>
   </div>
 }
@@ -18,7 +20,10 @@ view CupidButtons() {
     <Icon name={icons.heart}/>
     "Doodle for me"
   </button>
-  <button class="small" on.click={if cupid.is_busy { cupid.give_back_pen() } else { cupid.play_to_end() }}>
+  <button
+    class="small"
+    on.click={if cupid.is_busy { cupid.give_back_pen() } else { cupid.play_to_end() }}
+  >
     <Icon name={if cupid.is_busy { icons.pause } else { icons.play }}/>
     if cupid.is_busy { "Stop Cupid" } else { "Watch Cupid" }
   </button>

@@ -1,0 +1,64 @@
+// The machine's loudspeaker, which listens to the game.
+import browser
+import icons { Icon }
+import ./game
+import ./phone
+import ./tunes { Tone }
+import ./words/directory
+
+const loudness = 0.05
+
+var is_on = true
+
+// A browser allows sound only after a click or a key press, so this is made for the first tune.
+var audio: AudioContext? = none
+
+task announce_calls {
+  run while phone.is_ringing and phone.picked is some(spot)
+
+  play(tunes.dialing(directory.number(game.current.floor, spot)))
+}
+
+task announce_answers {
+  restart on game.current.exchanges.size, game.current.stage
+
+  if game.current.stage == :united { return play(tunes.wedding) }
+  match game.current.exchanges.last() {
+    some(:letter(_, reply)) =>
+      play(if reply.has_light() { tunes.saw_light } else { tunes.saw_nothing })
+    some(:wrong_number(_, _)) => play(tunes.lunch)
+    none => {}
+  }
+}
+
+fn play(tune: [Tone]) {
+  if not @is_on { return }
+  if @audio is none and window.supports("AudioContext") { @audio = AudioContext() }
+  context = @audio else return
+  for tone in tune { schedule(tone, context) }
+}
+
+// The volume is ramped at both ends, or each tone would click.
+fn schedule(tone: Tone, context: AudioContext) {
+  start = context.current_time + tone.start
+  wave = OscillatorNode(context, frequency: tone.pitch, type: :triangle)
+  volume = GainNode(context)
+  volume.gain.set_value_at_time(0.0, start)
+  volume.gain.linear_ramp_to_value_at_time(loudness, start + 0.01)
+  volume.gain.linear_ramp_to_value_at_time(0.0, start + tone.length)
+  wave.connect(volume)
+  volume.connect(context.destination)
+  wave.start(start)
+  wave.stop(start + tone.length)
+}
+
+pub view SoundButton() {
+  <button
+    class="small icon"
+    aria-label="Sound"
+    aria-pressed={@is_on}
+    on.click={@is_on = not @is_on}
+  >
+    <Icon name={if @is_on { icons.volume_2 } else { icons.volume_x }}/>
+  </button>
+}
