@@ -16,6 +16,10 @@ main { position: fixed; inset: 0; display: flex; }
 .office { position: relative; flex: 1; min-width: 0; min-height: 0; overflow: hidden; }
 .office canvas { position: absolute; inset: 0; width: 100%; height: 100%; touch-action: none; cursor: crosshair; }
 .office canvas.moving { cursor: grab; }
+.name-tag {
+  position: absolute; translate: -50% -135%; padding: 0.05rem 0.45rem; border-radius: 1rem; pointer-events: none;
+  color: var(--ink); background: #ffd9a0; font: italic bold 0.8rem var(--handwriting);
+}
 .no-gpu { position: absolute; inset: 45% 0 auto; text-align: center; }
 
 @media (max-width: 700px) {

@@ -106,10 +106,17 @@ pub view Stage() {
     on.keydown={controls.press_key(event)}
     on.contextmenu={event.prevent_default()}
   ></canvas>
+  <NameTag/>
   <buttons.Buttons
     can_zoom_in={viewpoint.lens.shot.zoom < viewpoint.lens.closest_zoom()}
     can_zoom_out={viewpoint.lens.shot.zoom > 1}
     on.zoom={viewpoint.zoom_by(F32(value))}
   />
   if @has_gpu == false { <p class="no-gpu" role="alert">"This page needs WebGPU."</p> }
+}
+
+view NameTag() {
+  live pixel = viewpoint.lens.to_window(middle_of(game.current.home) - vec2(0, 0.5))
+
+  <span class="name-tag" style.left="{@pixel.x}px" style.top="{@pixel.y}px">"You"</span>
 }

@@ -17,7 +17,7 @@ pub fn pull_back_from(spot: Spot) {
   pull_back()
 }
 
-pub fn pull_back(seconds: F32 = 5) { @lens.glide_to(whole_floor, seconds) }
+pub fn pull_back(seconds: F32 = 5) { glide(whole_floor, seconds) }
 
 pub fn follow(motion: Motion) {
   to = vec2(F32(motion.x), F32(motion.y))
@@ -25,11 +25,16 @@ pub fn follow(motion: Motion) {
 }
 
 pub fn zoom_by(growth: F32) {
-  @lens.glide_to(Shot { ..@lens.shot, zoom: @lens.shot.zoom * growth }, 0.35)
+  glide(Shot { ..@lens.shot, zoom: @lens.shot.zoom * growth }, 0.35)
 }
 
 pub fn hold_still() { @lens.cut_to(@lens.shot) }
 
-pub fn move_in_on(place: Vec2, squares: F32 = 15) {
-  @lens.glide_to(@lens.close_up(place, squares), 0.9)
+pub fn move_in_on(place: Vec2, squares: F32 = 15) { glide(@lens.close_up(place, squares), 0.9) }
+
+fn glide(shot: Shot, seconds: F32) {
+  @lens.glide_to(
+    shot,
+    if Window.matches_media("(prefers-reduced-motion: reduce)") { 0 } else { seconds },
+  )
 }

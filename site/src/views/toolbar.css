@@ -8,3 +8,9 @@ button[aria-pressed="true"] { color: var(--glow); background: #5dff9a22; }
 .nib-broad { --size: 16px; }
 .nib-felt { --size: 9px; }
 .nib-fine { --size: 4px; }
+
+/* This leaves room for the zoom buttons. */
+@media (max-width: 900px) {
+  .toolbar { left: 0.5rem; translate: none; padding: 2px; }
+  button { gap: 0.25rem; padding-inline: 0.4rem; font-size: 0.8rem; }
+}

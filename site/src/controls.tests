@@ -1,0 +1,43 @@
+import test_tabs { css, open_tab, role, wait }
+import ./camera { middle_of }
+import ./visits { canvas, open_office }
+
+with test_tabs
+
+test "one finger draws, and a second takes that stroke back and pinches" {
+  set_time_limit(8m)
+  tab = open_office().tab
+  tab.finger_down(canvas, 300.0, 300.0)
+  tab.finger_move(canvas, 250.0, 300.0)
+  expect tab.texts(css(".paper-left")) != ["30.00 m"] and tab.is_disabled("Zoom out")
+
+  tab.finger_down(canvas, 350.0, 300.0, finger: 2)
+  tab.finger_move(canvas, 500.0, 300.0, finger: 2)
+  tab.finger_up()
+  tab.finger_up(finger: 2)
+  wait(2s)
+  expect tab.texts(css(".paper-left")) == ["30.00 m"] and tab.is_enabled("Zoom out")
+}
+
+test "your name tag stands over your desk, and the hand drags both for free" {
+  set_time_limit(8m)
+  var visit = open_office()
+  home = visit.game.home
+  visit.zoom_in_on(home, width: 30)
+  before = visit.tab.bounding_box(css(".name-tag"))
+  desk = visit.lens.to_window(middle_of(home)).to_f64()
+  expect (before.x + before.width / 2.0 - desk.x).abs() < 2.0 and desk.y - 60.0 < before.y < desk.y
+
+  visit.tab.click("Move")
+  visit.send_line(home.y, home.x, home.x + 3)
+  moved = visit.tab.bounding_box(css(".name-tag")).x - before.x
+  expect (moved - F64(visit.lens.square()) * 3.0).abs() < 2.0
+  expect visit.tab.texts(css(".paper-left")) == ["30.00 m"]
+}
+
+test "the controls fit a phone" {
+  tab = open_tab("/?seed=9999")
+  tab.resize(390, 800)
+  expect not tab.bounding_box(role(:group, "Tools")).overlaps(tab.bounding_box("Zoom in"))
+  expect not tab.overflows_horizontally(css("header"))
+}
