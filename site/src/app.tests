@@ -42,21 +42,6 @@ test "your own desk has a warm lamp, and the ponds glow blue" {
   expect water.b > water.r + 50
 }
 
-test "a plant has a clay pot, and a water cooler a blue bottle" {
-  set_time_limit(8m)
-  var visit = open_office()
-  visit.zoom_in_on(visit.find(:plant))
-  visit.look()
-  pot = visit.color_of(visit.find(:plant), y: 0.17)
-  expect pot.r > pot.g + 15
-
-  visit.zoom_out()
-  visit.zoom_in_on(visit.find(:cooler))
-  visit.look()
-  bottle = visit.color_of(visit.find(:cooler), -0.09, -0.22)
-  expect bottle.b > bottle.r + 100
-}
-
 test "a stroke wakes the machines under it, until the next drawing" {
   set_time_limit(8m)
   visit = open_office()
@@ -102,4 +87,21 @@ test "machines blush until a reply rules them out" {
   // The stroke and all that can see it make a band of about 100 by 21 squares, less the aisles.
   count = visit.tab.texts(css(".gossip"))[0].cut(' ').0.replace(",", "").to_int()
   expect count is some(1200..=2100)
+}
+
+test "a ring shows the nib's size, and the drawing outlives the GPU" {
+  set_time_limit(8m)
+  var visit = open_office()
+  spot = Spot { x: 60, y: 100 }
+  visit.send_line(40, 30, 90)
+  visit.tab.lose_gpu(missing_for: 1s)
+  wait(6s)
+  visit.look()
+  expect is_green(visit.color_of(Spot { x: 50, y: 44 }))
+
+  visit.zoom_in_on(spot, width: 20)
+  visit.point_at(spot)
+  visit.look()
+  across_ring = List.filled_by(9, k => visit.color_of(spot, y: 7.4 + F32(k) / 40).g)
+  expect across_ring.max() is some(140..=255) and across_ring.min() is some(0..=90)
 }

@@ -38,3 +38,28 @@ test "the right number throws a streamer across the room, and the office cheers"
   row = List.filled_by(70, k => visit.color_of(Spot { x: k * 4, y: 172 }))
   expect 4 <= row.count(is_pink) <= 45
 }
+
+test "a streamer's ends stay in the two machines" {
+  thrown = Streamer { from: shading.vec2(20, 30), to: shading.vec2(140, 160), age: each(1, 50) }
+  expect (thrown.place(0) - thrown.from).length() < 0.01
+    and (thrown.place(1) - thrown.to).length() < 0.01
+}
+
+test "the admirer has hearts for eyes, and later confetti falls past the walls" {
+  set_time_limit(8m)
+  var visit = open_office()
+  admirer = visit.admirer()
+  visit.dial(admirer)
+  wait(900ms)
+  visit.lens.cut_to(visit.lens.close_up(middle_of(admirer), 6))
+  visit.look()
+  expect [-0.045, 0.03, 0.105].map(x => visit.color_of(admirer, F32(x), -0.095).r > 200)
+    == [true, false, true]
+
+  wait(12s)
+  visit.lens.cut_to(whole_floor)
+  visit.look()
+  expect List
+    .filled_by(144, k => visit.color_at(shading.vec2(F32(k * 2), -3)))
+    .any(color => color.r > 200)
+}
