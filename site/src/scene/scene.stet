@@ -1,4 +1,4 @@
-// Draws each frame. A Scene holds only what's on the GPU, so it can be made again at any time.
+// Draws each frame. A Scene holds nothing that the rules need, so it can be made again at any time.
 import browser
 import gpu
 import graphics { Frame, Grid }

@@ -1,7 +1,7 @@
 .ending { position: absolute; bottom: 0.6rem; left: 50%; translate: -50%; display: flex; gap: 0.5rem; }
 
 .keepsake {
-  display: flex; flex-direction: column; gap: 0; width: min(20.5rem, 100vw); max-width: none;
+  display: flex; flex-direction: column; gap: 0; width: min(19.5rem, 100vw); max-width: none;
   padding: 0 0.7rem; border: 0; overflow: hidden; background: #12132a;
 }
 .keepsake::backdrop { background: none; backdrop-filter: none; }
@@ -13,7 +13,7 @@ article {
 @keyframes unroll { from { max-height: 0; } }
 
 h2 { margin: 0; color: #b01d58; font: italic bold 1.6rem var(--handwriting); text-align: center; }
-.tally { margin: 0.4rem 0 1rem; font: 0.65rem var(--typewriter); text-align: center; }
+.tally { margin: 0.4rem 0 1rem; font: 0.72rem var(--typewriter); text-align: center; text-wrap: balance; }
 section { position: relative; padding: 0.9rem 0; border-top: 2px dashed #2b243840; break-inside: avoid; }
 
 /* The drawing lies beside the picture in its reply. */
@@ -35,7 +35,7 @@ footer::before {
 }
 
 @media print {
-  .keepsake { position: static; display: block; margin: auto; overflow: visible; background: none; }
+  .keepsake { position: absolute; inset: 0 0 auto !important; display: block; margin: 0 auto !important; overflow: visible; background: none; }
   article { max-height: none; overflow: visible; animation: none; print-color-adjust: exact; }
-  footer { display: none; }
+  .keepsake > footer { display: none; }
 }

@@ -19,6 +19,10 @@ test "the keepsake has the whole correspondence, in order, and leads to a fresh 
   expect tab.count(css("dialog .carbon-copy")) == 1 and tab.count(css("dialog .desk.lit")) == 45
   expect tab.is_visible("Ever yours, ext. 10303, in Accounts Receivable")
 
+  tab.set_printing(true)
+  expect tab.is_visible("Our Correspondence") and not tab.is_visible("Play again")
+  tab.set_printing(false)
+
   tab.click("Play again")
   expect tab.address() == "/?seed=8" and tab.is_visible("Floor 8")
   expect tab.texts(css(".paper-left")) == ["30.00 m"] and tab.count(css(".scrap")) == 1
