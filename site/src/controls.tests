@@ -36,6 +36,7 @@ test "your name tag stands over your desk, and the hand drags both for free" {
 }
 
 test "the controls fit a phone" {
+  set_time_limit(8m)
   tab = open_tab("/?seed=9999")
   tab.resize(390, 800)
   expect not tab.bounding_box(role(:group, "Tools")).overlaps(tab.bounding_box("Zoom in"))

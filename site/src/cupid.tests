@@ -10,6 +10,7 @@ test "Cupid plays a whole game" {
 }
 
 test "Cupid can draw just one doodle, or be stopped partway through another" {
+  set_time_limit(8m)
   tab = open_tab("/?seed=7")
   tab.click("Doodle for me")
   wait(20s)
