@@ -40,6 +40,8 @@ pub type Courtship {
   admirer: Spot,
 }
   claim @floor.has_machine(@admirer) and @floor.has_machine(@home) and @admirer != @home
+  // The admirer has three dozen desks in view, counting its own.
+  claim glimpse.desks_around(@admirer, @floor) >= 36
   // The gossip never rules out the real admirer.
   claim @suspects.has(@admirer)
   // Every millimeter is either on the roll or in the correspondence.
@@ -51,12 +53,27 @@ pub type Courtship {
       :wrong_number(dialed, _) => dialed != @admirer
     }
   }
+  // Nobody loses with paper still on the roll.
+  claim if @stage == :out_of_paper { @paper == 0 }
+  claim every method { @continues(old self) }
+
+// It's the same game, later on. Nobody has moved, no paper has come back, no page has been altered,
+// and a game that was over is just as it ended.
+pub spec fn Courtship.continues(self, before: Courtship) -> Bool {
+  @admirer == before.admirer
+    and @home == before.home
+    and identical(@floor, before.floor)
+    and @paper <= before.paper
+    and @exchanges.size >= before.exchanges.size
+    and every page in 0..before.exchanges.size { @exchanges[page] == before.exchanges[page] }
+    and (before.stage == :courting or identical(self, before))
+}
 
 // This is for proofs alone, and is never built.
 pub spec fn Courtship.secret(self) -> Spot { @admirer }
 
 pub fn Courtship.new(seed: Int) -> Courtship {
-  claim result.paper == roll_length and result.stage == :courting
+  claim result.paper == roll_length and result.stage == :courting and result.exchanges.is_empty()
 
   var rng = random.new(seed)
   floor = Floor.new(edit rng)
@@ -67,6 +84,7 @@ pub fn Courtship.new(seed: Int) -> Courtship {
 
 fn choose_couple(floor: Floor, edit rng: Rng) -> (Spot, Spot) {
   claim floor.has_machine(result.0) and floor.has_machine(result.1) and result.0 != result.1
+  claim glimpse.desks_around(result.1, floor) >= 36
 
   blank = Drawing.new()
   loop {
@@ -91,7 +109,7 @@ pub fn Courtship.can_afford(self, price: Int) -> Bool { @stage == :courting and 
 
 // Returns the admirer's reply, or none if the game is over or the roll is too short.
 pub fn Courtship.send(edit self, take drawing: Drawing) -> Glimpse? {
-  claim @admirer == old @admirer and identical(@floor, old @floor) and @stage == old @stage
+  claim @stage == old @stage
   claim (result is not none) == (old @stage == :courting and drawing.price <= old @paper)
   claim if result is some(reply) {
     glimpse.is_truthful(reply, @admirer, @floor, drawing)
@@ -113,13 +131,16 @@ pub fn Courtship.send(edit self, take drawing: Drawing) -> Glimpse? {
 // Dialing takes no paper unless a menu comes back, so there's always one last call. The game is
 // lost when a menu uses up the roll.
 pub fn Courtship.dial(edit self, spot: Spot) -> Answer {
-  claim @admirer == old @admirer and identical(@floor, old @floor)
   claim (result == :sweetheart) == (old @stage == :courting and spot == @admirer)
   claim (result == :no_answer)
     == (old @stage != :courting or spot == @home or not @floor.has_machine(spot))
   claim match result {
     :sweetheart => identical(self, Courtship { ..old self, stage: :united })
     :lunch_menu => @paper == max(old @paper - menu_length, 0)
+      and @exchanges.size == old @exchanges.size + 1
+      and @exchanges.last() is some(:wrong_number(dialed, menu))
+      and dialed == spot
+      and menu == old @paper - @paper
       and @stage == (if @paper == 0 { Stage.out_of_paper } else { Stage.courting })
     :no_answer => identical(self, old self)
   }

@@ -37,6 +37,16 @@ test "a roll that's too short to draw on still allows a last call" {
   expect courtship.dial(courtship.admirer) == :sweetheart
 }
 
+test "a menu is filed under the number dialed, and the last one takes what's left" {
+  var courtship = Courtship(1)
+  stranger = courtship.stranger()
+  _ = courtship.send(dot(0, 0, :fine))
+  while courtship.dial(stranger) == :lunch_menu {}
+  expect courtship.exchanges.size == 21 and courtship.exchanges[0] is :letter(_, _)
+  expect courtship.exchanges[1] == :wrong_number(stranger, 1_500)
+  expect courtship.exchanges[20] == :wrong_number(stranger, 1_199)
+}
+
 test "your own number and an aisle cost nothing" {
   var courtship = Courtship(1)
   expect courtship.dial(courtship.home) == :no_answer

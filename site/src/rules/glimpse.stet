@@ -13,6 +13,7 @@ pub data Glimpse { sights: List<Sight> } where sights.size == side * side
 
 pub fn Glimpse.from(viewer: Spot, floor: Floor, drawing: Drawing) -> Glimpse {
   claim is_truthful(result, viewer, floor, drawing)
+  claim result.desk_count() == desks_around(viewer, floor)
 
   Glimpse { sights: List.filled_by(side * side, k => sight(k, viewer, floor, drawing)) }
 }
@@ -53,6 +54,14 @@ pub spec fn is_truthful(picture: Glimpse, viewer: Spot, floor: Floor, drawing: D
         }
     }
   }
+}
+
+// How many of the seven by seven squares around the viewer have a desk.
+pub spec fn desks_around(viewer: Spot, floor: Floor) -> Int {
+  range_list(0, 49).count(
+    k => Spot.inside(viewer.x + k % 7 - 3, viewer.y + k / 7 - 3) is some(spot)
+      and floor.fixtures[spot.index()] == :desk
+  )
 }
 
 pub fn Glimpse.at(self, column: Int, row: Int) -> Sight {
