@@ -42,6 +42,15 @@ pub type Courtship {
   claim @floor.has_machine(@admirer) and @floor.has_machine(@home) and @admirer != @home
   // The admirer has three dozen desks in view, counting its own.
   claim glimpse.desks_around(@admirer, @floor) >= 36
+  // The gossip knows just this much, so it can't give away any more.
+  claim every spot: Spot {
+    @suspects.has(spot)
+      == (@floor.has_machine(spot)
+        and spot != @home
+        and every exchange in @exchanges { leaves_in_doubt(exchange, spot, @floor) })
+  }
+  // Nobody is counted twice.
+  claim grid.is_in_reading_order(@suspects)
   // The gossip never rules out the real admirer.
   claim @suspects.has(@admirer)
   // Every millimeter is either on the roll or in the correspondence.
@@ -57,6 +66,15 @@ pub type Courtship {
   claim if @stage == :out_of_paper { @paper == 0 }
   claim every method { @continues(old self) }
 
+// Whether this machine could be the one, for all that the gossip hears of an exchange.
+pub spec fn leaves_in_doubt(exchange: Exchange, spot: Spot, floor: Floor) -> Bool {
+  match exchange {
+    :letter(sent, reply) =>
+      Glimpse.from(spot, floor, sent).sights.has(:lit) == reply.sights.has(:lit)
+    :wrong_number(dialed, _) => dialed != spot
+  }
+}
+
 // It's the same game, later on. Nobody has moved, no paper has come back, no page has been altered,
 // and a game that was over is just as it ended.
 pub spec fn Courtship.continues(self, before: Courtship) -> Bool {
@@ -67,6 +85,10 @@ pub spec fn Courtship.continues(self, before: Courtship) -> Bool {
     and @exchanges.size >= before.exchanges.size
     and every page in 0..before.exchanges.size { @exchanges[page] == before.exchanges[page] }
     and (before.stage == :courting or identical(self, before))
+}
+
+pub spec fn Courtship.has_menu_from(self, spot: Spot) -> Bool {
+  any exchange in @exchanges { exchange is :wrong_number(dialed, _) and dialed == spot }
 }
 
 // This is for proofs alone, and is never built.
@@ -160,6 +182,8 @@ pub fn Courtship.dial(edit self, spot: Spot) -> Answer {
 }
 
 pub fn Courtship.wrong_numbers(self) -> List<Spot> {
+  claim every spot: Spot { result.has(spot) == @has_menu_from(spot) }
+
   @exchanges.filter_map(exchange => match exchange {
     :wrong_number(dialed, _) => some(dialed)
     :letter(_, _) => none

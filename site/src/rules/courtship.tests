@@ -68,3 +68,11 @@ test "the gossip keeps the machines that saw light if the admirer did, and other
   _ = courtship.dial(Spot { x: x - 1, y })
   expect not courtship.suspects.has(Spot { x: x - 1, y })
 }
+
+test "a dark reply rules out only the machines that would have seen the drawing" {
+  var courtship = Courtship(7)
+  expect courtship.floor.has_machine(Spot { x: 60, y: 100 })
+  expect courtship.send(dot(60, 100, :fine)) is some(reply) and not reply.has_light()
+  expect courtship.suspects == courtship.floor.machines()
+    .filter(spot => spot != courtship.home and not (57 <= spot.x <= 63 and 97 <= spot.y <= 103))
+}

@@ -48,7 +48,12 @@ fn settle_desks(sketched: [Fixture], edit rng: Rng) -> List<Fixture> {
 
 pub fn Floor.has_machine(self, spot: Spot) -> Bool { is_desk(@fixtures[spot.index()]) }
 
-pub fn Floor.machines(self) -> List<Spot> { grid.all_spots().filter(spot => @has_machine(spot)) }
+pub fn Floor.machines(self) -> List<Spot> {
+  claim result.size == 40_000 and grid.is_in_reading_order(result)
+  claim every spot: Spot { result.has(spot) == (@fixtures[spot.index()] == :desk) }
+
+  grid.all_spots().filter(spot => @has_machine(spot))
+}
 
 // The machines are numbered from 1, in reading order.
 pub fn Floor.extension(self, spot: Spot) -> Int { @fixtures[..spot.index()].count(is_desk) + 1 }

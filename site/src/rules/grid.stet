@@ -24,4 +24,10 @@ pub fn Spot.at(index: Index) -> Spot {
 // Returns none beyond the walls.
 pub fn Spot.inside(x: Int, y: Int) -> Spot? { Spot { x: try Column.of(x), y: try Row.of(y) } }
 
+pub spec fn is_in_reading_order(spots: [Spot]) -> Bool {
+  every later in 0..spots.size {
+    every earlier in 0..later { spots[earlier].index() < spots[later].index() }
+  }
+}
+
 pub fn all_spots() -> List<Spot> { List.filled_by(squares, index => Spot.at(index)) }

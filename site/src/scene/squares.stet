@@ -61,11 +61,37 @@ pub fn of(floor: Floor, home: Spot) -> Grid<Square> {
 }
 
 pub fn moods(courtship: Courtship) -> List<Mood> {
+  claim result.size == grid.squares
+
+  // While the game is on, the admirer looks just like any other suspect.
+  claim if courtship.stage == :courting {
+    every spot: Spot {
+      result[spot.index()]
+        == if courtship.suspects.has(spot) {
+          Mood.blushing
+        } else if courtship.has_menu_from(spot) {
+          Mood.cross
+        } else {
+          Mood.ruled_out
+        }
+    }
+  }
+
   if courtship.revealed() is some(admirer) { return final_moods(courtship, admirer) }
   var all = List.filled(grid.squares, Mood.ruled_out)
-  for spot in courtship.suspects { all[spot.index()] = :blushing }
-  for spot in courtship.wrong_numbers() { all[spot.index()] = :cross }
+  put_in_mood(edit all, courtship.suspects, :blushing)
+  put_in_mood(edit all, courtship.wrong_numbers(), :cross)
   all
+}
+
+fn put_in_mood(edit all: List<Mood>, spots: [Spot], mood: Mood) {
+  require all.size == grid.squares
+  claim all.size == grid.squares
+  claim every spot: Spot {
+    all[spot.index()] == if spots.has(spot) { mood } else { (old all)[spot.index()] }
+  }
+
+  for spot in spots { all[spot.index()] = mood }
 }
 
 fn final_moods(courtship: Courtship, admirer: Spot) -> List<Mood> {
