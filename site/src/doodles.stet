@@ -57,6 +57,17 @@ pub fn is_time_to_dial(game: Courtship) -> Bool {
 
 // A suspect that would have sent every one of the replies.
 pub fn best_match(game: Courtship) -> Spot {
+  claim game.suspects.has(result) and not game.has_menu_from(result)
+  claim never panics
+
+  prove every exchange in game.exchanges {
+    if exchange is :letter(sent, reply) { Glimpse.from(game.secret(), game.floor, sent) == reply }
+  } by {
+    if exchange is :letter(sent, reply) {
+      glimpse.only_one_is_truthful(reply, game.secret(), game.floor, sent)
+    }
+  }
+
   game.suspects.first_where(spot => fits_replies(spot, game))
     else panic("the admirer is a suspect, and its replies are true")
 }

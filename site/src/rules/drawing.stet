@@ -17,6 +17,16 @@ pub type Radius = Int where 0 <= it <= 7
 pub data Dab { at: Spot, nib: Nib }
 
 pub fn Dab.covers(self, spot: Spot) -> Bool {
+  // A dab is a disc as wide as its nib, and covers the squares whose middles are inside it.
+  spec width = match @nib {
+    :broad => 15
+    :felt => 5
+    :fine => 1
+  }
+
+  spec squared_distance = (spot.x - @at.x) * (spot.x - @at.x) + (spot.y - @at.y) * (spot.y - @at.y)
+  claim result == (4 * squared_distance < width * width)
+
   (across, down, radius) = ((spot.x - @at.x).abs(), (spot.y - @at.y).abs(), @nib.radius)
   across <= radius and down <= radius and across * across + down * down <= radius * radius + radius
 }

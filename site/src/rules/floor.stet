@@ -57,3 +57,8 @@ pub fn Floor.machines(self) -> List<Spot> {
 
 // The machines are numbered from 1, in reading order.
 pub fn Floor.extension(self, spot: Spot) -> Int { @fixtures[..spot.index()].count(is_desk) + 1 }
+
+pub proof fn no_number_is_shared(floor: Floor, one: Spot, other: Spot) {
+  require floor.has_machine(one) and floor.has_machine(other) and one != other
+  claim 1 <= floor.extension(one) <= 40_000 and floor.extension(one) != floor.extension(other)
+}

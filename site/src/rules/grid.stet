@@ -22,7 +22,12 @@ pub fn Spot.at(index: Index) -> Spot {
 }
 
 // Returns none beyond the walls.
-pub fn Spot.inside(x: Int, y: Int) -> Spot? { Spot { x: try Column.of(x), y: try Row.of(y) } }
+pub fn Spot.inside(x: Int, y: Int) -> Spot? {
+  claim (result is not none) == (0 <= x < columns and 0 <= y < rows)
+  claim if result is some(spot) { spot.x == x and spot.y == y }
+
+  Spot { x: try Column.of(x), y: try Row.of(y) }
+}
 
 pub spec fn is_in_reading_order(spots: [Spot]) -> Bool {
   every later in 0..spots.size {

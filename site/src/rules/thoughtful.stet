@@ -15,6 +15,10 @@ const fine_sweep = drawing.cover_sheet + grid.columns * Nib.fine.price
 pub fn play(edit game: Courtship) {
   proved require game.stage == :courting and game.paper == courtship.roll_length
   claim game.stage == :united and game.paper > 2 * courtship.menu_length
+
+  // It doesn't find out by trying numbers, even on a copy of the game.
+  claim Courtship.dial.calls.size == 1
+  claim never uses Courtship.revealed
   claim never panics
   claim terminates
 
