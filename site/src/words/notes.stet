@@ -43,21 +43,57 @@ const nearby: [Str; _] = [
 
 // Replies whose `turn`s are consecutive get different notes.
 pub fn cover_note(reply: Glimpse, turn: Int) -> Text {
+  claim if not reply.sights.has(:lit) {
+    is_among(result, in_the_dark)
+  } else if not reply.sights.has(:dark) {
+    is_among(result, in_the_thick)
+  } else if reply.sights[3 * 7 + 3] == :lit {
+    is_among(result, on_the_edge)
+  } else {
+    result.starts_with("A light, {bearing(reply)}! ")
+  }
+
   if not reply.has_light() { return pick(in_the_dark, turn) }
   if reply.lit_count() == reply.desk_count() { return pick(in_the_thick, turn) }
   if reply.is_viewer_lit() { return pick(on_the_edge, turn) }
   "A light, {bearing(reply)}! {pick(nearby, turn)}"
 }
 
+spec fn is_among(note: Str, notes: [Str]) -> Bool {
+  any other in notes { other == note }
+}
+
 fn pick(notes: [Str], turn: Int) -> Text { notes[turn.floor_mod(notes.size)] }
 
 // This names a side only if all of the light is on it.
 fn bearing(reply: Glimpse) -> Str {
+  proved require reply.sights.has(:lit)
+  claim result.ends_with(" to the left") == is_lit_only(reply, :left)
+  claim result.ends_with(" to the right") == is_lit_only(reply, :right)
+  claim (result.starts_with("up ") or result == "just above me") == is_lit_only(reply, :above)
+  claim (result.starts_with("down ") or result == "just below me") == is_lit_only(reply, :below)
+
   lit = List.filled_by(side * side, k => k).filter(k => reply.sights[k] == :lit)
   describe_side(
     common_sign(lit.map(k => k % side - reach)),
     common_sign(lit.map(k => k / side - reach)),
   )
+}
+
+type Direction = left | right | above | below
+
+// The admirer is in column 3 and row 3, counting from 0.
+spec fn is_lit_only(reply: Glimpse, direction: Direction) -> Bool {
+  every k in 0..49 {
+    if reply.sights[k] == :lit {
+      match direction {
+        :left => k % 7 < 3
+        :right => k % 7 > 3
+        :above => k / 7 < 3
+        :below => k / 7 > 3
+      }
+    }
+  }
 }
 
 fn common_sign(offsets: [Int]) -> Int {

@@ -11,6 +11,23 @@ test "a note says where the light is" {
   expect cover_note(lit_at([0, 48]), 0).starts_with("A light, going right past me!")
 }
 
+test "each of the eight neighbors is named for its own side" {
+  // The admirer is at 24, and each row has seven places.
+  expect [16, 17, 18, 23, 25, 30, 31, 32].map(k => bearing(lit_at([k]))) == [
+    "up to the left", "just above me", "up to the right",
+    "just to the left", "just to the right",
+    "down to the left", "just below me", "down to the right",
+  ]
+}
+
+test "the words fit the picture, and a gap isn't taken for a sleeper" {
+  var all_awake = lit_at(List.filled_by(49, k => k))
+  all_awake.sights[0] = :no_desk
+  expect cover_note(all_awake, 0).starts_with("Oh! Everyone I can see is awake.")
+  expect cover_note(lit_at([]), 0).starts_with("All dark here.")
+  expect cover_note(lit_at([24]), 0).starts_with("You touched me.")
+}
+
 test "a note suits how much is lit" (turn: Int) {
   expect in_the_dark.has(cover_note(lit_at([]), turn))
   expect on_the_edge.has(cover_note(lit_at([24]), turn))
