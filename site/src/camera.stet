@@ -2,6 +2,7 @@
 // places in the window in CSS pixels.
 import shading { Camera2d, Vec2, clamp, smoothstep, vec2 }
 import ./rules/grid { Spot }
+import ./rules/strokes { Point }
 
 pub const floor_size: Vec2 = vec2(F32(grid.columns), F32(grid.rows))
 
@@ -29,8 +30,14 @@ pub fn Camera.new() -> Camera { Camera {} }
 
 pub fn middle_of(spot: Spot) -> Vec2 { vec2(F32(spot.x) + 0.5, F32(spot.y) + 0.5) }
 
+// Returns none if the place isn't a number.
+pub fn point_at(place: Vec2) -> Point? {
+  Point { x: try place.x.floor().to_int(), y: try place.y.floor().to_int() }
+}
+
 pub fn spot_at(place: Vec2) -> Spot? {
-  Spot.inside(try place.x.floor().to_int(), try place.y.floor().to_int())
+  point = try point_at(place)
+  Spot.inside(point.x, point.y)
 }
 
 fn Camera.smallest_square(self) -> F32 {

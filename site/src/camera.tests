@@ -41,4 +41,5 @@ test "a glide keeps its goal in sight, and ends on it" {
 test "a place belongs to the square that it's in" {
   expect spot_at(vec2(3.99, 0.01)) == Spot { x: 3, y: 0 }
   expect spot_at(vec2(-0.01, 5)) is none and spot_at(vec2(288, 5)) is none
+  expect point_at(vec2(-50.5, 60.6)) == Point { x: -51, y: 60 }
 }

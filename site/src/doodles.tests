@@ -1,16 +1,14 @@
 import ./rules/drawing { Drawing }
-import ./strokes
+import ./rules/strokes
+
+fn Doodle.point(self, percent: Int) -> strokes.Point {
+  camera.point_at(@place(F32(percent) / 100)) else panic("the place isn't a number")
+}
 
 fn drawn(doodle: Doodle, paper: Int) -> Drawing {
   var drawing = Drawing()
   for k in 0..100 {
-    strokes.add_line(
-      edit drawing,
-      doodle.place(F32(k) / 100),
-      doodle.place(F32(k + 1) / 100),
-      doodle.nib(),
-      paper,
-    )
+    strokes.add_line(edit drawing, doodle.point(k), doodle.point(k + 1), doodle.nib(), paper)
   }
 
   drawing

@@ -1,9 +1,10 @@
 // The drawing that's under way. It's sent once the pen has been lifted for a moment, so it can have
 // several strokes.
 import shading { Vec2 }
+import ./camera { point_at }
 import ./game
 import ./rules/drawing { Drawing, Nib }
-import ./strokes
+import ./rules/strokes
 
 const pause_before_sending = 900ms
 
@@ -22,8 +23,9 @@ pub fn choose(choice: Nib) { @nib = choice }
 
 pub fn draw(from: Vec2, to: Vec2) {
   if game.current.stage != :courting { return }
+  (some(start), some(end)) = (point_at(from), point_at(to)) else return
   hold()
-  strokes.add_line(edit @draft, from, to, @nib, game.current.paper)
+  strokes.add_line(edit @draft, start, end, @nib, game.current.paper)
 }
 
 // Keeps the draft from being sent until the next `lift`.
