@@ -40,10 +40,23 @@ pub view CarbonCopy(dabs: [Dab], rooms: [Room], admirer: Spot) {
 
 data Crop { left: Int, top: Int, side: Int }
 
+spec fn Crop.holds(self, spot: Spot, radius: Int) -> Bool {
+  @left + radius <= spot.x < @left + @side - radius
+    and @top + radius <= spot.y < @top + @side - radius
+}
+
 // The square that holds both the drawing and the admirer.
 fn Crop.around(admirer: Spot, dabs: [Dab]) -> Crop {
+  claim result.holds(admirer, 1)
+  claim every dab in dabs { result.holds(dab.at, dab.nib.radius) }
+
   var least = admirer, most = admirer
-  for dab in dabs {
+  for index, dab in dabs {
+    invariant least.x <= admirer.x <= most.x and least.y <= admirer.y <= most.y
+    invariant every done in dabs[..index] {
+      least.x <= done.at.x <= most.x and least.y <= done.at.y <= most.y
+    }
+
     least = Spot { x: min(least.x, dab.at.x), y: min(least.y, dab.at.y) }
     most = Spot { x: max(most.x, dab.at.x), y: max(most.y, dab.at.y) }
   }

@@ -1,4 +1,4 @@
-import test_tabs { css, wait }
+import test_tabs { BrowserTab, css, wait }
 import ../visits { open_office }
 
 with test_tabs
@@ -26,6 +26,45 @@ test "the keepsake has the whole correspondence, in order, and leads to a fresh 
   tab.click("Play again")
   expect tab.address() == "/?seed=8" and tab.is_visible("Floor 8")
   expect tab.texts(css(".paper-left")) == ["30.00 m"] and tab.count(css(".scrap")) == 1
+}
+
+// Where the browser has laid out these shapes of the carbon copy: the middle of each, in half
+// squares from the floor's top left corner.
+fn middles_shown(tab: BrowserTab, shapes: Str) -> List<(F64, F64)> {
+  picture = tab.bounding_box(css(".carbon-copy"))
+  view_box = tab.attribute(css(".carbon-copy"), "viewBox") else panic("it has no viewBox")
+  [left, top, width, height] = view_box.words().list().filter_map(word => word.to_float())
+    else panic("a viewBox has four numbers")
+  tab.bounding_boxes(css(".carbon-copy {shapes}")).map(
+    box => (
+      (2.0 * (left + (box.x + box.width / 2.0 - picture.x) / picture.width * width)).round(),
+      (2.0 * (top + (box.y + box.height / 2.0 - picture.y) / picture.height * height)).round(),
+    )
+  )
+}
+
+fn in_halves(x: Int, y: Int) -> (F64, F64) { (F64(2 * x + 1), F64(2 * y + 1)) }
+
+test "a carbon copy has the ring on the admirer, and the drawing and the rooms where they were" {
+  set_time_limit(8m)
+  var visit = open_office()
+  (tab, admirer) = (visit.tab, visit.admirer())
+  visit.zoom_in_on(admirer, width: 20)
+  tab.click("Felt")
+  visit.stroke([
+    Spot { x: admirer.x - 9, y: admirer.y + 1 },
+    Spot { x: admirer.x - 1, y: admirer.y + 3 },
+  ])
+  visit.dial(admirer)
+  tab.click("Keepsake")
+  wait(4s)
+
+  expect admirer.x != admirer.y
+  expect middles_shown(tab, "circle") == [in_halves(admirer.x, admirer.y)]
+  expect middles_shown(tab, "path[stroke-width='5']") == [in_halves(admirer.x - 5, admirer.y + 2)]
+  expect middles_shown(tab, "rect") == visit.game.floor.rooms.map(
+    room => (F64(room.left + room.right), F64(room.top + room.bottom))
+  )
 }
 
 test "scribbling uses up the roll, and a wrong last call ends the game" {
