@@ -2,12 +2,23 @@
 import widgets/tooltips
 import ./game
 import ./phone
+import ./rules/courtship { Courtship }
+import ./rules/session { Session }
 import ./stage { Stage }
 import ./views/dialer { Dialer }
 import ./views/keepsake { Ending }
 import ./views/toolbar { Toolbar }
 import ./views/topbar { Topbar }
 import ./views/tray { Tray }
+
+// Nothing on the page goes around the session, so not even Cupid can try a move on a copy of the
+// game.
+claim never uses Courtship.new except [Session.new]
+claim never uses Courtship.send except [Session.send]
+claim never uses Courtship.dial except [Session.dial]
+
+// There's no other way to get a fresh roll.
+claim never uses Session.new except [game.first_session, Session.go_upstairs]
 
 view Page() {
   <main class="dark">

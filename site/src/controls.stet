@@ -2,6 +2,7 @@
 import shading { Vec2, vec2 }
 import extra/gestures
 import ./cupid
+import ./game
 import ./pen
 import ./phone
 import ./rules/drawing { Nib }
@@ -32,7 +33,7 @@ pub fn press(event: PointerEvent) {
   viewpoint.hold_still()
 
   // A second finger means that the first was the start of a pinch.
-  if @has_pen { pen.take_back_stroke() }
+  if @has_pen { game.take_back_stroke() }
   @has_pen = @pointers.count() == 1 and event.button == 0 and not event.shift and not @is_moving
 }
 
@@ -56,7 +57,7 @@ pub fn lift(event: PointerEvent) {
 
 pub fn cancel(event: PointerEvent) {
   @pointers.cancel(event)
-  if @has_pen { pen.take_back_stroke() }
+  if @has_pen { game.take_back_stroke() }
   put_down_pen()
 }
 

@@ -32,7 +32,7 @@ action take_over(plays_to_end: Bool) {
   skip if running
 
   phone.hang_up()
-  pen.send()
+  game.send()
   if not plays_to_end { return await doodle() }
   while game.current.stage == :courting {
     if doodles.is_time_to_dial(game.current) { await call() } else { await doodle() }
@@ -52,7 +52,7 @@ fn doodle() {
     await sleep(step_time)
   }
 
-  pen.send()
+  game.send()
 }
 
 fn call() {

@@ -2,7 +2,6 @@
 import shading { Vec2 }
 import ./camera { middle_of, spot_at }
 import ./game
-import ./pen
 import ./rules/grid { Spot }
 import ./viewpoint
 
@@ -33,9 +32,6 @@ pub action dial(spot: Spot) {
 
   @picked = spot
   await sleep(ringing_time)
-
-  // A drawing that's under way was measured against the roll as it is now, so it goes first.
-  pen.send()
   game.dial(spot)
   @picked = none
 }

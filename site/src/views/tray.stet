@@ -23,8 +23,8 @@ pub view Tray() {
       <p class="display" role="status">{@message}</p>
       <div class="roll">
         <span>"Floor {game.seed}"</span>
-        <progress aria-label="Paper left" max={roll_length} value={pen.paper_left}></progress>
-        <span class="paper-left">{meters(pen.paper_left)}</span>
+        <progress aria-label="Paper left" max={roll_length} value={game.paper_left}></progress>
+        <span class="paper-left">{meters(game.paper_left)}</span>
       </div>
     </header>
     <Pages/>

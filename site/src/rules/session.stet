@@ -1,0 +1,93 @@
+// All that the page's handlers can change about a game. The drawing that's under way is kept with
+// the courtship, since it has been promised some of the roll.
+import ./courtship { Courtship }
+import ./drawing { Drawing, Nib }
+import ./grid { Spot }
+import ./strokes { Point }
+
+// `finished_dabs` is how many of the draft's dabs belong to finished strokes.
+pub type Session {
+  pub readonly seed: Int,
+  pub readonly courtship: Courtship,
+  pub readonly draft: Drawing,
+  finished_dabs: Size = 0,
+}
+  // The roll can always pay for what the pen has allowed.
+  claim @draft.dabs.is_empty() or @courtship.stage == :courting and @draft.price <= @courtship.paper
+  claim @finished_dabs <= @draft.dabs.size
+  // Until the next floor, the admirer stays put and the roll is never refilled.
+  claim every method except [go_upstairs] {
+    @seed == old @seed and @courtship.continues(old @courtship)
+  }
+  // Ink stays in the draft until it's answered, unless the player takes it back.
+  claim every method except [take_back_stroke] {
+    @draft.dabs.starts_with(old @draft.dabs) or @has_answered(old self)
+  }
+
+// Whether the next page after those that `before` had is a reply to its draft.
+spec fn Session.has_answered(self, before: Session) -> Bool {
+  @courtship.exchanges.get(before.courtship.exchanges.size) is some(:letter(sent, _))
+    and sent.dabs == before.draft.dabs
+}
+
+pub fn Session.new(seed: Int) -> Session {
+  Session { seed, courtship: Courtship(seed), draft: Drawing() }
+}
+
+pub fn Session.draw(edit self, from: Point, to: Point, nib: Nib) {
+  claim identical(@courtship, old @courtship)
+
+  // The pen works for as long as the game is on and the roll can pay.
+  claim if @courtship.stage == :courting
+      and @draft.price + nib.price <= @courtship.paper
+      and Spot.inside(to.x, to.y) is some(at) {
+    @draft.dabs.has(drawing.Dab { at, nib })
+  }
+
+  if @courtship.stage != :courting { return }
+  strokes.add_line(edit @draft, from, to, nib, @courtship.paper)
+}
+
+pub fn Session.finish_stroke(edit self) { @finished_dabs = @draft.dabs.size }
+
+pub fn Session.take_back_stroke(edit self) {
+  claim identical(@courtship, old @courtship)
+  claim @draft.dabs == (old @draft.dabs)[..old @finished_dabs]
+
+  @draft = Drawing.of(@draft.dabs[..@finished_dabs])
+}
+
+pub fn Session.send(edit self) {
+  claim @draft.dabs.is_empty() and @courtship.stage == old @courtship.stage
+  claim @courtship.paper == old @paper_left()
+
+  @finished_dabs = 0
+  if not @draft.dabs.is_empty() { _ = @courtship.send(replace(edit @draft, Drawing())) }
+}
+
+// A drawing that's under way was measured against the roll as it is now, so it goes first.
+pub fn Session.dial(edit self, spot: Spot) {
+  claim if old @courtship.stage == :courting {
+    (@courtship.stage == :united) == (spot == @courtship.secret())
+  }
+
+  @send()
+  _ = @courtship.dial(spot)
+}
+
+// What the roll will have left once the draft has been sent.
+pub fn Session.paper_left(self) -> Int {
+  claim result >= 0
+
+  @courtship.paper - (if @draft.dabs.is_empty() { 0 } else { @draft.price })
+}
+
+pub fn Session.go_upstairs(edit self) {
+  claim if old @courtship.stage == :courting {
+    identical(self, old self)
+  } else {
+    @seed != old @seed and @courtship.stage == :courting and @paper_left() == 30_000
+  }
+
+  if @courtship.stage != :courting { self = Session(@seed +% 1) }
+}
