@@ -1,5 +1,6 @@
 // The page: the office floor, with the correspondence beside it.
 import widgets/tooltips
+import ./controls
 import ./game
 import ./phone
 import ./rules/courtship { Courtship }
@@ -19,6 +20,9 @@ claim never uses Courtship.dial except [Session.dial]
 
 // There's no other way to get a fresh roll.
 claim never uses Session.new except [game.first_session, Session.go_upstairs]
+
+// Only a second finger or an interrupted touch takes ink back.
+claim never uses Session.take_back_stroke except [controls.press, controls.cancel]
 
 view Page() {
   <main class="dark">

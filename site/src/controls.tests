@@ -1,6 +1,7 @@
 import test_tabs { css, open_tab, role, wait }
 import ./camera { middle_of }
 import ./visits { canvas, open_office }
+import ./rules/grid { Spot }
 
 with test_tabs
 
@@ -41,4 +42,51 @@ test "the controls fit a phone" {
   tab.resize(390, 800)
   expect not tab.bounding_box(role(:group, "Tools")).overlaps(tab.bounding_box("Zoom in"))
   expect not tab.overflows_horizontally(css("header"))
+}
+
+test "a stroke that ends over the tray is still answered" {
+  set_time_limit(8m)
+  visit = open_office()
+  visit.point_at(Spot { x: 250, y: 100 })
+  visit.tab.pointer_down()
+  visit.tab.point_at(canvas, 900.0, 400.0)
+  visit.tab.pointer_up()
+  wait(2s)
+  expect visit.tab.count(css(".scrap")) == 2
+}
+
+test "an interrupted touch loses only its own stroke, and the rest is answered" {
+  set_time_limit(8m)
+  visit = open_office()
+  tab = visit.tab
+  visit.stroke([Spot { x: 30, y: 40 }, Spot { x: 129, y: 40 }])
+  tab.finger_down(canvas, 300.0, 300.0)
+  tab.finger_move(canvas, 250.0, 300.0)
+  wait(2s)
+  expect tab.count(css(".scrap")) == 1
+
+  tab.cancel_touch()
+  wait(2s)
+  expect tab.count(css(".scrap")) == 2 and tab.texts(css(".paper-left")) == ["29.40 m"]
+}
+
+test "no tool, key or lost GPU refills the roll or changes the admirer" {
+  set_time_limit(8m)
+  var visit = open_office()
+  tab = visit.tab
+  visit.send_line(40, 30, 129)
+  visit.send_line(90, 30, 129)
+  for label in ["Show this drawing again", "Sound", "Move", "Fine", "Felt", "Broad", "Zoom in"] {
+    tab.click(label)
+  }
+
+  for key in ["enter", "escape", "left", "-"] { tab.press_in(canvas, key) }
+  tab.lose_gpu(missing_for: 1s)
+  wait(6s)
+  expect tab.count(css(".scrap")) == 3 and tab.texts(css(".paper-left")) == ["28.80 m"]
+  expect not tab.is_visible("Next floor")
+
+  visit.zoom_out()
+  visit.dial(visit.admirer())
+  expect tab.is_visible("Next floor") and tab.texts(css(".paper-left")) == ["28.80 m"]
 }

@@ -1,7 +1,7 @@
 // All that the page's handlers can change about a game. The drawing that's under way is kept with
 // the courtship, since it has been promised some of the roll.
 import ./courtship { Courtship }
-import ./drawing { Drawing, Nib }
+import ./drawing { Dab, Drawing, Nib }
 import ./grid { Spot }
 import ./strokes { Point }
 
@@ -41,7 +41,7 @@ pub fn Session.draw(edit self, from: Point, to: Point, nib: Nib) {
   claim if @courtship.stage == :courting
       and @draft.price + nib.price <= @courtship.paper
       and Spot.inside(to.x, to.y) is some(at) {
-    @draft.dabs.has(drawing.Dab { at, nib })
+    @draft.dabs.has(Dab { at, nib })
   }
 
   if @courtship.stage != :courting { return }
