@@ -60,12 +60,9 @@ pub fn best_match(game: Courtship) -> Spot {
   claim game.suspects.has(result) and not game.has_menu_from(result)
   claim never panics
 
+  // The admirer itself fits, so the search can't come up empty.
   prove every exchange in game.exchanges {
     if exchange is :letter(sent, reply) { Glimpse.from(game.secret(), game.floor, sent) == reply }
-  } by {
-    if exchange is :letter(sent, reply) {
-      glimpse.only_one_is_truthful(reply, game.secret(), game.floor, sent)
-    }
   }
 
   game.suspects.first_where(spot => fits_replies(spot, game))

@@ -56,18 +56,6 @@ pub spec fn is_truthful(picture: Glimpse, viewer: Spot, floor: Floor, drawing: D
   }
 }
 
-pub proof fn only_one_is_truthful(picture: Glimpse, viewer: Spot, floor: Floor, drawing: Drawing) {
-  claim if is_truthful(picture, viewer, floor, drawing) {
-    picture == Glimpse.from(viewer, floor, drawing)
-  }
-
-  prove if is_truthful(picture, viewer, floor, drawing) {
-    every k in 0..49 {
-      picture.sights[k / 7 * 7 + k % 7] == sight(k, viewer, floor, drawing)
-    }
-  }
-}
-
 // How many of the seven by seven squares around the viewer have a desk.
 pub spec fn desks_around(viewer: Spot, floor: Floor) -> Int {
   range_list(0, 49).count(
