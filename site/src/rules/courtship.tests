@@ -69,10 +69,12 @@ test "the gossip keeps the machines that saw light if the admirer did, and other
   expect not courtship.suspects.has(Spot { x: x - 1, y })
 }
 
+// One floor wouldn't do, since an admirer that's near a wall can hide a leak on that side.
 test "a dark reply rules out only the machines that would have seen the drawing" {
-  var courtship = Courtship(7)
-  expect courtship.floor.has_machine(Spot { x: 60, y: 100 })
-  expect courtship.send(dot(60, 100, :fine)) is some(reply) and not reply.has_light()
-  expect courtship.suspects == courtship.floor.machines()
-    .filter(spot => spot != courtship.home and not (57 <= spot.x <= 63 and 97 <= spot.y <= 103))
+  var courtship = Courtship(each(1..=7))
+  Spot { x, y } = courtship.floor.machines()[20_000]
+  expect courtship.send(dot(x, y, :fine)) is some(reply) and not reply.has_light()
+  expect courtship.suspects == courtship.floor.machines().filter(
+    spot => spot != courtship.home and not (x - 3 <= spot.x <= x + 3 and y - 3 <= spot.y <= y + 3)
+  )
 }
