@@ -2,8 +2,8 @@
 
 Forty thousand fax machines sleep on a dark office floor, and one is in love with yours. Draw across them, and those under your stroke wake up. Your admirer replies with a streaky picture of the seven by seven squares around it. Work out which part of your drawing that is, zoom in, and dial. A wrong number sends a lunch menu. The right one throws a streamer across the room, and your correspondence unrolls as a keepsake that you can print.
 
-    stet run     # serves it at http://127.0.0.1:8080, for a browser that has WebGPU
-    stet test
+    stet run              # serves it at http://127.0.0.1:8080, for a browser that has WebGPU
+    stet test --scripts   # needs Chromium, and Python 3 for the script
     stet prove
 
 ## Playing
@@ -11,7 +11,7 @@ Forty thousand fax machines sleep on a dark office floor, and one is in love wit
 - **Drag** to draw, with a broad, felt or fine nib. The drawing is sent when you lift the pen for a moment. Any earlier one can be shown again for free.
 - **Scroll or pinch** to zoom. To move, drag with Shift, the right button, two fingers or the hand.
 - **Tap** to zoom in, and again to pick a machine. A frame shows what it can see, to compare with a reply. The keys are the arrows, `+`, `-`, `0`, and Enter to tap the middle.
-- **Machines blush** while they could still be the one. That gossip knows only your wrong numbers and whether each reply had any light in it, so reading the pictures is up to you.
+- **Machines blush,** from your first drawing or call, while they could still be the one. That gossip knows only your wrong numbers and whether each reply had any light in it, so reading the pictures is up to you.
 - **Cupid** will draw one doodle for you, or play the whole game while you watch.
 
 The roll is 30 m long. A drawing takes 30 cm, and 1 to 3 mm for each square that the nib travels. A menu takes 1.5 m, or all that's left, and you lose when one uses up the roll. So there's always a last call.
@@ -20,22 +20,40 @@ The roll is 30 m long. A drawing takes 30 cm, and 1 to 3 mm for each square that
 
 ## The rules that it keeps
 
-These are proved, for every seed and every way of playing:
+### Proved
 
-- The floor has exactly 40,000 machines. The admirer is one of them, and isn't yours.
-- No drawing or call moves the admirer. While the game is on, its number wins, and no other does.
-- Every reply shows the same seven by seven squares, the right way up, with the admirer in the middle. It has a desk just where the floor does, which is lit just when a dab of that drawing covers it.
-- A drawing is answered whenever the game is on and the roll can pay for it. The paper on the roll and in the correspondence always adds up to one roll.
-- The gossip never rules out the admirer.
-- The roll is long enough. The player in [thoughtful.stet](site/src/rules/thoughtful.stet) draws straight lines and reads only the replies. From a full roll it always wins, with more than two menus' worth of paper left.
+These hold for every seed and every way of playing.
 
-These are only tested:
+- The floor has exactly 40,000 machines, and no two share a number. The admirer is one of them, isn't yours, and sees at least three dozen desks, counting its own.
+- Until the next floor, no move changes the admirer or the floor, puts paper back on the roll, or alters an earlier page. The next floor opens only once the game is over, and has a full roll.
+- While the game is on, the admirer's number wins, and no other does. A stranger's adds one menu, under the number dialed. Nobody loses with paper left.
+- Every reply shows the same seven by seven squares, the right way up, with the admirer in the middle. It has a desk just where the floor does, which is lit just when a dab of that drawing covers it. A dab is a disc that's 15, 5 or 1 squares wide.
+- A cover note is chosen by whether nothing is lit, everything is, the admirer is, or only its neighbors are. In that last case, it names a side just when all of the light is on it.
+- A stroke leaves no gaps until the pen runs dry, and never costs more than the roll has left. Its ink stays until it's answered or taken back, and sending or dialing always gets it answered.
+- The paper on the roll and in the correspondence always adds up to one roll.
+- The gossip suspects exactly the machines that aren't yours, haven't sent a menu, and would have seen light in just the drawings in which the admirer did. So it never rules out the admirer. While the game is on, those machines and no others are given the blushing mood.
+- The roll is long enough. From a full roll, the player in [thoughtful.stet](site/src/rules/thoughtful.stet) always wins with its one call, and has more than two menus' worth of paper left.
+- Cupid's search for a number always finds a suspect that hasn't been dialed.
+- The crop of each drawing in the keepsake holds all of its ink, and the admirer.
 
-- A new floor is ready in finite time, the same seed gives the same game, and the admirer can see at least three dozen desks.
-- Each nib's dab has the right size and price, and a drag leaves no gaps.
-- The gossip does rule out other machines, and the cover notes agree with their pictures.
+The compiler also checks that no handler or task sends or dials except through a [Session](site/src/rules/session.stet), makes one except by `first_session` or by going upstairs, or takes ink back except on a press or an interrupted touch. Those claims are in [app.stet](site/src/app.stet).
+
+### Where the proofs stop
+
+- They're about calls that return. Only the thoughtful player is proved to finish, and only it and Cupid's search are proved not to panic. Other indexes and sums are checked at run time wherever the compiler can't show that they're safe. No rule above rests on such a check.
+- They start from moves in whole squares. Turning a pointer into those, and the timers that send a drawing and end a call, are only tested.
+- They cover each method of the session, and not the var that holds it. That's private to [game.stet](site/src/game.stet), which never assigns to it, but no claim would stop it from doing so.
+- They end at values, and say nothing of what a view or a shader draws, or of what a note's jokes say.
+
+### Only tested
+
+- A new floor is ready in finite time, and the same seed gives the same game.
+- The prices are those above, and a slanting stroke is straight.
+- A drawing is sent once the pen has been lifted, even over the tray. The tools, the keys and a lost GPU leave the roll and the admirer alone.
 - Cupid's hearts and squiggles win too, on forty floors.
-- The screen shows what the rules say. Tests on a software GPU look in the picture for sleeping, waking, blushing and sulking machines, the furniture, the polishers, the guides, the streamer and the confetti, and read back the replies, the menus, the gauge and the keepsake.
+- The floor looks as the rules say. Tests on a software GPU look in the picture for sleeping, waking, blushing and sulking machines, the furniture, the polishers, the guides, the streamer and the confetti.
+- So do the pages. Tests read back the replies, the menus, the gauge and the gossip's count, and measure where the keepsake puts the ring, the drawing and the rooms.
+- [A script](test/printed_pages.py) reads the pixels of one whole game. Each square of each reply has to look lit, dark or empty as it should, through the streaks: in the tray, in the keepsake and with the styles for printing. The ring and the ink have to show too.
 
 Nobody has listened to the sound, or tried the page on a real GPU or a real printer.
 
@@ -45,7 +63,7 @@ It's all in site/src.
 
 | | |
 |-|-|
-| rules/ | The game, in whole numbers, with all of the claims. Start with courtship.stet. |
+| rules/ | The game, in whole numbers, with most of the claims. Start with courtship.stet, and then session.stet. |
 | scene/ | What the GPU draws. There are no images, since shaders cut out every shape. Start with scene.stet. |
 | views/, words/ | The fax pages and the controls, and what's written on them. The replies are SVG, so that they can be printed. |
 | The rest | The page's state and its input, Cupid, the camera and the sound. stage.stet runs each frame. |
