@@ -22,3 +22,13 @@ test "Cupid can draw just one doodle, or be stopped partway through another" {
   wait(20s)
   expect tab.count(css(".scrap")) == 3
 }
+
+test "stopping Cupid while its call rings leaves the game to the player" {
+  set_time_limit(8m)
+  tab = open_tab("/?seed=7")
+  tab.click("Watch Cupid")
+  expect becomes_true(3m, () => tab.is_visible("Ringing…"))
+  tab.click("Stop Cupid")
+  wait(20s)
+  expect not tab.is_visible("Our Correspondence") and tab.is_visible("Watch Cupid")
+}
