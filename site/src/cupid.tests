@@ -32,3 +32,22 @@ test "stopping Cupid while its call rings leaves the game to the player" {
   wait(20s)
   expect not tab.is_visible("Our Correspondence") and tab.is_visible("Watch Cupid")
 }
+
+test "whenever and however Cupid is stopped, it spends no more paper and makes no call" {
+  set_time_limit(8m)
+  tab = open_tab("/?seed=7")
+  target = each("Stop Cupid", css("canvas"))
+
+  // Each turn is a little longer, so the stops fall in every part of a doodle and of a call.
+  var calls_stopped = 0, turn = 0
+  while calls_stopped < 3 {
+    tab.click("Watch Cupid")
+    wait(500ms + 700ms * (turn % 5))
+    if tab.is_visible("Ringing…") { calls_stopped += 1 }
+    tab.click(target)
+    paper = tab.texts(css(".paper-left"))
+    wait(5s)
+    expect tab.texts(css(".paper-left")) == paper and tab.is_visible("Watch Cupid")
+    turn += 1
+  }
+}
