@@ -18,6 +18,7 @@ pub fn play_to_end() { take_over(plays_to_end: true) }
 pub fn give_back_pen() {
   if not @is_busy { return }
   take_over.stop()
+  phone.hang_up()
   pen.lift()
 }
 
