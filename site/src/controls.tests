@@ -90,3 +90,19 @@ test "no tool, key or lost GPU refills the roll or changes the admirer" {
   visit.dial(visit.admirer())
   expect tab.is_visible("Next floor") and tab.texts(css(".paper-left")) == ["28.80 m"]
 }
+
+test "a stroke wakes the desks that an arrow key slides under the pen" {
+  set_time_limit(8m)
+  var visit = open_office()
+  (tab, admirer) = (visit.tab, visit.admirer())
+  visit.zoom_in_on(admirer, width: 20)
+  tab.click("Fine")
+  visit.point_at(Spot { ..admirer, x: admirer.x - 5 })
+  tab.pointer_down()
+  visit.point_at(Spot { ..admirer, x: admirer.x - 2 })
+  tab.press("right")
+  visit.point_at(Spot { ..admirer, x: admirer.x + 2 })
+  tab.pointer_up()
+  wait(2s)
+  expect tab.count(css(".desk.lit")) == 7
+}
