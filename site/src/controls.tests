@@ -106,3 +106,36 @@ test "a stroke wakes the desks that an arrow key slides under the pen" {
   wait(2s)
   expect tab.count(css(".desk.lit")) == 7
 }
+
+test "a stroke is in one piece, however the view moves under it" {
+  set_time_limit(8m)
+  var visit = open_office()
+  tab = visit.tab
+  changes = ["left", "right", "up", "down", "+", "-", "0", "wheel in", "wheel out"]
+  for change in changes {
+    for key in ["0", "+", "+", "+", "left", "left"] { tab.press_in(canvas, key) }
+    tab.point_at(canvas, 250.0, 250.0)
+    tab.pointer_down()
+    tab.point_at(canvas, 280.0, 250.0)
+    match change {
+      "wheel in" => tab.scroll_by(canvas, 0.0, -300.0)
+      "wheel out" => tab.scroll_by(canvas, 0.0, 900.0)
+      else => tab.press(change)
+    }
+
+    tab.point_at(canvas, 280.0, 280.0)
+    tab.pointer_up()
+    wait(1s)
+  }
+
+  // A carbon copy's path has an M wherever the ink starts again.
+  visit.zoom_out()
+  visit.dial(visit.admirer())
+  tab.click("Keepsake")
+  pieces = List.filled_by(changes.size, k => {
+    ink = css("dialog section:nth-of-type({k + 2}) path[stroke-width='15']")
+    tab.attribute(ink, "d").map(path => path.bytes.count(letter => letter == 'M'))
+  })
+
+  expect pieces == changes.map(_ => some(1))
+}
