@@ -13,8 +13,9 @@ var pointers = gestures.Pointers.new()
 // Whether a plain drag moves the view, in place of drawing.
 pub var is_moving = false
 
-// Whether the pointer that's down is a pen.
-var has_pen = false
+// Where the pointer that's down has drawn to, if it's a pen. That's a place on the floor, since the
+// view can move during a stroke.
+var tip: Vec2? = none
 
 // Where the mouse is in the window, if it's over the floor.
 pub var hover: Vec2? = none
@@ -33,18 +34,18 @@ pub fn press(event: PointerEvent) {
   viewpoint.hold_still()
 
   // A second finger means that the first was the start of a pinch.
-  if @has_pen { game.take_back_stroke() }
-  @has_pen = @pointers.count() == 1 and event.button == 0 and not event.shift and not @is_moving
+  if @tip is not none { game.take_back_stroke() }
+  is_pen = @pointers.count() == 1 and event.button == 0 and not event.shift and not @is_moving
+  @tip = if is_pen { place_under(event.x, event.y) } else { none }
 }
 
 pub fn move(event: PointerEvent) {
   @hover = if event.touch { none } else { vec2(F32(event.x), F32(event.y)) }
   motion = @pointers.move(event) else return
-  if @has_pen {
-    pen.draw(
-      place_under(motion.x - motion.dx, motion.y - motion.dy),
-      place_under(motion.x, motion.y),
-    )
+  if @tip is some(from) {
+    to = place_under(motion.x, motion.y)
+    pen.draw(from, to)
+    @tip = to
   } else {
     viewpoint.follow(motion)
   }
@@ -57,14 +58,14 @@ pub fn lift(event: PointerEvent) {
 
 pub fn cancel(event: PointerEvent) {
   @pointers.cancel(event)
-  if @has_pen { game.take_back_stroke() }
+  if @tip is not none { game.take_back_stroke() }
   put_down_pen()
 }
 
 pub fn leave() { @hover = none }
 
 fn put_down_pen() {
-  @has_pen = false
+  @tip = none
   pen.lift()
 }
 
