@@ -1,4 +1,7 @@
 import test_tabs { css, open_tab, wait }
+import ./rules/grid { Spot }
+import ./visits { Visit, canvas, open_office }
+import ./words/directory
 
 with test_tabs
 
@@ -12,4 +15,65 @@ test "the arrows draw while Space is held, and the drawing is answered" {
   tab.key_up("space")
   wait(2s)
   expect tab.count(css(".scrap")) == 2
+}
+
+fn Visit.press_arrows(self, across: Int, down: Int) {
+  for _ in 0..across.abs() {
+    @tab.press(if across < 0 { "left" } else { "right" })
+  }
+
+  for _ in 0..down.abs() {
+    @tab.press(if down < 0 { "up" } else { "down" })
+  }
+}
+
+// In a test's window, an arrow goes this many squares while the whole floor shows.
+const long_step = 14
+
+const middle = Spot { x: 144, y: 90 }
+
+// Takes long steps across the whole floor, zooms in, and goes the rest of the way desk by desk.
+fn Visit.walk(self, from: Spot, to: Spot) {
+  (across, down) = (to.x - from.x, to.y - from.y)
+  @tab.press("0")
+  @press_arrows(across / long_step, down / long_step)
+  @tab.press("enter")
+  wait(1200ms)
+  @press_arrows(across % long_step, down % long_step)
+}
+
+test "the keys can pick the machine in each corner, and then each of its neighbors" {
+  set_time_limit(8m)
+  visit = open_office()
+  var aim = middle
+  for (x, y, inward) in [(2, 2, 1), (285, 2, -1), (285, 177, -1), (2, 177, 1)] {
+    visit.walk(aim, Spot { x, y })
+    aim = Spot { x, y }
+    for _ in 0..3 {
+      visit.tab.press("enter")
+      expect visit.tab.is_visible("Ext. {directory.number(visit.game.floor, aim)}")
+        == visit.game.floor.has_machine(aim)
+      visit.press_arrows(inward, 0)
+      aim.x += inward
+    }
+  }
+}
+
+test "the keys alone can draw on chosen desks, and win" {
+  set_time_limit(8m)
+  visit = open_office()
+  (tab, admirer) = (visit.tab, visit.admirer())
+  tab.press_in("Fine", "enter")
+  tab.focus(canvas)
+  visit.walk(middle, Spot { x: admirer.x - 2, y: admirer.y + 1 })
+  tab.key_down("space")
+  visit.press_arrows(2, -1)
+  tab.key_up("space")
+  wait(2s)
+  expect tab.count(css(".desk.lit")) == 4 and tab.count(css(".desk.lit .viewer")) == 1
+
+  tab.press("enter")
+  tab.press_in("Dare to dial", "enter")
+  wait(3s)
+  expect tab.is_visible("It was ext. 10303, in Accounts Receivable.")
 }
