@@ -10,7 +10,8 @@ Forty thousand fax machines sleep on a dark office floor, and one is in love wit
 
 - **Drag** to draw, with a broad, felt or fine nib. The drawing is sent when you lift the pen for a moment. Any earlier one can be shown again for free.
 - **Scroll or pinch** to zoom. To move, drag with Shift, the right button, two fingers or the hand.
-- **Tap** to zoom in, and again to pick a machine. A frame shows what it can see, to compare with a reply. The keys are the arrows, `+`, `-`, `0`, and Enter to tap the middle.
+- **Tap** to zoom in, and again to pick a machine. A frame shows what it can see, to compare with a reply.
+- **With a keyboard,** the arrows move a crosshair, and draw while Space is held. Enter taps there, Escape hangs up, and `+`, `-` and `0` zoom.
 - **Machines blush,** from your first drawing or call, while they could still be the one. That gossip knows only your wrong numbers and whether each reply had any light in it, so reading the pictures is up to you.
 - **Cupid** will draw one doodle for you, or play the whole game while you watch.
 
@@ -68,4 +69,4 @@ It's all in site/src.
 | views/, words/ | The fax pages and the controls, and what's written on them. The replies are SVG, so that they can be printed. |
 | The rest | The page's state and its input, Cupid, the camera and the sound. stage.stet runs each frame. |
 
-The page uses Stet's look, icons, dialog, tooltips, extra/gestures and extra/zoomable's buttons. It leaves out `Zoomable` itself, which enlarges a finished picture and takes every drag, where this one is redrawn at each zoom and a drag is a stroke. It leaves out shortcuts, since extra/gestures has all but two of the keys, and toasts, since news comes by fax.
+The page uses Stet's look, icons, dialog, tooltips, extra/gestures and extra/zoomable's buttons. It leaves out `Zoomable` itself, which enlarges a finished picture and takes every drag, where this one is redrawn at each zoom and a drag is a stroke. It leaves out shortcuts, since the keys belong to the floor alone and Space is held, and toasts, since news comes by fax.

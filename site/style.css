@@ -20,6 +20,14 @@ main { position: fixed; inset: 0; display: flex; }
   position: absolute; translate: -50% -135%; padding: 0.05rem 0.45rem; border-radius: 1rem; pointer-events: none;
   color: var(--ink); background: #ffd9a0; font: italic bold 0.8rem var(--handwriting);
 }
+.crosshair {
+  position: absolute; width: 17px; height: 17px; translate: -50% -50%; pointer-events: none; filter: drop-shadow(0 0 1px black);
+  background: linear-gradient(white 0 0) center / 100% 2px no-repeat, linear-gradient(white 0 0) center / 2px 100% no-repeat;
+}
+.key-help {
+  position: absolute; inset: auto 0.5rem 3.7rem; width: fit-content; margin: 0 auto; padding: 0.2rem 0.7rem; pointer-events: none;
+  border-radius: 12px; background: #12142add; font: 0.75rem var(--typewriter);
+}
 .no-gpu { position: absolute; inset: 45% 0 auto; text-align: center; }
 
 @media (max-width: 700px) {

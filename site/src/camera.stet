@@ -1,6 +1,6 @@
 // The part of the floor that the window shows. Places on the floor are measured in squares, and
 // places in the window in CSS pixels.
-import shading { Camera2d, Vec2, clamp, smoothstep, vec2 }
+import shading { Camera2d, Vec2, clamp, floor, smoothstep, vec2 }
 import ./rules/grid { Spot }
 import ./rules/strokes { Point }
 
@@ -18,11 +18,14 @@ pub data Shot { center: Vec2, zoom: F32 }
 
 pub const whole_floor = Shot { center: floor_size / 2, zoom: 1 }
 
+// The ends of a glide are centered on what's aimed at.
 data Glide { from: Shot, to: Shot, seconds: F32, elapsed: F32 = 0 }
 
+// `aim` is the place that the keys act on. The shot is centered on it, as far as the walls allow.
 pub type Camera {
   pub window: Vec2 = vec2(960, 600),
   pub readonly shot: Shot = whole_floor,
+  pub readonly aim: Vec2 = whole_floor.center,
   glide: Glide? = none,
 }
 
@@ -80,17 +83,32 @@ pub fn Camera.dragged(self, from: Vec2, to: Vec2, growth: F32) -> Shot {
   Shot { center: @to_floor(from) - (to - @window / 2) / (@smallest_square() * zoom), zoom }
 }
 
-pub fn Camera.cut_to(edit self, shot: Shot) { (@shot, @glide) = (@limited(shot), none) }
+// The shot whose aim is one step away along `heading`. A step is about a twentieth of the view, in
+// whole squares, so that up close it skips no desk.
+pub fn Camera.steered(self, heading: Vec2, growth: F32) -> Shot {
+  step = max((min(@window.x, @window.y) / @square() / 20).round(), 1)
+  Shot { center: @aim.map(floor) + 0.5 + heading * step, zoom: @shot.zoom * growth }
+}
+
+fn Camera.on_floor(self, shot: Shot) -> Shot {
+  Shot { center: shot.center.max(vec2(0.5, 0.5)).min(floor_size - 0.5), zoom: @limited(shot).zoom }
+}
+
+pub fn Camera.cut_to(edit self, shot: Shot) {
+  (@shot, @aim, @glide) = (@limited(shot), @on_floor(shot).center, none)
+}
 
 pub fn Camera.glide_to(edit self, shot: Shot, seconds: F32) {
-  @glide = Glide { from: @shot, to: @limited(shot), seconds }
+  @glide = Glide { from: Shot { ..@shot, center: @aim }, to: @on_floor(shot), seconds }
 }
 
 pub fn Camera.step(edit self, seconds: F32) {
   glide = @glide else return
   elapsed = glide.elapsed + seconds
   if elapsed >= glide.seconds { return @cut_to(glide.to) }
-  @shot = glide.from.toward(glide.to, smoothstep(0, glide.seconds, elapsed))
+  progress = smoothstep(0, glide.seconds, elapsed)
+  @shot = @limited(glide.from).toward(@limited(glide.to), progress)
+  @aim = glide.from.toward(glide.to, progress).center
   @glide = Glide { ..glide, elapsed }
 }
 

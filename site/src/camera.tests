@@ -43,3 +43,22 @@ test "a place belongs to the square that it's in" {
   expect spot_at(vec2(-0.01, 5)) is none and spot_at(vec2(288, 5)) is none
   expect point_at(vec2(-50.5, 60.6)) == Point { x: -51, y: 60 }
 }
+
+type Key = left | right | up | down | closer | farther
+
+test "the keys' aim stays on the floor and in sight" (presses: List<(Key, u8)>) {
+  var camera = Camera { window: each(vec2(390, 700), vec2(2000, 500)) }
+  for (pressed, times) in presses {
+    (heading, growth) = match pressed {
+      :left => (vec2(-1, 0), F32(1))
+      :right => (vec2(1, 0), F32(1))
+      :up => (vec2(0, -1), F32(1))
+      :down => (vec2(0, 1), F32(1))
+      :closer => (Vec2.zero(), F32(1.01))
+      :farther => (Vec2.zero(), F32(0.99))
+    }
+
+    for _ in 0..times { camera.cut_to(camera.steered(heading, growth)) }
+    expect spot_at(camera.aim) is not none and camera.shows(camera.aim)
+  }
+}

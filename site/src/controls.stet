@@ -1,4 +1,4 @@
-// What the mouse, the fingers and the keys do on the floor.
+// What the mouse and the fingers do on the floor.
 import shading { Vec2, vec2 }
 import extra/gestures
 import ./cupid
@@ -74,11 +74,4 @@ fn place_under(x: F64, y: F64) -> Vec2 { viewpoint.lens.to_floor(vec2(F32(x), F3
 pub fn turn_wheel(event: PointerEvent) {
   event.prevent_default()
   viewpoint.follow(gestures.wheel(event, always_zooms: true))
-}
-
-pub fn press_key(event: KeyEvent) {
-  if event.key == "Enter" { phone.tap(viewpoint.lens.shot.center) }
-  if event.key == "Escape" { phone.hang_up() }
-  window = viewpoint.lens.window.to_f64()
-  if gestures.key(event, window.x, window.y) is some(motion) { viewpoint.follow(motion) }
 }

@@ -17,6 +17,16 @@ test "the arrows draw while Space is held, and the drawing is answered" {
   expect tab.count(css(".scrap")) == 2
 }
 
+test "a stroke is answered if the focus leaves while Space is held" {
+  set_time_limit(8m)
+  tab = open_tab("/?seed=7")
+  tab.key_down("space")
+  tab.press("right")
+  tab.press("tab")
+  wait(2s)
+  expect tab.count(css(".scrap")) == 2 and tab.count(css(".crosshair")) == 0
+}
+
 fn Visit.press_arrows(self, across: Int, down: Int) {
   for _ in 0..across.abs() {
     @tab.press(if across < 0 { "left" } else { "right" })
@@ -71,6 +81,10 @@ test "the keys alone can draw on chosen desks, and win" {
   tab.key_up("space")
   wait(2s)
   expect tab.count(css(".desk.lit")) == 4 and tab.count(css(".desk.lit .viewer")) == 1
+
+  (mark, room) = (tab.bounding_box(css(".crosshair")), tab.bounding_box(canvas))
+  expect (2.0 * mark.x + mark.width - room.width).abs() < 2.0
+  expect (2.0 * mark.y + mark.height - room.height).abs() < 2.0
 
   tab.press("enter")
   tab.press_in("Dare to dial", "enter")

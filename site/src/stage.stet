@@ -2,11 +2,12 @@
 import browser
 import gpu
 import graphics
-import shading { vec2 }
+import shading { Vec2, vec2 }
 import extra/zoomable/buttons
 import ./camera { middle_of }
 import ./controls
 import ./game
+import ./keys
 import ./pen
 import ./phone
 import ./scene/marks { Mark }
@@ -71,12 +72,8 @@ task play {
 
 fn guides() -> List<Mark> {
   var all = List<Mark>()
-  if controls.hover is some(pixel) and not controls.is_moving and game.current.stage == :courting {
-    all.push(Mark {
-      kind: :nib,
-      center: viewpoint.lens.to_floor(pixel),
-      radius: F32(pen.nib.radius) + 0.5,
-    })
+  for center in nib_places() {
+    all.push(Mark { kind: :nib, center, radius: F32(pen.nib.radius) + 0.5 })
   }
 
   if phone.picked is some(spot) {
@@ -89,6 +86,17 @@ fn guides() -> List<Mark> {
   all
 }
 
+fn nib_places() -> List<Vec2> {
+  var places = List<Vec2>()
+  if game.current.stage != :courting { return places }
+  if keys.are_in_use { places.push(viewpoint.lens.aim) }
+  if controls.hover is some(pixel) and not controls.is_moving {
+    places.push(viewpoint.lens.to_floor(pixel))
+  }
+
+  places
+}
+
 pub view Stage() {
   <canvas
     role="img"
@@ -97,22 +105,34 @@ pub view Stage() {
     tabindex="0"
     autofocus
     on.mount={@screen = element}
-    on.pointerdown={controls.press(event)}
+    on.pointerdown={keys.stand_down(); controls.press(event)}
     on.pointermove={controls.move(event)}
     on.pointerup={controls.lift(event)}
     on.pointercancel={controls.cancel(event)}
     on.pointerleave={controls.leave()}
     on.wheel={controls.turn_wheel(event)}
-    on.keydown={controls.press_key(event)}
+    on.keydown={keys.press(event)}
+    on.keyup={keys.release(event)}
+    on.blur={keys.stand_down()}
     on.contextmenu={event.prevent_default()}
   ></canvas>
   <NameTag/>
+  if keys.are_in_use and game.current.stage == :courting { <Crosshair/> }
   <buttons.Buttons
     can_zoom_in={viewpoint.lens.shot.zoom < viewpoint.lens.closest_zoom()}
     can_zoom_out={viewpoint.lens.shot.zoom > 1}
     on.zoom={viewpoint.zoom_by(F32(value))}
   />
   if @has_gpu == false { <p class="no-gpu" role="alert">"This page needs WebGPU."</p> }
+}
+
+view Crosshair() {
+  live pixel = viewpoint.lens.to_window(viewpoint.lens.aim)
+
+  <span class="crosshair" style.left="{@pixel.x}px" style.top="{@pixel.y}px"></span>
+  if phone.picked is none {
+    <p class="key-help">"Hold Space to draw with the arrows. Enter zooms in, then picks."</p>
+  }
 }
 
 view NameTag() {

@@ -24,6 +24,12 @@ pub fn follow(motion: Motion) {
   @lens.cut_to(@lens.dragged(to - vec2(F32(motion.dx), F32(motion.dy)), to, F32(motion.scale)))
 }
 
+// A key's motion says which way the floor would slide, and the aim goes the other way.
+pub fn steer(motion: Motion) {
+  heading = -vec2(F32(motion.dx), F32(motion.dy)).normalize_or_zero()
+  @lens.cut_to(@lens.steered(heading, F32(motion.scale)))
+}
+
 pub fn zoom_by(growth: F32) {
   glide(Shot { ..@lens.shot, zoom: @lens.shot.zoom * growth }, 0.35)
 }
