@@ -1,4 +1,5 @@
 import test_tabs { BrowserTab, css, open_tab, wait }
+import ./visits { canvas }
 
 with test_tabs
 
@@ -10,4 +11,52 @@ test "a reload keeps the correspondence, and doesn't refill the roll" {
   paper = tab.texts(css(".paper-left"))
   tab.reload()
   expect tab.count(css(".scrap")) == 2 and tab.texts(css(".paper-left")) == paper
+}
+
+type Turn = stroke | doodle | call | cupid_wins | go_upstairs
+
+// With no GPU the camera stays at the player's own desk, where the keys are close enough to pick.
+fn play(tab: BrowserTab, turn: Turn) {
+  match turn {
+    :stroke => draw_line(tab)
+    :doodle => tab.click("Doodle for me")
+    :call => {
+      while not tab.is_visible("Dare to dial") {
+        for key in ["up", "enter"] { tab.press_in(canvas, key) }
+      }
+
+      tab.click("Dare to dial")
+    }
+    :cupid_wins => {
+      tab.click("Watch Cupid")
+      wait(2m)
+      tab.click("Roll it up")
+    }
+    :go_upstairs => tab.click("Next floor")
+  }
+
+  wait(4s)
+}
+
+fn draw_line(tab: BrowserTab) {
+  tab.focus(canvas)
+  tab.key_down("space")
+  for _ in 0..9 { tab.press("right") }
+  tab.key_up("space")
+}
+
+// The floor, the roll, the gossip and every page, with how many desks are lit.
+fn game_shown(tab: BrowserTab) -> (List<Text>, Int) {
+  (tab.texts(css("aside, .gossip")), tab.count(css(".desk.lit")))
+}
+
+test "a reload changes nothing, after any kind of turn, on a chosen floor or a random one" {
+  set_time_limit(8m)
+  tab = open_tab(each("/?seed=7", "/"))
+  for turn in [Turn.call, :stroke, :doodle, :call, :cupid_wins, :go_upstairs, :stroke] {
+    play(tab, turn)
+    before = game_shown(tab)
+    tab.reload()
+    expect game_shown(tab) == before
+  }
 }
