@@ -17,7 +17,7 @@ Forty thousand fax machines sleep on a dark office floor, and one is in love wit
 
 The roll is 30 m long. A drawing takes 30 cm, and 1 to 3 mm for each square that the nib travels. A menu takes 1.5 m, or all that's left, and you lose when one uses up the roll. So there's always a last call.
 
-`/?seed=7` chooses the floor plan and the sweetheart. A game isn't saved, so reloading starts afresh.
+`/?seed=7` chooses the floor plan and the sweetheart. A tab keeps its game through a reload, until it's closed or you make a move on another floor. To play a floor afresh, open it in a new tab.
 
 ## The rules that it keeps
 

@@ -1,16 +1,34 @@
 // The game that's being played.
 import router
+import storage
 import ./rules/drawing { Drawing, Nib }
 import ./rules/grid { Spot }
+import ./rules/journal { Journal }
 import ./rules/session { Session }
 import ./rules/strokes { Point }
+
+// Each tab has its own game, so that two can't overwrite each other.
+live saved = storage.slot<Journal?>("game", none, area: :session)
 
 // Change this only by its methods. Assigning to it would get around their claims.
 var state = first_session()
 
-// The address may name a floor, as in /?seed=7.
+// The address may name a floor, as in /?seed=7. Unless it names another, the saved game goes on.
 fn first_session() -> Session {
-  Session(router.query("seed")?.to_int() else Random.below(9999) + 1)
+  named = router.query("seed")?.to_int()
+  if @saved.value is some(journal) and (named is none or named == journal.seed) {
+    return journal.replay()
+  }
+
+  Session(named else (Random.below(9999) + 1))
+}
+
+// The last floor's game is kept until there's a move on this one.
+task save {
+  restart on @current.exchanges.size, @current.stage, @state.finished_dabs
+
+  journal = Journal.of(@state)
+  if not journal.moves.is_empty() { @saved.set(journal) }
 }
 
 pub live seed = @state.seed
@@ -19,7 +37,11 @@ pub live draft = @state.draft
 pub live paper_left = @state.paper_left()
 
 // Which exchange's drawing lights the floor, while no other is being drawn.
-pub var shown_index: Int? = none
+pub var shown_index: Int? = if @current.stage == :courting {
+  @current.exchanges.find_last_where(exchange => exchange is :letter(_, _))
+} else {
+  none
+}
 
 pub live shown = match @current.exchanges.get(@shown_index else -1) {
   some(:letter(sent, _)) => sent

@@ -60,3 +60,36 @@ test "a reload changes nothing, after any kind of turn, on a chosen floor or a r
     expect game_shown(tab) == before
   }
 }
+
+test "a stroke that was about to be sent is answered after a reload" {
+  set_time_limit(8m)
+  tab = open_tab("/?seed=7")
+  draw_line(tab)
+  tab.reload()
+  expect tab.count(css(".scrap")) == 2 and tab.texts(css(".paper-left")) == ["29.67 m"]
+}
+
+test "another floor or another tab starts afresh, and leaves the saved game alone" {
+  set_time_limit(8m)
+  tab = open_tab("/?seed=7")
+  play(tab, :stroke)
+  other = open_tab("/?seed=7")
+  play(other, :call)
+  expect other.texts(css(".paper-left")) == ["28.50 m"]
+
+  tab.visit("/?seed=9")
+  expect tab.is_visible("Floor 9") and tab.texts(css(".paper-left")) == ["30.00 m"]
+  tab.visit("/?seed=7")
+  expect tab.texts(css(".paper-left")) == ["29.67 m"]
+}
+
+test "the game goes on if what's saved can't be read, or nothing more can be saved" {
+  set_time_limit(8m)
+  tab = open_tab("/?seed=7")
+  tab.store(:session, "game", `{"seed":7,"moves":[{"call":{"x":999,"y":0}}]}`)
+  tab.reload()
+  tab.set_storage_full(true)
+  play(tab, :stroke)
+  expect tab.screen().contains("Your changes couldn't be saved on this device.")
+  expect tab.count(css(".scrap")) == 2 and tab.texts(css(".paper-left")) == ["29.67 m"]
+}

@@ -13,6 +13,9 @@ var is_on = true
 // A browser allows sound only after a click or a key press, so this is made for the first tune.
 var audio: AudioContext? = none
 
+// A game that has just been read back has no news in it.
+var has_opened = false
+
 task announce_calls {
   run while phone.is_ringing and phone.picked is some(spot)
 
@@ -22,6 +25,7 @@ task announce_calls {
 task announce_answers {
   restart on game.current.exchanges.size, game.current.stage
 
+  if not replace(edit @has_opened, true) { return }
   if game.current.stage == :united { return play(tunes.wedding) }
   match game.current.exchanges.last() {
     some(:letter(_, reply)) =>

@@ -1,4 +1,5 @@
 // A drawing, the squares that lie under it, and the paper that it takes to send.
+import json { Json }
 import ./grid { Spot }
 
 // Paper is measured in millimeters.
@@ -11,10 +12,13 @@ pub table Nib | label: Str | radius: Radius | price: Int {
   fine        | "Fine"     | 0              | 1
 }
 
+pub Nib is Json
+
 pub type Radius = Int where 0 <= it <= 7
 
 // A stroke is a run of round dabs, one on each square that the pen crosses.
 pub data Dab { at: Spot, nib: Nib }
+Dab is Json
 
 pub fn Dab.covers(self, spot: Spot) -> Bool {
   // A dab is a disc as wide as its nib, and covers the squares whose middles are inside it.

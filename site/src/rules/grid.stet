@@ -1,4 +1,5 @@
 // The office is a grid of squares, each of which has room for one desk.
+import json { Json }
 
 pub const columns = 288
 pub const rows = 180
@@ -12,6 +13,7 @@ pub type Index = Int where 0 <= it < squares
 
 // x runs to the right, and y runs down.
 pub data Spot { x: Column, y: Row }
+Spot is Json
 
 pub fn Spot.index(self) -> Index { @y * columns + @x }
 

@@ -10,7 +10,7 @@ pub type Session {
   pub readonly seed: Int,
   pub readonly courtship: Courtship,
   pub readonly draft: Drawing,
-  finished_dabs: Size = 0,
+  pub readonly finished_dabs: Size = 0,
 }
   // The roll can always pay for what the pen has allowed.
   claim @draft.dabs.is_empty() or @courtship.stage == :courting and @draft.price <= @courtship.paper

@@ -1,0 +1,51 @@
+import ./courtship { Courtship }
+import ./drawing { Nib }
+import ./thoughtful
+
+type Step =
+  | draw(Spot, Spot, Nib)
+  | finish
+  | take_back
+  | send
+  | dial(Spot)
+  | win
+  | lose
+  | go_upstairs
+
+fn admirer_on(seed: Int) -> Spot {
+  var played = Courtship(seed)
+  thoughtful.play(edit played)
+  played.revealed() else panic("the thoughtful player always wins")
+}
+
+fn take_step(edit game: Session, step: Step) {
+  match step {
+    :draw(from, to, nib) =>
+      game.draw(Point { x: from.x, y: from.y }, Point { x: to.x, y: to.y }, nib)
+    :finish => game.finish_stroke()
+    :take_back => game.take_back_stroke()
+    :send => game.send()
+    :dial(spot) => game.dial(spot)
+    :win => game.dial(admirer_on(game.seed))
+    :lose => for spot in game.courtship.floor.machines()[..20] { game.dial(spot) }
+    :go_upstairs => game.go_upstairs()
+  }
+}
+
+test "any game reads back as it was, with its draft sent" (seed: Int, steps: [Step; 6]) {
+  set_time_limit(4m)
+  var game = Session(seed)
+  for step in steps { take_step(edit game, step) }
+  saved = json.encode(Journal.of(game))
+  game.send()
+  expect json.decode<Journal>(saved).replay() == game
+}
+
+test "the longest drawing takes under a third of a browser's 5 MB" {
+  var game = Session(7)
+  for _ in 0..200 {
+    game.draw(Point { x: 100, y: 100 }, Point { x: 287, y: 179 }, :fine)
+  }
+
+  expect game.paper_left() == 0 and json.encode(Journal.of(game)).size < 1_500_000
+}
