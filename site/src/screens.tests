@@ -1,4 +1,4 @@
-import test_tabs { css, open_tab }
+import test_tabs { BoundingBox, css, open_tab, wait }
 
 with test_tabs
 
@@ -7,4 +7,39 @@ test "a phone on its side has room for the floor" {
   tab = open_tab("/?seed=7")
   tab.resize(667, 330)
   expect tab.bounding_box(css("canvas")).height >= 250.0
+}
+
+fn is_inside(inner: BoundingBox, outer: BoundingBox) -> Bool {
+  outer.x <= inner.x <= outer.x + outer.width - inner.width
+    and outer.y <= inner.y <= outer.y + outer.height - inner.height
+}
+
+test "every screen has room for the floor, for all that lies over it, and for a whole reply" {
+  set_time_limit(8m)
+  tab = open_tab("/?seed=9999")
+  for key in ["up", "enter"] { tab.press(key) }
+  expect tab.is_visible("Dare to dial")
+  wait(2s)
+
+  var faults = List<Text>()
+  for width in [320, 360, 390, 568, 667, 700, 701, 844, 900, 901, 1280] {
+    for height in [320, 400, 568, 800] {
+      if max(width, height) < 568 { continue }
+      tab.resize(width, height)
+      (size, floor) = ("{width}x{height}", tab.bounding_box(css("canvas")))
+      if min(floor.width, floor.height) < 250.0 { faults.push("{size}: a small floor") }
+
+      parts = tab.bounding_boxes(css(".gossip, .dialer, .office button:not(.dialer *)"))
+      if parts.any(part => not is_inside(part, floor) or parts.count(it => it.overlaps(part)) > 1) {
+        faults.push("{size}: a hidden control")
+      }
+
+      if tab.overflows_horizontally(css("header"))
+          or not is_inside(tab.bounding_box(css(".scrap")), tab.bounding_box(css("#pages"))) {
+        faults.push("{size}: a cramped tray")
+      }
+    }
+  }
+
+  expect faults.join(", ") == ""
 }
