@@ -30,7 +30,7 @@ main { position: fixed; inset: 0; display: flex; }
 }
 .no-gpu { position: absolute; inset: 45% 0 auto; text-align: center; }
 
-@media (max-width: 700px) {
+@media (max-width: 700px) and (orientation: portrait) {
   main { flex-direction: column; }
 }
 

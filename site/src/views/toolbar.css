@@ -14,3 +14,7 @@ button[aria-pressed="true"] { color: var(--glow); background: #5dff9a22; }
   .toolbar { left: 0.5rem; translate: none; padding: 2px; }
   button { gap: 0.25rem; padding-inline: 0.4rem; font-size: 0.8rem; }
 }
+
+@media (max-width: 359px) {
+  button { gap: 0.15rem; padding-inline: 0.15rem; font-size: 0.75rem; }
+}

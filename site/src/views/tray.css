@@ -29,14 +29,23 @@ li:first-child { animation: print 1.1s steps(22); }
 .relight { margin-top: 0.4rem; color: #a3245a; font: 0.7rem var(--typewriter); text-decoration: underline; }
 .relight:disabled { color: #1b6b3c; text-decoration: none; opacity: 1; }
 
-@media (max-width: 700px) {
-  aside { width: auto; border: 0; }
-  header { grid-template-columns: auto 1fr; gap: 0.35rem 0.7rem; padding: 0.45rem 0.7rem; border-bottom-width: 4px; }
+@media (max-width: 700px), (max-height: 480px) {
+  aside { width: min(19.5rem, 36vw); --picture-width: 9rem; }
+  header { gap: 0.35rem 0.7rem; padding: 0.45rem 0.7rem; border-bottom-width: 4px; }
   h1 { font-size: 1rem; }
-  .display { order: 1; grid-column: 1 / -1; min-height: 2.5rem; padding: 0.25rem 0.5rem; font-size: 0.7rem; }
+  .display { min-height: 2.5rem; padding: 0.25rem 0.5rem; font-size: 0.7rem; }
   progress { width: 0; }
+  ol { padding-inline: 0.5rem; }
+  li { padding: 0.5rem 0.7rem; }
+}
+
+/* An upright phone has the tray below the floor. */
+@media screen and (max-width: 700px) and (orientation: portrait) {
+  aside { width: auto; border: 0; }
+  header { grid-template-columns: auto 1fr; }
+  .display { order: 1; grid-column: 1 / -1; }
   ol { flex: none; display: flex; gap: 0.5rem; height: 12rem; padding: 0 0.7rem 0.4rem; }
-  li { flex: 0 0 88%; padding: 0.5rem 0.7rem; overflow: auto; }
+  li { flex: 0 0 88%; overflow: auto; }
   li :global(.love-note) { --picture-width: 7.5rem; grid-template-columns: auto 1fr; gap: 0.3rem 0.7rem; }
   li :global(.love-note .note) { font-size: 0.85rem; }
   @keyframes print { from { margin-left: -88%; } }
