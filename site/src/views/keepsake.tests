@@ -1,4 +1,4 @@
-import test_tabs { BrowserTab, css, wait }
+import test_tabs { BrowserTab, css, open_tab, wait }
 import ../visits { open_office }
 
 with test_tabs
@@ -79,4 +79,27 @@ test "scribbling uses up the roll, and a wrong last call ends the game" {
   wait(5s)
   expect visit.tab.is_visible("The One That Got Away")
   expect visit.tab.is_visible("1 drawing, 1 lunch menu, 30.00 m of paper")
+}
+
+// Returns as the game ends, by reading back one that was saved at its last call.
+fn open_ending(is_won: Bool) -> BrowserTab {
+  calls = if is_won {
+    List.filled(1, `{"call":{"x":266,"y":46}}`)
+  } else {
+    List.filled(20, `{"call":{"x":60,"y":100}}`)
+  }
+
+  tab = open_tab("/")
+  tab.store(:session, "game", `{"seed":7,"moves":[` + calls.join(",") + "]}")
+  tab.reload()
+  tab
+}
+
+test "a keepsake that's been read and rolled up stays so" {
+  set_time_limit(8m)
+  tab = open_ending(is_won: true)
+  tab.click("Keepsake")
+  tab.click("Roll it up")
+  wait(11s)
+  expect not tab.is_visible("Our Correspondence")
 }
