@@ -103,3 +103,13 @@ test "a keepsake that's been read and rolled up stays so" {
   wait(11s)
   expect not tab.is_visible("Our Correspondence")
 }
+
+test "a keepsake unrolls just once, whoever opens it and however it's closed" {
+  set_time_limit(8m)
+  tab = open_ending(is_won: each(true, false))
+  if each(true, false) { tab.click("Keepsake") } else { wait(11s) }
+  expect tab.is_visible("Roll it up")
+  if each(true, false) { tab.click("Roll it up") } else { tab.press("escape") }
+  wait(1m)
+  expect not tab.is_visible("Roll it up")
+}
