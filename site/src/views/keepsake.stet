@@ -11,29 +11,33 @@ import ./tray { meters }
 
 live is_united = game.current.stage == :united
 
+type Phase = awaited | unrolled | rolled_up
+
 pub view Ending(admirer: Spot) {
-  var is_unrolled = false
+  var phase = Phase.awaited
 
   // A streamer gets time to land first.
   task unroll {
+    run while @phase == :awaited
+
     await sleep(if @is_united { 10s } else { 4s })
-    @is_unrolled = true
+    @phase = :unrolled
   }
 
   <div class="ending">
-    <button on.click={@is_unrolled = true}>"Keepsake"</button>
+    <button on.click={@phase = :unrolled}>"Keepsake"</button>
     <button class="primary" on.click={game.go_upstairs()}>"Next floor"</button>
   </div>
-  if @is_unrolled {
+  if @phase == :unrolled {
     <dialog.Sheet
       side={:right}
       class="keepsake"
       aria-label="Your correspondence"
-      on.close={@is_unrolled = false}
+      on.close={@phase = :rolled_up}
     >
       <Scroll admirer={admirer}/>
       <footer>
-        <button on.click={@is_unrolled = false}>"Roll it up"</button>
+        <button on.click={@phase = :rolled_up}>"Roll it up"</button>
         <button on.click={Window.print()}>"Print"</button>
         <button class="primary" on.click={game.go_upstairs()}>"Play again"</button>
       </footer>
