@@ -113,3 +113,12 @@ test "a keepsake unrolls just once, whoever opens it and however it's closed" {
   wait(1m)
   expect not tab.is_visible("Roll it up")
 }
+
+test "the browser's own Print isn't blank once the keepsake is rolled up" {
+  set_time_limit(8m)
+  tab = open_ending(is_won: true)
+  wait(11s)
+  tab.click("Roll it up")
+  tab.set_printing(true)
+  expect tab.is_visible(css(".scrap"))
+}
