@@ -122,3 +122,38 @@ test "the browser's own Print isn't blank once the keepsake is rolled up" {
   tab.set_printing(true)
   expect tab.is_visible(css(".scrap"))
 }
+
+test "Print has every page once, down the sheet and with no buttons, at any time" {
+  set_time_limit(8m)
+  tab = open_tab("/?seed=7")
+  for _ in 0..2 {
+    tab.click("Doodle for me")
+    wait(5s)
+  }
+
+  expect_all_printed(tab)
+  tab.click("Watch Cupid")
+  wait(2m)
+  expect_all_printed(tab)
+  tab.click("Roll it up")
+  expect_all_printed(tab)
+}
+
+fn expect_all_printed(tab: BrowserTab) {
+  page_numbers = List.filled_by(tab.count(css("#pages li")), k => "P.{(k + 1).zero_pad(2)}")
+  tab.set_printing(true)
+
+  // These are about the widths of A5 and A4.
+  for width in [480, 720] {
+    tab.resize(width, 1000)
+    expect tab.texts(css(".sender span:last-child")).sorted() == page_numbers
+    expect not tab.is_visible(css("button"))
+
+    sheet = tab.bounding_box(css(if tab.count(css("dialog")) > 0 { "dialog" } else { "body" }))
+    expect tab.bounding_boxes(css(".love-note")).all(
+      page => page.x + page.width <= F64(width) and page.y + page.height <= sheet.y + sheet.height
+    )
+  }
+
+  tab.set_printing(false)
+}
