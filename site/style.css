@@ -34,8 +34,8 @@ main { position: fixed; inset: 0; display: flex; }
   main { flex-direction: column; }
 }
 
-/* Only the keepsake is printed. */
+/* The keepsake is printed if it's open, and otherwise the tray. */
 @media print {
   html, body, main, .office { position: static; display: block; height: auto; overflow: visible; background: white; }
-  main > :not(.office), .office > :not(dialog) { display: none !important; }
+  main:has(dialog) > :not(.office), .office > :not(dialog) { display: none !important; }
 }

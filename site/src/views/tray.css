@@ -50,3 +50,12 @@ li:first-child { animation: print 1.1s steps(22); }
   li :global(.love-note .note) { font-size: 0.85rem; }
   @keyframes print { from { margin-left: -88%; } }
 }
+
+@media print {
+  aside { display: block; width: 19.5rem; margin: 0 auto; background: none; print-color-adjust: exact; }
+  header { box-shadow: none; }
+  ol { overflow: visible; }
+  li { break-inside: avoid; }
+  li:first-child { animation: none; }
+  .relight { display: none; }
+}
