@@ -33,3 +33,8 @@ test "a note suits how much is lit" (turn: Int) {
   expect on_the_edge.has(cover_note(lit_at([24]), turn))
   expect in_the_thick.has(cover_note(lit_at(List.filled_by(49, k => k)), turn))
 }
+
+// Turn 8 is floor 7's second reply, and the first may have been lit.
+test "the admirer doesn't deny the light that it has already seen" {
+  expect not cover_note(lit_at([]), 8).contains("No light yet")
+}
