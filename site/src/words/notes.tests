@@ -38,3 +38,9 @@ test "a note suits how much is lit" (turn: Int) {
 test "the admirer doesn't deny the light that it has already seen" {
   expect not cover_note(lit_at([]), 8).contains("No light yet")
 }
+
+test "no note says that nothing has changed, since it's written from one picture" {
+  lit = each<List<Int>>([], [24], [0], List.filled_by(49, k => k))
+  note = cover_note(lit_at(lit), each(0..20))
+  expect not ["Still ", " yet", " so far", "as before"].any(words => note.contains(words))
+}
