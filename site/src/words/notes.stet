@@ -15,8 +15,8 @@ const in_the_dark: [Str; _] = [
   "Everyone near me slept through it. Try somewhere you haven't been?",
   "Only moonlight. I pretended that it was from you.",
   "You missed me. I miss you too.",
-  "Still dark. I would wave, but I have only a paper tray.",
-  "No light yet. I've been rehearsing my dial tone.",
+  "Pitch dark. I would wave, but I have only a paper tray.",
+  "No light here. I've been rehearsing my dial tone.",
 ]
 
 const in_the_thick: [Str; _] = [
