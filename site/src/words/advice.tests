@@ -1,3 +1,4 @@
+import ../rules/drawing { Dab, Drawing }
 import ../rules/helpers { dot }
 import ../rules/grid { Spot }
 
@@ -14,4 +15,12 @@ test "the gossip counts the machines that blush, and names nobody until the game
 
   _ = game.dial(admirer)
   expect gossip(game) == "It was ext. 10303, in Accounts Receivable."
+}
+
+test "the display doesn't rule out a drawing that the fine nib could still make" {
+  var game = Courtship(7)
+  for _ in 0..19 { _ = game.dial(Spot { x: 60, y: 100 }) }
+  _ = game.send(Drawing.of(List.filled(899, Dab { at: Spot { x: 9, y: 9 }, nib: :fine })))
+  expect game.paper == 301 and not next_step(game).starts_with("Too little paper")
+  expect game.send(dot(9, 9, :fine)) is not none and next_step(game).starts_with("Too little paper")
 }
