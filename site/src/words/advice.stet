@@ -7,6 +7,10 @@ import ./directory
 const few_suspects = 150
 
 pub fn next_step(game: Courtship) -> Str {
+  // The player is told to give up drawing just when no nib would work.
+  claim result.starts_with("Too little paper")
+    == (game.stage == :courting and every nib: Nib { cover_sheet + nib.price > game.paper })
+
   if game.stage == :united { return "Connected. Neither of you is going to hang up." }
   if game.stage == :out_of_paper { return "Out of paper. They were here all along." }
   if not game.can_afford(cover_sheet + Nib.broad.price) {
