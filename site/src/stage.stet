@@ -105,7 +105,10 @@ pub view Stage() {
     tabindex="0"
     autofocus
     on.mount={@screen = element}
-    on.pointerdown={keys.stand_down(); controls.press(event)}
+    on.pointerdown={
+      keys.stand_down()
+      controls.press(event)
+    }
     on.pointermove={controls.move(event)}
     on.pointerup={controls.lift(event)}
     on.pointercancel={controls.cancel(event)}
