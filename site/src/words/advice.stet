@@ -13,7 +13,7 @@ pub fn next_step(game: Courtship) -> Str {
 
   if game.stage == :united { return "Connected. Neither of you is going to hang up." }
   if game.stage == :out_of_paper { return "Out of paper. They were here all along." }
-  if not game.can_afford(cover_sheet + Nib.broad.price) {
+  if not game.can_afford(cover_sheet + Nib.fine.price) {
     return "Too little paper to draw. You have one last call."
   }
 
