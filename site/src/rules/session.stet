@@ -31,6 +31,9 @@ spec fn Session.has_answered(self, before: Session) -> Bool {
 }
 
 pub fn Session.new(seed: Int) -> Session {
+  claim result.seed == seed
+  claim before Courtship.new(chosen) { chosen == seed }
+
   Session { seed, courtship: Courtship(seed), draft: Drawing() }
 }
 
@@ -44,11 +47,29 @@ pub fn Session.draw(edit self, from: Point, to: Point, nib: Nib) {
     @draft.dabs.has(Dab { at, nib })
   }
 
+  // It leaves no gap on the way there, and no ink anywhere else.
+  claim if @courtship.stage == :courting and @draft.price + nib.price <= @courtship.paper {
+    every point in strokes.line(from, to) {
+      if Spot.inside(point.x, point.y) is some(at) { @draft.dabs.has(Dab { at, nib }) }
+    }
+  }
+
+  claim every k in (old @draft.dabs.size)..@draft.dabs.size {
+    dab = @draft.dabs[k]
+    dab.nib == nib and strokes.line(from, to).has(Point { x: dab.at.x, y: dab.at.y })
+  }
+
   if @courtship.stage != :courting { return }
   strokes.add_line(edit @draft, from, to, nib, @courtship.paper)
 }
 
-pub fn Session.finish_stroke(edit self) { @finished_dabs = @draft.dabs.size }
+pub fn Session.finish_stroke(edit self) {
+  // None of this ink can be taken back from now on.
+  claim @finished_dabs == @draft.dabs.size
+  claim identical(@courtship, old @courtship) and identical(@draft, old @draft)
+
+  @finished_dabs = @draft.dabs.size
+}
 
 pub fn Session.take_back_stroke(edit self) {
   claim identical(@courtship, old @courtship)
@@ -69,6 +90,20 @@ pub fn Session.send(edit self) {
 pub fn Session.dial(edit self, spot: Spot) {
   claim if old @courtship.stage == :courting {
     (@courtship.stage == :united) == (spot == @courtship.secret())
+  }
+
+  // A stranger's number costs one menu, and no other call costs anything.
+  spec is_stranger = old (@courtship.floor.has_machine(spot)
+    and spot != @courtship.home
+    and spot != @courtship.secret())
+  spec pages = old @courtship.exchanges.size + (if old @draft.dabs.is_empty() { 0 } else { 1 })
+  claim if old @courtship.stage == :courting and is_stranger {
+    @courtship.paper == max(old @paper_left() - 1_500, 0)
+      and @courtship.exchanges.size == pages + 1
+      and @courtship.exchanges.last() is some(:wrong_number(dialed, _))
+      and dialed == spot
+  } else {
+    @courtship.paper == old @paper_left() and @courtship.exchanges.size == pages
   }
 
   @send()

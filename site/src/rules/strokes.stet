@@ -31,7 +31,7 @@ pub fn add_line(edit drawing: Drawing, from: Point, to: Point, nib: Nib, paper: 
   }
 }
 
-fn line(from: Point, to: Point) -> List<Point> {
+pub fn line(from: Point, to: Point) -> List<Point> {
   claim result.first() == from and result.last() == to
 
   // Each square touches the one before, and no such path is shorter.

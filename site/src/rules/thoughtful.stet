@@ -19,6 +19,9 @@ pub fn play(edit game: Courtship) {
   // It doesn't find out by trying numbers, even on a copy of the game.
   claim Courtship.dial.calls.size == 1
   claim never uses Courtship.revealed
+
+  // Nor does it get a reply except from the one function that pays for it.
+  claim never uses Courtship.send except [wakes_admirer]
   claim never panics
   claim terminates
 
@@ -91,6 +94,8 @@ fn wakes_admirer(edit game: Courtship, y: Row, end: Int, nib: Nib) -> Bool {
   }
 
   claim goes_on(old game, game, drawing.cover_sheet + end * nib.price)
+  claim game.paper == old game.paper - (drawing.cover_sheet + end * nib.price)
+  claim Courtship.send.calls.size == 1
 
   line = stroke(y, end, nib)
 
