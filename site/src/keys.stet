@@ -31,6 +31,9 @@ pub fn press(event: KeyEvent) {
 
 pub fn release(event: KeyEvent) {
   if event.key == " " { lift_pen() }
+
+  // The Tab that brings the focus here went down somewhere else.
+  if event.key == "Tab" { @are_in_use = true }
 }
 
 // Call this when a pointer or another control takes over, since Space's release may go unheard.

@@ -27,6 +27,13 @@ test "a stroke is answered if the focus leaves while Space is held" {
   expect tab.count(css(".scrap")) == 2 and tab.count(css(".crosshair")) == 0
 }
 
+test "the crosshair shows when Tab brings the focus to the floor" {
+  tab = open_tab("/?seed=7")
+  tab.press("tab")
+  tab.press("shift+tab")
+  expect tab.is_focused(canvas) and tab.count(css(".crosshair")) == 1
+}
+
 fn Visit.press_arrows(self, across: Int, down: Int) {
   for _ in 0..across.abs() {
     @tab.press(if across < 0 { "left" } else { "right" })
