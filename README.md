@@ -6,6 +6,15 @@ Forty thousand fax machines sleep on a dark office floor, and one is in love wit
     stet test --scripts   # needs Chromium, and Python 3 for the script
     stet prove
 
+## Questions for the owner
+
+The spec leaves these open.
+
+- **Should keepsakes last?** A tab keeps one game, which is gone once the tab is closed or there's a move on another floor. "Next floor" doesn't ask first, and can be pressed before the keepsake has unrolled. The page could ask, or keep an album on the device.
+- **Should a second finger erase a long stroke?** It takes back the whole stroke that's under way, and its paper, so a stray palm can undo a careful heart. It could spare all but a stroke that has just begun.
+- **Should the last call come with a warning?** A wrong number ends the game with 1.5 m left or less, but the display says so only when there's too little to draw.
+- **Should muting or hanging up cut a tune short?** One that has begun plays out, for up to four seconds.
+
 ## Playing
 
 - **Drag** to draw, with a broad, felt or fine nib. The drawing is sent when you lift the pen for a moment. Any earlier one can be shown again for free.
@@ -13,7 +22,7 @@ Forty thousand fax machines sleep on a dark office floor, and one is in love wit
 - **Tap** to zoom in, and again to pick a machine. A frame shows what it can see, to compare with a reply.
 - **With a keyboard,** the arrows move a crosshair, and draw while Space is held. Enter taps there, Escape hangs up, and `+`, `-` and `0` zoom.
 - **Machines blush,** from your first drawing or call, while they could still be the one. That gossip knows only your wrong numbers and whether each reply had any light in it, so reading the pictures is up to you.
-- **Cupid** will draw one doodle for you, or play the whole game while you watch.
+- **Cupid** will draw one doodle for you, or play the whole game while you watch. Stopping it sends what it has drawn, and hangs up its call.
 
 The roll is 30 m long. A drawing takes 30 cm, and 1 to 3 mm for each square that the nib travels. A menu takes 1.5 m, or all that's left, and you lose when one uses up the roll. So there's always a last call.
 
@@ -27,13 +36,14 @@ These hold for every seed and every way of playing.
 
 - The floor has exactly 40,000 machines, and no two share a number. The admirer is one of them, isn't yours, and sees at least three dozen desks, counting its own.
 - Until the next floor, no move changes the admirer or the floor, puts paper back on the roll, or alters an earlier page. The next floor opens only once the game is over, and has a full roll.
-- While the game is on, the admirer's number wins, and no other does. A stranger's adds one menu, under the number dialed. Nobody loses with paper left.
+- While the game is on, the admirer's number wins, and no other does. A stranger's adds one menu, under the number dialed, and no other call costs anything. Nobody loses with paper left.
 - Every reply shows the same seven by seven squares, the right way up, with the admirer in the middle. It has a desk just where the floor does, which is lit just when a dab of that drawing covers it. A dab is a disc that's 15, 5 or 1 squares wide.
 - A cover note is chosen by whether nothing is lit, everything is, the admirer is, or only its neighbors are. In that last case, it names a side just when all of the light is on it.
-- A stroke leaves no gaps until the pen runs dry, and never costs more than the roll has left. Its ink stays until it's answered or taken back, and sending or dialing always gets it answered.
+- Each move of the pen leaves no gaps until it runs dry, puts no ink off its line, and never costs more than the roll has left. Ink stays until it's answered, except that an unfinished stroke can be taken back. Sending or dialing always gets it answered.
+- The display says that there's too little paper to draw just when the game is on and no nib would work.
 - The paper on the roll and in the correspondence always adds up to one roll.
 - The gossip suspects exactly the machines that aren't yours, haven't sent a menu, and would have seen light in just the drawings in which the admirer did. So it never rules out the admirer. While the game is on, those machines and no others are given the blushing mood.
-- The roll is long enough. From a full roll, the player in [thoughtful.stet](site/src/rules/thoughtful.stet) always wins with its one call, and has more than two menus' worth of paper left.
+- The roll is long enough. From a full roll, the player in [thoughtful.stet](site/src/rules/thoughtful.stet) pays for every reply, always wins with its one call, and has more than two menus' worth of paper left.
 - Cupid's search for a number always finds a suspect that hasn't been dialed.
 - The crop of each drawing in the keepsake holds all of its ink, and the admirer.
 
@@ -42,21 +52,26 @@ The compiler also checks that no handler or task sends or dials except through a
 ### Where the proofs stop
 
 - They're about calls that return. Only the thoughtful player is proved to finish, and only it and Cupid's search are proved not to panic. Other indexes and sums are checked at run time wherever the compiler can't show that they're safe. No rule above rests on such a check.
-- They start from moves in whole squares. Turning a pointer into those, and the timers that send a drawing and end a call, are only tested.
+- They start from moves in whole squares. Turning a pointer or the keys into those, joining them into a stroke, and the timers that send a drawing and end a call, are only tested.
 - They cover each method of the session, and not the var that holds it. That's private to [game.stet](site/src/game.stet), which never assigns to it, but no claim would stop it from doing so.
 - They end at values, and say nothing of what a view or a shader draws, or of what a note's jokes say.
+- A saved game is read back by playing its moves, so it keeps every rule above. That it's the same game is only tested.
 
 ### Only tested
 
 - A new floor is ready in finite time, and the same seed gives the same game.
 - The prices are those above, and a slanting stroke is straight.
 - A drawing is sent once the pen has been lifted, even over the tray. The tools, the keys and a lost GPU leave the roll and the admirer alone.
-- Cupid's hearts and squiggles win too, on forty floors.
+- A stroke is in one piece even if the view moves under it, and the keys alone can draw and win.
+- A reload keeps the game, after any kind of turn. If the browser can't save it, the page says so.
+- Cupid's hearts and squiggles win too, on forty floors. Once it's stopped, it spends nothing more.
+- The floor, the controls and a reply fit screens from 320 pixels across, upright or on their side.
+- Printing gives every page: the keepsake's if it's open, and otherwise the tray's.
 - The floor looks as the rules say. Tests on a software GPU look in the picture for sleeping, waking, blushing and sulking machines, the furniture, the polishers, the guides, the streamer and the confetti.
 - So do the pages. Tests read back the replies, the menus, the gauge and the gossip's count, and measure where the keepsake puts the ring, the drawing and the rooms.
 - [A script](test/printed_pages.py) reads the pixels of one whole game. Each square of each reply has to look lit, dark or empty as it should, through the streaks: in the tray, in the keepsake and with the styles for printing. The ring and the ink have to show too.
 
-Nobody has listened to the sound, or tried the page on a real GPU or a real printer.
+Nobody has listened to the sound, or tried the page on a real GPU, a real printer or any browser but Chromium.
 
 ## The code
 
