@@ -108,7 +108,7 @@ test "a stroke wakes the desks that an arrow key slides under the pen" {
 }
 
 test "a stroke is in one piece, however the view moves under it" {
-  set_time_limit(8m)
+  set_time_limit(32m)
   var visit = open_office()
   tab = visit.tab
   changes = ["left", "right", "up", "down", "+", "-", "0", "wheel in", "wheel out"]

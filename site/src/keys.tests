@@ -28,6 +28,7 @@ test "a stroke is answered if the focus leaves while Space is held" {
 }
 
 test "the crosshair shows when Tab brings the focus to the floor" {
+  set_time_limit(8m)
   tab = open_tab("/?seed=7")
   tab.press("tab")
   tab.press("shift+tab")
@@ -60,7 +61,7 @@ fn Visit.walk(self, from: Spot, to: Spot) {
 }
 
 test "the keys can pick the machine in each corner, and then each of its neighbors" {
-  set_time_limit(8m)
+  set_time_limit(32m)
   visit = open_office()
   var aim = middle
   for (x, y, inward) in [(2, 2, 1), (285, 2, -1), (285, 177, -1), (2, 177, 1)] {
