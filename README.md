@@ -6,25 +6,20 @@ Forty thousand fax machines sleep on a dark office floor, and one is in love wit
     stet test --scripts   # needs Chromium, and Python 3 for the script
     stet prove
 
-## Questions for the owner
-
-The spec leaves these open.
-
-- **Should keepsakes last?** A tab keeps one game, which is gone once the tab is closed or there's a move on another floor. "Next floor" doesn't ask first, and can be pressed before the keepsake has unrolled. The page could ask, or keep an album on the device.
-- **Should a second finger erase a long stroke?** It takes back the whole stroke that's under way, and its paper, so a stray palm can undo a careful heart. It could spare all but a stroke that has just begun.
-- **Should the last call come with a warning?** A wrong number ends the game with 1.5 m left or less, but the display says so only when there's too little to draw.
-- **Should muting or hanging up cut a tune short?** One that has begun plays out, for up to four seconds.
-
 ## Playing
 
 - **Drag** to draw, with a broad, felt or fine nib. The drawing is sent when you lift the pen for a moment. Any earlier one can be shown again for free.
 - **Scroll or pinch** to zoom. To move, drag with Shift, the right button, two fingers or the hand.
+- **A second finger,** or an interrupted touch, takes a stroke back only if its first ink is less than half a second old, as when a pinch begins. An older stroke ends there, and is paid for and sent as if you had lifted the pen. Earlier strokes stay.
 - **Tap** to zoom in, and again to pick a machine. A frame shows what it can see, to compare with a reply.
 - **With a keyboard,** the arrows move a crosshair, and draw while Space is held. Enter taps there, Escape hangs up, and `+`, `-` and `0` zoom.
 - **Machines blush,** from your first drawing or call, while they could still be the one. That gossip knows only your wrong numbers and whether each reply had any light in it, so reading the pictures is up to you.
 - **Cupid** will draw one doodle for you, or play the whole game while you watch. Stopping it sends what it has drawn, and hangs up its call.
+- **Sound** stops within a tenth of a second when you turn it off, and so does a call's when you hang up. While it's on, any press or key starts it, or resumes it if the browser has suspended it. A tune that was cut short or missed is never played later.
 
-The roll is 30 m long. A drawing takes 30 cm, and 1 to 3 mm for each square that the nib travels. A menu takes 1.5 m, or all that's left, and you lose when one uses up the roll. So there's always a last call.
+The roll is 30 m long. A drawing takes 30 cm, and 1 to 3 mm for each square that the nib travels. A menu takes 1.5 m, or all that's left, and you lose when one uses up the roll. So there's always a last call. With 1.5 m or less left, counting a drawing that hasn't been sent, a machine's card warns of it, unless that machine is yours or you have its menu.
+
+After either ending, "Next floor" is offered once the keepsake has unrolled, and a reload starts that wait again. The keepsake doesn't follow you upstairs, and says so. Print it to keep it.
 
 `/?seed=7` chooses the floor plan and the sweetheart. A tab keeps its game through a reload, until it's closed or you make a move on another floor. To play a floor afresh, open it in a new tab.
 
