@@ -20,6 +20,28 @@ test "one finger draws, and a second takes that stroke back and pinches" {
   expect tab.texts(css(".paper-left")) == ["30.00 m"] and tab.is_enabled("Zoom out")
 }
 
+test "a stroke that took two seconds outlasts a second finger, or an interrupted touch" {
+  set_time_limit(8m)
+  visit = open_office(seed: 42)
+  tab = visit.tab
+  visit.touch(Spot { x: 20, y: 60 })
+  for x in [40, 60, 80, 100, 119] {
+    visit.slide_to(Spot { x, y: 60 })
+    wait(400ms)
+  }
+
+  if each(true, false) {
+    visit.touch(Spot { x: 200, y: 100 }, finger: 2)
+    tab.finger_up()
+    tab.finger_up(finger: 2)
+  } else {
+    tab.cancel_touch()
+  }
+
+  wait(2s)
+  expect tab.count(css(".scrap")) == 2 and tab.texts(css(".paper-left")) == ["29.40 m"]
+}
+
 test "your name tag stands over your desk, and the hand drags both for free" {
   set_time_limit(8m)
   var visit = open_office()

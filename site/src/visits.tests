@@ -52,6 +52,16 @@ pub fn Visit.point_at(self, spot: Spot) {
   @tab.point_at(canvas, F64(pixel.x), F64(pixel.y))
 }
 
+pub fn Visit.touch(self, spot: Spot, finger: Int = 1) {
+  pixel = @lens.to_window(middle_of(spot))
+  @tab.finger_down(canvas, F64(pixel.x), F64(pixel.y), finger: finger)
+}
+
+pub fn Visit.slide_to(self, spot: Spot, finger: Int = 1) {
+  pixel = @lens.to_window(middle_of(spot))
+  @tab.finger_move(canvas, F64(pixel.x), F64(pixel.y), finger: finger)
+}
+
 // Turns the wheel until a square is at least this many pixels wide, keeping it near the middle.
 pub fn Visit.zoom_in_on(edit self, spot: Spot, width: F32 = 100) {
   middle = @lens.window / 2
