@@ -1,4 +1,4 @@
-import test_tabs { css, open_tab, role, wait }
+import test_tabs { BrowserTab, css, open_tab, role, wait }
 import ./camera { middle_of }
 import ./visits { canvas, open_office }
 import ./rules/grid { Spot }
@@ -40,6 +40,56 @@ test "a stroke that took two seconds outlasts a second finger, or an interrupted
 
   wait(2s)
   expect tab.count(css(".scrap")) == 2 and tab.texts(css(".paper-left")) == ["29.40 m"]
+}
+
+type Prelude = nothing | resting_finger | unsent_stroke | doodle | reload
+
+// Ends with a finger down, which has left no ink yet.
+fn lead_in(tab: BrowserTab, prelude: Prelude) {
+  if prelude is :unsent_stroke | :reload {
+    tab.finger_down(canvas, 100.0, 200.0)
+    tab.finger_move(canvas, 900.0, 200.0)
+    wait(1s)
+    tab.finger_up()
+  }
+
+  if prelude == :reload { tab.reload() }
+  if prelude == :doodle {
+    tab.click("Doodle for me")
+    wait(4s)
+  }
+
+  tab.finger_down(canvas, 100.0, 400.0)
+  if prelude == :resting_finger { wait(1s) }
+}
+
+test "a touch takes a stroke back just when its first ink is under half a second old" {
+  set_time_limit(8m)
+  tab = open_tab("/?seed=42")
+  (prelude, is_second_finger) = (each(Prelude.all), each(true, false))
+  for age in [3s, 0ms, 500ms, 499ms] {
+    lead_in(tab, prelude)
+    without_stroke = tab.texts(css(".paper-left"))
+    tab.finger_move(canvas, 500.0, 400.0)
+    wait(age)
+    tab.finger_move(canvas, 900.0, 400.0)
+    with_stroke = tab.texts(css(".paper-left"))
+    expect with_stroke != without_stroke
+
+    replies = tab.count(css(".scrap"))
+    if is_second_finger {
+      tab.finger_down(canvas, 300.0, 300.0, finger: 2)
+      tab.finger_up(finger: 2)
+      tab.finger_up()
+    } else {
+      tab.cancel_touch()
+    }
+
+    wait(1s)
+    is_kept = age >= 500ms
+    expect tab.texts(css(".paper-left")) == (if is_kept { with_stroke } else { without_stroke })
+    expect (tab.count(css(".scrap")) == replies + 1) == (is_kept or prelude == :unsent_stroke)
+  }
 }
 
 test "your name tag stands over your desk, and the hand drags both for free" {
