@@ -33,8 +33,8 @@ pub fn press(event: PointerEvent) {
   pen.hold()
   viewpoint.hold_still()
 
-  // A second finger means that the first was the start of a pinch.
-  if @tip is not none { game.take_back_stroke() }
+  // A second finger means that the first was the start of a pinch, unless it's too late for that.
+  if @tip is not none and not game.take_back_stroke(time_of(event)) { pen.lift() }
   is_pen = @pointers.count() == 1 and event.button == 0 and not event.shift and not @is_moving
   @tip = if is_pen { place_under(event.x, event.y) } else { none }
 }
@@ -44,7 +44,7 @@ pub fn move(event: PointerEvent) {
   motion = @pointers.move(event) else return
   if @tip is some(from) {
     to = place_under(motion.x, motion.y)
-    pen.draw(from, to)
+    pen.draw(from, to, now: time_of(event))
     @tip = to
   } else {
     viewpoint.follow(motion)
@@ -58,7 +58,7 @@ pub fn lift(event: PointerEvent) {
 
 pub fn cancel(event: PointerEvent) {
   @pointers.cancel(event)
-  if @tip is not none { game.take_back_stroke() }
+  if @tip is not none { _ = game.take_back_stroke(time_of(event)) }
   put_down_pen()
 }
 
@@ -67,6 +67,11 @@ pub fn leave() { @hover = none }
 fn put_down_pen() {
   @tip = none
   pen.lift()
+}
+
+// On a busy page, an event may be handled well after it happened.
+fn time_of(event: PointerEvent) -> Duration {
+  Duration.from_ms(event.time_stamp.to_int() else panic("an event's time is a number"))
 }
 
 fn place_under(x: F64, y: F64) -> Vec2 { viewpoint.lens.to_floor(vec2(F32(x), F32(y))) }

@@ -7,17 +7,19 @@ with test_tabs
 
 test "one finger draws, and a second takes that stroke back and pinches" {
   set_time_limit(8m)
-  tab = open_office().tab
+  tab = open_office(seed: 42).tab
   tab.finger_down(canvas, 300.0, 300.0)
   tab.finger_move(canvas, 250.0, 300.0)
   expect tab.texts(css(".paper-left")) != ["30.00 m"] and tab.is_disabled("Zoom out")
 
+  wait(200ms)
   tab.finger_down(canvas, 350.0, 300.0, finger: 2)
   tab.finger_move(canvas, 500.0, 300.0, finger: 2)
   tab.finger_up()
   tab.finger_up(finger: 2)
   wait(2s)
   expect tab.texts(css(".paper-left")) == ["30.00 m"] and tab.is_enabled("Zoom out")
+  expect tab.count(css(".scrap")) == 1
 }
 
 test "a stroke that took two seconds outlasts a second finger, or an interrupted touch" {
@@ -40,6 +42,20 @@ test "a stroke that took two seconds outlasts a second finger, or an interrupted
 
   wait(2s)
   expect tab.count(css(".scrap")) == 2 and tab.texts(css(".paper-left")) == ["29.40 m"]
+}
+
+test "a stroke that a second finger has ended is answered, while both go on to move the view" {
+  set_time_limit(8m)
+  tab = open_tab("/?seed=42")
+  tab.finger_down(canvas, 100.0, 400.0)
+  tab.finger_move(canvas, 900.0, 400.0)
+  wait(1s)
+  (paper, tag) = (tab.texts(css(".paper-left")), tab.bounding_box(css(".name-tag")))
+  tab.finger_down(canvas, 300.0, 300.0, finger: 2)
+  tab.finger_move(canvas, 600.0, 500.0)
+  wait(1s)
+  expect tab.count(css(".scrap")) == 2 and tab.texts(css(".paper-left")) == paper
+  expect tab.bounding_box(css(".name-tag")) != tag
 }
 
 type Prelude = nothing | resting_finger | unsent_stroke | doodle | reload
@@ -127,15 +143,15 @@ test "a stroke that ends over the tray is still answered" {
   expect visit.tab.count(css(".scrap")) == 2
 }
 
-test "an interrupted touch loses only its own stroke, and the rest is answered" {
+test "an interrupted touch loses only its own new stroke, and the rest is answered" {
   set_time_limit(8m)
   visit = open_office()
   tab = visit.tab
   visit.stroke([Spot { x: 30, y: 40 }, Spot { x: 129, y: 40 }])
   tab.finger_down(canvas, 300.0, 300.0)
-  tab.finger_move(canvas, 250.0, 300.0)
   wait(2s)
-  expect tab.count(css(".scrap")) == 1
+  tab.finger_move(canvas, 250.0, 300.0)
+  expect tab.count(css(".scrap")) == 1 and tab.texts(css(".paper-left")) != ["29.40 m"]
 
   tab.cancel_touch()
   wait(2s)

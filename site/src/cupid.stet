@@ -53,6 +53,7 @@ fn doodle() {
     await sleep(step_time)
   }
 
+  game.finish_stroke()
   game.send()
 }
 

@@ -48,11 +48,11 @@ pub live shown = match @current.exchanges.get(@shown_index else -1) {
   else => Drawing()
 }
 
-pub fn draw(from: Point, to: Point, nib: Nib) { @state.draw(from, to, nib) }
+pub fn draw(from: Point, to: Point, nib: Nib, now: Duration) { @state.draw(from, to, nib, now) }
 
 pub fn finish_stroke() { @state.finish_stroke() }
 
-pub fn take_back_stroke() { @state.take_back_stroke() }
+pub fn take_back_stroke(now: Duration) -> Bool { @state.take_back_stroke(now) }
 
 pub fn send() {
   keep_draft_lit()

@@ -13,10 +13,12 @@ pub live is_drawing = not game.draft.dabs.is_empty()
 
 pub fn choose(choice: Nib) { @nib = choice }
 
-pub fn draw(from: Vec2, to: Vec2) {
+// `now` is the time since the page opened. The keys and Cupid leave it out, since their strokes are
+// never the start of a pinch.
+pub fn draw(from: Vec2, to: Vec2, now: Duration = 0s) {
   (some(start), some(end)) = (point_at(from), point_at(to)) else return
   hold()
-  game.draw(start, end, @nib)
+  game.draw(start, end, @nib, now)
 }
 
 // Keeps the draft from being sent until the next `lift`.

@@ -34,9 +34,10 @@ pub fn Journal.replay(self) -> Session {
       :drawing(dabs) => {
         for dab in dabs {
           point = Point { x: dab.at.x, y: dab.at.y }
-          game.draw(point, point, dab.nib)
+          game.draw(point, point, dab.nib, 0s)
         }
 
+        game.finish_stroke()
         game.send()
       }
       :call(spot) => game.dial(spot)

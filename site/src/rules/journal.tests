@@ -3,9 +3,9 @@ import ./drawing { Nib }
 import ./thoughtful
 
 type Step =
-  | draw(Spot, Spot, Nib)
+  | draw(Spot, Spot, Nib, Duration)
   | finish
-  | take_back
+  | take_back(Duration)
   | send
   | dial(Spot)
   | win
@@ -20,10 +20,10 @@ fn admirer_on(seed: Int) -> Spot {
 
 fn take_step(edit game: Session, step: Step) {
   match step {
-    :draw(from, to, nib) =>
-      game.draw(Point { x: from.x, y: from.y }, Point { x: to.x, y: to.y }, nib)
+    :draw(from, to, nib, now) =>
+      game.draw(Point { x: from.x, y: from.y }, Point { x: to.x, y: to.y }, nib, now)
     :finish => game.finish_stroke()
-    :take_back => game.take_back_stroke()
+    :take_back(now) => _ = game.take_back_stroke(now)
     :send => game.send()
     :dial(spot) => game.dial(spot)
     :win => game.dial(admirer_on(game.seed))
@@ -37,6 +37,7 @@ test "any game reads back as it was, with its draft sent" (seed: Int, steps: [St
   var game = Session(seed)
   for step in steps { take_step(edit game, step) }
   saved = json.encode(Journal.of(game))
+  game.finish_stroke()
   game.send()
   expect json.decode<Journal>(saved).replay() == game
 }
@@ -44,7 +45,7 @@ test "any game reads back as it was, with its draft sent" (seed: Int, steps: [St
 test "the longest drawing takes under a third of a browser's 5 MB" {
   var game = Session(7)
   for _ in 0..200 {
-    game.draw(Point { x: 100, y: 100 }, Point { x: 287, y: 179 }, :fine)
+    game.draw(Point { x: 100, y: 100 }, Point { x: 287, y: 179 }, :fine, 0s)
   }
 
   expect game.paper_left() == 0 and json.encode(Journal.of(game)).size < 1_500_000

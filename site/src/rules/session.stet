@@ -5,16 +5,26 @@ import ./drawing { Dab, Drawing, Nib }
 import ./grid { Spot }
 import ./strokes { Point }
 
-// `finished_dabs` is how many of the draft's dabs belong to finished strokes.
+// The second finger of a pinch lands sooner than this after the first has left ink.
+const time_to_pinch = 500ms
+
+// `finished_dabs` is how many of the draft's dabs belong to finished strokes. `first_ink` is when
+// the stroke that's under way began to leave ink, even if that part of it has been sent.
 pub type Session {
   pub readonly seed: Int,
   pub readonly courtship: Courtship,
   pub readonly draft: Drawing,
   pub readonly finished_dabs: Size = 0,
+  first_ink: Duration? = none,
 }
   // The roll can always pay for what the pen has allowed.
   claim @draft.dabs.is_empty() or @courtship.stage == :courting and @draft.price <= @courtship.paper
   claim @finished_dabs <= @draft.dabs.size
+  // Ink that could be taken back always has an age, and a stroke never gets any younger.
+  claim @finished_dabs == @draft.dabs.size or @first_ink is not none
+  claim every method except [finish_stroke, take_back_stroke, go_upstairs] {
+    old @first_ink is none or @first_ink == old @first_ink
+  }
   // Until the next floor, the admirer stays put and the roll is never refilled.
   claim every method except [go_upstairs] {
     @seed == old @seed and @courtship.continues(old @courtship)
@@ -37,8 +47,11 @@ pub fn Session.new(seed: Int) -> Session {
   Session { seed, courtship: Courtship(seed), draft: Drawing() }
 }
 
-pub fn Session.draw(edit self, from: Point, to: Point, nib: Nib) {
+pub fn Session.draw(edit self, from: Point, to: Point, nib: Nib, now: Duration) {
   claim identical(@courtship, old @courtship)
+  claim if old @first_ink is none {
+    @first_ink == (if @draft.dabs.size > old @draft.dabs.size { some(now) } else { none })
+  }
 
   // The pen works for as long as the game is on and the roll can pay.
   claim if @courtship.stage == :courting
@@ -61,21 +74,30 @@ pub fn Session.draw(edit self, from: Point, to: Point, nib: Nib) {
 
   if @courtship.stage != :courting { return }
   strokes.add_line(edit @draft, from, to, nib, @courtship.paper)
+  if @first_ink is none and @draft.dabs.size > @finished_dabs { @first_ink = now }
 }
 
 pub fn Session.finish_stroke(edit self) {
   // None of this ink can be taken back from now on.
-  claim @finished_dabs == @draft.dabs.size
+  claim @finished_dabs == @draft.dabs.size and @first_ink is none
   claim identical(@courtship, old @courtship) and identical(@draft, old @draft)
 
-  @finished_dabs = @draft.dabs.size
+  (@finished_dabs, @first_ink) = (@draft.dabs.size, none)
 }
 
-pub fn Session.take_back_stroke(edit self) {
+// Returns false if it's too late for that.
+pub fn Session.take_back_stroke(edit self, now: Duration) -> Bool {
   claim identical(@courtship, old @courtship)
-  claim @draft.dabs == (old @draft.dabs)[..old @finished_dabs]
+  claim result == not (old @first_ink is some(began) and now - began >= 500ms)
+  claim if result {
+    @draft.dabs == (old @draft.dabs)[..old @finished_dabs] and @first_ink is none
+  } else {
+    identical(self, old self)
+  }
 
-  @draft = Drawing.of(@draft.dabs[..@finished_dabs])
+  if @first_ink is some(began) and now - began >= time_to_pinch { return false }
+  (@draft, @first_ink) = (Drawing.of(@draft.dabs[..@finished_dabs]), none)
+  true
 }
 
 pub fn Session.send(edit self) {

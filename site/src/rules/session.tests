@@ -2,7 +2,7 @@
 const admirer = Spot { x: 266, y: 46 }
 const stranger = Spot { x: 60, y: 100 }
 
-fn Session.sweep(edit self, y: Int) { @draw(Point { x: 0, y }, Point { x: 287, y }, :broad) }
+fn Session.sweep(edit self, y: Int) { @draw(Point { x: 0, y }, Point { x: 287, y }, :broad, 0s) }
 
 test "a drawing that takes the whole roll is answered before a wrong number can use it" {
   var session = Session(7)
@@ -19,13 +19,23 @@ test "taking back a stroke keeps those that were finished, and can't undo a sent
   session.sweep(10)
   session.finish_stroke()
   session.sweep(50)
-  session.take_back_stroke()
+  expect session.take_back_stroke(0s)
   expect session.paper_left() == 28_836 and session.draft.dabs.all(dab => dab.at.y == 10)
 
   session.send()
-  session.take_back_stroke()
+  expect session.take_back_stroke(0s)
   session.send()
   expect session.paper_left() == 28_836 and session.courtship.exchanges.size == 1
+}
+
+test "a stroke is as old as its first ink, even if that has been sent" {
+  var session = Session(7)
+  session.draw(Point { x: -9, y: 10 }, Point { x: -1, y: 10 }, :fine, 1s)
+  session.draw(Point { x: -1, y: 10 }, Point { x: 9, y: 10 }, :fine, 2s)
+  session.dial(stranger)
+  session.draw(Point { x: 9, y: 10 }, Point { x: 19, y: 10 }, :fine, 2400ms)
+  expect not session.take_back_stroke(2500ms) and session.draft.dabs.size == 11
+  expect session.take_back_stroke(2499ms) and session.draft.dabs.is_empty()
 }
 
 test "the next floor opens only once the game is over, and no ink is carried up to it" {
