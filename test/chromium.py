@@ -29,6 +29,12 @@ FIND_BOX = """(selector, index) => {
   return { x: x + scrollX, y: y + scrollY, width, height };
 }"""
 
+FIND_BUTTON = """label => {
+  const { x, y, width, height } = [...document.querySelectorAll("button")]
+    .find(button => (button.ariaLabel ?? button.textContent.trim()) == label).getBoundingClientRect();
+  return [x + width / 2, y + height / 2];
+}"""
+
 
 class Tab:
     def __init__(self, browser):
@@ -71,6 +77,23 @@ class Tab:
     def click(self, label):
         self.run("""label => [...document.querySelectorAll("button")]
           .find(button => button.textContent.trim() == label).click()""", label)
+
+    def press_button(self, label):
+        """Unlike `click`, this uses the mouse, so the browser counts it as the player's."""
+        self.drag(self.run(FIND_BUTTON, label))
+
+    def drag(self, *points):
+        for kind, (x, y) in [("mousePressed", points[0]), *(("mouseMoved", to) for to in points[1:]),
+                             ("mouseReleased", points[-1])]:
+            self.call("Input.dispatchMouseEvent", type=kind, x=x, y=y, button="left", clickCount=1)
+
+    def press_keys(self, *keys):
+        for key in keys:
+            self.call("Input.dispatchKeyEvent", type="keyDown", key=key, text="\r" if key == "Enter" else "")
+            self.call("Input.dispatchKeyEvent", type="keyUp", key=key)
+
+    def text(self, selector):
+        return self.run("selector => document.querySelector(selector).textContent", selector)
 
     def pixels(self, selector, index, width):
         """An element as it's painted, with whatever lies over it, in rows of (red, green, blue)."""

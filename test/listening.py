@@ -1,0 +1,113 @@
+"""Plays floor 42 in Chromium, and listens to the samples that reach the loudspeaker."""
+import contextlib
+import json
+import os
+import time
+
+import chromium
+
+HOME, STRANGER, ADMIRER = (144, 167), (145, 167), (224, 133)
+
+# How many seconds each sound of a tune lasts.
+CALL = [0.1] * 5 + [0.45] * 2
+MENU = [0.92]
+
+# Times are on the sound's own clock, so that a slow machine doesn't blur them.
+EAR = """() => {
+  const worklet = `registerProcessor("ear", class extends AudioWorkletProcessor {
+    time = 0;
+    process([[samples]]) {
+      // Chromium's currentTime can lag here while the page is changing the graph.
+      this.time = Math.max(currentTime, this.time + 128 / sampleRate);
+      if (samples?.some(sample => sample != 0)) this.port.postMessage(this.time);
+      return true;
+    }
+  })`;
+  window.ear = { heard: [], now: () => ear.context?.currentTime ?? 0 };
+  for (const name of ["click", "keydown"]) addEventListener(name, () => ear.last_press = ear.now(), true);
+  window.AudioContext = class extends AudioContext {
+    #outlet = new GainNode(this);
+    get destination() { return this.#outlet }
+    constructor() {
+      super();
+      ear.context = this;
+      ear.ready = this.audioWorklet.addModule(URL.createObjectURL(new Blob([worklet], { type: "text/javascript" })))
+        .then(() => this.#outlet.connect(new AudioWorkletNode(this, "ear")))
+        .then(node => {
+          node.port.onmessage = message => ear.heard.push(message.data);
+          node.connect(super.destination);
+        });
+    }
+  };
+}"""
+
+
+class Office:
+    def __init__(self, tab):
+        self.tab, self.aim = tab, HOME
+
+    def pick(self, spot):
+        """With no GPU the camera stays close, so each arrow goes one desk."""
+        across, down = spot[0] - self.aim[0], spot[1] - self.aim[1]
+        self.tab.run("() => document.querySelector('canvas').focus()")
+        self.tab.press_keys(*["ArrowRight"] * across, *["ArrowLeft"] * -across,
+                            *["ArrowDown"] * down, *["ArrowUp"] * -down, "Enter")
+        self.tab.wait_for(".dialer")
+        self.tab.run("() => ear.ready")
+        self.aim = spot
+
+    def dial(self, spot):
+        self.pick(spot)
+        return self.press("Dare to dial")
+
+    def press(self, label):
+        """Returns when the button was pressed."""
+        self.tab.press_button(label)
+        return self.last_press()
+
+    def last_press(self):
+        return self.tab.run("() => ear.last_press")
+
+    def wait_for_pages(self, count):
+        self.tab.wait_for(f"#pages li:nth-child({count})", seconds=30)
+
+    def sounds_since(self, start):
+        """How long each unbroken sound has lasted."""
+        spans = []
+        for block in self.tab.run("start => ear.heard.filter(time => time >= start)", start):
+            if not spans or block - spans[-1][1] > 0.015:
+                spans.append([block, block])
+            spans[-1][1] = block
+        return [round(last - first, 2) for first, last in spans]
+
+    def expect_heard(self, start, tune):
+        """Waits for this tune, which has to be all that there is to hear since `start`."""
+        def is_tune(sounds):
+            return len(sounds) == len(tune) and all(abs(a - b) < 0.06 for a, b in zip(sounds, tune))
+
+        deadline = time.monotonic() + 15
+        while not is_tune(self.sounds_since(start)) and time.monotonic() < deadline:
+            time.sleep(0.05)
+        time.sleep(0.3)
+        assert is_tune(self.sounds_since(start)), f"heard {self.sounds_since(start)}, and not {tune}"
+
+    def expect_silence(self, press, seconds):
+        """Listens for a while. There may be sound for a tenth of a second after the press."""
+        time.sleep(seconds)
+        assert self.sounds_since(0), "nothing was heard before the press either"
+        assert self.sounds_since(press + 0.1) == [], f"sounds of {self.sounds_since(press + 0.1)} s went on"
+
+
+@contextlib.contextmanager
+def open_office(moves=()):
+    """`moves` are those of a saved game, to go on from."""
+    with chromium.open_site(os.environ["SITE"], "/?seed=42") as tab:
+        tab.wait_for(".scrap")
+        tab.run("game => { sessionStorage.game = game; document.body.replaceChildren() }",
+                json.dumps({"seed": 42, "moves": moves}))
+        # The page's content policy would keep out the ear.
+        tab.call("Page.setBypassCSP", enabled=True)
+        tab.call("Page.reload")
+        tab.wait_for(".scrap")
+        tab.run(EAR)
+        yield Office(tab)
