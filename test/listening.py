@@ -71,6 +71,12 @@ class Office:
     def wait_for_pages(self, count):
         self.tab.wait_for(f"#pages li:nth-child({count})", seconds=30)
 
+    def wait_for_sound(self):
+        start, deadline = self.tab.run("() => ear.now()"), time.monotonic() + 15
+        while not self.sounds_since(start):
+            assert time.monotonic() < deadline, "nothing was heard"
+            time.sleep(0.02)
+
     def sounds_since(self, start):
         """How long each unbroken sound has lasted."""
         spans = []

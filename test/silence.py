@@ -30,5 +30,47 @@ def a_muted_page_is_silent():
         office.expect_silence(muted, seconds=1)
 
 
+def muting_ends_any_tune_for_good():
+    with open_office() as office:
+        def draw():
+            office.tab.drag((200, 300), (600, 300))
+            office.wait_for_pages(3)
+
+        def win():
+            office.dial(ADMIRER)
+            office.tab.wait_for(".ending")
+
+        # These set off a call's beeps, its menu's tune, a reply's and the wedding's.
+        for start_tune in [lambda: office.dial(STRANGER), lambda: office.wait_for_pages(2), draw, win]:
+            start_tune()
+            office.wait_for_sound()
+            muted = office.press("Sound")
+            office.press("Sound")
+            office.expect_silence(muted, seconds=0.5)
+
+
+def every_way_of_hanging_up_ends_the_ringing():
+    # Only the admirer can see both of these dots, so Cupid dials at once.
+    dots = [{"drawing": [{"at": {"x": ADMIRER[0] + step, "y": ADMIRER[1] + step}, "nib": "fine"}]}
+            for step in (-3, 3)]
+    with open_office(dots) as office:
+        def escape():
+            office.tab.run("() => document.querySelector('canvas').focus()")
+            office.tab.press_keys("Escape")
+
+        office.dial(STRANGER)
+        office.wait_for_sound()
+        escape()
+        office.expect_silence(office.last_press(), seconds=1)
+
+        for stop_cupid in [lambda: office.press("Stop Cupid"), lambda: office.tab.drag((200, 300))]:
+            office.press("Watch Cupid")
+            office.wait_for_sound()
+            stop_cupid()
+            office.expect_silence(office.last_press(), seconds=1)
+
+
 hanging_up_ends_the_ringing()
 a_muted_page_is_silent()
+muting_ends_any_tune_for_good()
+every_way_of_hanging_up_ends_the_ringing()
