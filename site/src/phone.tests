@@ -1,4 +1,4 @@
-import test_tabs { css, wait }
+import test_tabs { css, open_tab, wait }
 import ./visits { is_pink, open_office }
 
 with test_tabs
@@ -46,6 +46,17 @@ test "hanging up costs nothing, and a stroke made while it rings is paid for fir
   wait(2s)
   visit.send_line(100, 58, 62)
   expect tab.count(css("li:first-child .dish")) == 4 and tab.count(css(".scrap")) == 2
+}
+
+test "Escape hangs up a call that has just been dialed" {
+  set_time_limit(8m)
+  tab = open_tab("/?seed=42")
+  for key in ["right", "enter"] { tab.press(key) }
+  tab.click("Dare to dial")
+  wait(1s)
+  tab.press("escape")
+  wait(2s)
+  expect tab.texts(css(".paper-left")) == ["30.00 m"]
 }
 
 test "a frame shows what the picked machine sees, and a wrong number turns amber" {
