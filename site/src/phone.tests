@@ -59,6 +59,21 @@ test "Escape hangs up a call that has just been dialed" {
   expect tab.texts(css(".paper-left")) == ["30.00 m"]
 }
 
+test "Escape hangs up, wherever Tab has taken the focus" {
+  set_time_limit(8m)
+  tab = open_tab("/?seed=42")
+  tab.press("right")
+  for tabs in 0..10 {
+    tab.press_in(visits.canvas, "enter")
+    tab.press_in("Dare to dial", "enter")
+    for _ in 0..tabs { tab.press("shift+tab") }
+    expect tab.is_visible("Ringing…")
+    tab.press("escape")
+    wait(3s)
+    expect tab.texts(css(".paper-left")) == ["30.00 m"] and not tab.is_visible("Hang up")
+  }
+}
+
 test "a frame shows what the picked machine sees, and a wrong number turns amber" {
   set_time_limit(8m)
   var visit = open_office()
