@@ -54,13 +54,9 @@ def every_way_of_hanging_up_ends_the_ringing():
     dots = [{"drawing": [{"at": {"x": ADMIRER[0] + step, "y": ADMIRER[1] + step}, "nib": "fine"}]}
             for step in (-3, 3)]
     with open_office(dots) as office:
-        def escape():
-            office.tab.run("() => document.querySelector('canvas').focus()")
-            office.tab.press_keys("Escape")
-
         office.dial(STRANGER)
         office.wait_for_sound()
-        escape()
+        office.tab.press_keys("Escape")
         office.expect_silence(office.last_press(), seconds=1)
 
         for stop_cupid in [lambda: office.press("Stop Cupid"), lambda: office.tab.drag((200, 300))]:

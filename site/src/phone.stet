@@ -27,6 +27,14 @@ pub fn hang_up() {
   @picked = none
 }
 
+// Dialing takes the focus from the floor, which is where the keys are otherwise heard.
+task hear_escape {
+  run while @is_ringing
+
+  await Window.wait_for_key("Escape")
+  hang_up()
+}
+
 pub action dial(spot: Spot) {
   skip if running
 
