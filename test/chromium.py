@@ -82,6 +82,11 @@ class Tab:
         """Unlike `click`, this uses the mouse, so the browser counts it as the player's."""
         self.drag(self.run(FIND_BUTTON, label))
 
+    def tap_button(self, label):
+        x, y = self.run(FIND_BUTTON, label)
+        self.call("Input.dispatchTouchEvent", type="touchStart", touchPoints=[{"x": x, "y": y}])
+        self.call("Input.dispatchTouchEvent", type="touchEnd", touchPoints=[])
+
     def drag(self, *points):
         for kind, (x, y) in [("mousePressed", points[0]), *(("mouseMoved", to) for to in points[1:]),
                              ("mouseReleased", points[-1])]:

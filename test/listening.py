@@ -11,6 +11,7 @@ HOME, STRANGER, ADMIRER = (144, 167), (145, 167), (224, 133)
 # How many seconds each sound of a tune lasts.
 CALL = [0.1] * 5 + [0.45] * 2
 MENU = [0.92]
+DARK_REPLY = [0.36]
 
 # Times are on the sound's own clock, so that a slow machine doesn't blur them.
 EAR = """() => {
@@ -59,6 +60,9 @@ class Office:
     def dial(self, spot):
         self.pick(spot)
         return self.press("Dare to dial")
+
+    def draw(self):
+        self.tab.drag((200, 300), (600, 300))
 
     def press(self, label):
         """Returns when the button was pressed."""

@@ -22,7 +22,7 @@ def a_muted_page_is_silent():
         time.sleep(1)
         muted = office.press("Sound")
         office.wait_for_pages(2)
-        office.tab.drag((200, 300), (600, 300))
+        office.draw()
         office.wait_for_pages(3)
         office.dial(ADMIRER)
         office.tab.wait_for(".ending")
@@ -33,7 +33,7 @@ def a_muted_page_is_silent():
 def muting_ends_any_tune_for_good():
     with open_office() as office:
         def draw():
-            office.tab.drag((200, 300), (600, 300))
+            office.draw()
             office.wait_for_pages(3)
 
         def win():

@@ -8,9 +8,12 @@ import ./words/directory
 
 const loudness = 0.05
 
+// A tune that's set off by the press that starts the sound waits this long for it, at most.
+const time_to_start = 500ms
+
 var is_on = true
 
-// A browser allows sound only after a click or a key press, so this is made for the first tune.
+// A browser may allow sound only during a press, so this is made at the first one.
 var audio: AudioContext? = none
 
 // Tunes reach the loudspeaker by these lines. Cutting one loses all that's on it, and the next tune
@@ -20,6 +23,40 @@ var lines = Map<Line, GainNode>()
 
 // A game that has just been read back has no news in it.
 var has_opened = false
+
+// Browsers differ on which of these counts as a press. They're heard on the way down, since a key
+// never bubbles out of a dialog.
+task hear_presses {
+  window.on_pointerdown(_ => wake(), capture: true)
+  window.on_pointerup(_ => wake(), capture: true)
+  window.on_click(_ => wake(), capture: true)
+  window.on_keydown(_ => wake(), capture: true)
+  await until false
+}
+
+action wake() {
+  restart if running
+
+  if not @is_on { return }
+  if @audio is none and window.supports("AudioContext") { @audio = AudioContext() }
+  context = @audio else return
+  if context.state == :running { return }
+  hush()
+
+  // A browser that refuses may fail, or never answer. Either way, the next press asks again.
+  await race(() => await context.resume() catch _ {}, () => await sleep(time_to_start))
+  if context.state != :running { hush() }
+}
+
+// The sound's clock stands still while it's suspended, so any tune that was kept would come late.
+task drop_suspended_tunes {
+  run while @audio is some(context)
+
+  context.on_statechange(_ => if is_asleep(context) { hush() })
+  await until false
+}
+
+fn is_asleep(context: AudioContext) -> Bool { context.state != :running and not wake.running }
 
 task announce_calls {
   restart on phone.is_ringing
@@ -45,8 +82,8 @@ task announce_answers {
 
 fn play(line: Line, tune: [Tone]) {
   if not @is_on { return }
-  if @audio is none and window.supports("AudioContext") { @audio = AudioContext() }
   context = @audio else return
+  if is_asleep(context) { return }
   if not @lines.has(line) {
     @lines[line] = GainNode(context)
     @lines[line].connect(context.destination)
@@ -79,7 +116,7 @@ fn schedule(tone: Tone, context: AudioContext, outlet: GainNode) {
 
 fn toggle() {
   @is_on = not @is_on
-  if not @is_on { hush() }
+  if @is_on { wake() } else { hush() }
 }
 
 pub view SoundButton() {
