@@ -21,6 +21,9 @@ var audio: AudioContext? = none
 type Line = call | news
 var lines = Map<Line, GainNode>()
 
+// While Sound is off, nothing is connected to the loudspeaker.
+tested claim if not @is_on { @lines.is_empty() }
+
 // A game that has just been read back has no news in it.
 var has_opened = false
 
@@ -81,6 +84,8 @@ task announce_answers {
 }
 
 fn play(line: Line, tune: [Tone]) {
+  claim if not old @is_on { schedule never called }
+
   if not @is_on { return }
   context = @audio else return
   if is_asleep(context) { return }
