@@ -48,6 +48,8 @@ pub live shown = match @current.exchanges.get(@shown_index else -1) {
   else => Drawing()
 }
 
+pub fn is_last_call(spot: Spot) -> Bool { @state.is_last_call(spot) }
+
 pub fn draw(from: Point, to: Point, nib: Nib, now: Duration) { @state.draw(from, to, nib, now) }
 
 pub fn finish_stroke() { @state.finish_stroke() }

@@ -1,6 +1,6 @@
 import test_tabs { css, open_tab, wait }
 import ./rules/grid { Spot }
-import ./visits { Visit, canvas, open_office }
+import ./visits { Visit, canvas, open_office, press_arrows }
 import ./words/directory
 
 with test_tabs
@@ -35,16 +35,6 @@ test "the crosshair shows when Tab brings the focus to the floor" {
   expect tab.is_focused(canvas) and tab.count(css(".crosshair")) == 1
 }
 
-fn Visit.press_arrows(self, across: Int, down: Int) {
-  for _ in 0..across.abs() {
-    @tab.press(if across < 0 { "left" } else { "right" })
-  }
-
-  for _ in 0..down.abs() {
-    @tab.press(if down < 0 { "up" } else { "down" })
-  }
-}
-
 // In a test's window, an arrow goes this many squares while the whole floor shows.
 const long_step = 14
 
@@ -54,10 +44,10 @@ const middle = Spot { x: 144, y: 90 }
 fn Visit.walk(self, from: Spot, to: Spot) {
   (across, down) = (to.x - from.x, to.y - from.y)
   @tab.press("0")
-  @press_arrows(across / long_step, down / long_step)
+  press_arrows(@tab, across / long_step, down / long_step)
   @tab.press("enter")
   wait(1200ms)
-  @press_arrows(across % long_step, down % long_step)
+  press_arrows(@tab, across % long_step, down % long_step)
 }
 
 test "the keys can pick the machine in each corner, and then each of its neighbors" {
@@ -71,7 +61,7 @@ test "the keys can pick the machine in each corner, and then each of its neighbo
       visit.tab.press("enter")
       expect visit.tab.is_visible("Ext. {directory.number(visit.game.floor, aim)}")
         == visit.game.floor.has_machine(aim)
-      visit.press_arrows(inward, 0)
+      press_arrows(visit.tab, inward, 0)
       aim.x += inward
     }
   }
@@ -85,7 +75,7 @@ test "the keys alone can draw on chosen desks, and win" {
   tab.focus(canvas)
   visit.walk(middle, Spot { x: admirer.x - 2, y: admirer.y + 1 })
   tab.key_down("space")
-  visit.press_arrows(2, -1)
+  press_arrows(tab, 2, -1)
   tab.key_up("space")
   wait(2s)
   expect tab.count(css(".desk.lit")) == 4 and tab.count(css(".desk.lit .viewer")) == 1

@@ -1,4 +1,7 @@
 import test_tabs { BoundingBox, css, open_tab, wait }
+import ./rules/helpers { fine_dabs }
+import ./rules/journal { Journal }
+import ./visits { restore }
 
 with test_tabs
 
@@ -14,11 +17,20 @@ fn is_inside(inner: BoundingBox, outer: BoundingBox) -> Bool {
     and outer.y <= inner.y <= outer.y + outer.height - inner.height
 }
 
+fn fit_side_by_side(parts: [BoundingBox], outer: BoundingBox) -> Bool {
+  parts.all(part => is_inside(part, outer) and parts.count(it => it.overlaps(part)) <= 1)
+}
+
 test "every screen has room for the floor, for all that lies over it, and for a whole reply" {
   set_time_limit(8m)
+  is_last_call = each(false, true)
   tab = open_tab("/?seed=9999")
+  if is_last_call {
+    restore(tab, Journal { seed: 9999, moves: [:drawing(fine_dabs(29_000))] })
+  }
+
   for key in ["up", "enter"] { tab.press(key) }
-  expect tab.is_visible("Dare to dial")
+  expect tab.is_visible("Dare to dial") and (tab.count(css("#last-call")) == 1) == is_last_call
   wait(2s)
 
   var faults = List<Text>()
@@ -30,12 +42,21 @@ test "every screen has room for the floor, for all that lies over it, and for a 
       if min(floor.width, floor.height) < 250.0 { faults.push("{size}: a small floor") }
 
       parts = tab.bounding_boxes(css(".gossip, .dialer, .office button:not(.dialer *)"))
-      if parts.any(part => not is_inside(part, floor) or parts.count(it => it.overlaps(part)) > 1) {
-        faults.push("{size}: a hidden control")
+      if not fit_side_by_side(parts, floor) { faults.push("{size}: a hidden control") }
+
+      if tab.overflows_horizontally(css(".dialer"))
+          or not fit_side_by_side(
+            tab.bounding_boxes(css(".dialer :is(p, strong, button)")),
+            tab.bounding_box(css(".dialer")),
+          ) {
+        faults.push("{size}: a cramped card")
       }
 
       if tab.overflows_horizontally(css("header"))
-          or not is_inside(tab.bounding_box(css(".scrap")), tab.bounding_box(css("#pages"))) {
+          or not is_inside(
+            tab.bounding_box(css("li:first-child .scrap")),
+            tab.bounding_box(css("#pages")),
+          ) {
         faults.push("{size}: a cramped tray")
       }
     }

@@ -1,10 +1,12 @@
 // Helpers for tests that open the office in a tab with a GPU, and look at places on its floor.
+import json
 import shading { Vec2, vec2 }
 import test_tabs { BrowserTab, TestColor, css, open_blank_tab, wait }
 import extra/gestures
 import ./camera { Camera, middle_of }
 import ./rules/courtship { Courtship }
 import ./rules/grid { Spot }
+import ./rules/journal { Journal }
 import ./rules/layout { Fixture }
 import ./rules/thoughtful
 
@@ -26,6 +28,22 @@ pub fn open_office(seed: Int = 7) -> Visit {
   var lens = Camera()
   lens.window = vec2(F32(box.width), F32(box.height))
   Visit { tab, lens, game: Courtship(seed) }
+}
+
+// Has the tab go on from a saved game.
+pub fn restore(tab: BrowserTab, journal: Journal) {
+  tab.store(:session, "game", json.encode(journal))
+  tab.reload()
+}
+
+pub fn press_arrows(tab: BrowserTab, across: Int, down: Int) {
+  for _ in 0..across.abs() {
+    tab.press(if across < 0 { "left" } else { "right" })
+  }
+
+  for _ in 0..down.abs() {
+    tab.press(if down < 0 { "up" } else { "down" })
+  }
 }
 
 // Drawing in software is slow, so it's off except for this one frame.

@@ -1,6 +1,6 @@
 // All that the page's handlers can change about a game. The drawing that's under way is kept with
 // the courtship, since it has been promised some of the roll.
-import ./courtship { Courtship }
+import ./courtship { Courtship, menu_length }
 import ./drawing { Dab, Drawing, Nib }
 import ./grid { Spot }
 import ./strokes { Point }
@@ -128,8 +128,30 @@ pub fn Session.dial(edit self, spot: Spot) {
     @courtship.paper == old @paper_left() and @courtship.exchanges.size == pages
   }
 
+  // A new stranger ends the game just when the player was warned.
+  claim if old @courtship.stage == :courting and is_stranger and not old @courtship.has_menu_from(spot) {
+    (@courtship.stage == :out_of_paper) == old @is_last_call(spot)
+  }
+
   @send()
   _ = @courtship.dial(spot)
+}
+
+// Whether the game would end if this machine, which the player has yet to try, sent a menu.
+pub fn Session.is_last_call(self, spot: Spot) -> Bool {
+  // The admirer is treated like any stranger, so a warning gives nothing away.
+  claim result
+    == (@courtship.stage == :courting
+      and @paper_left() <= 1_500
+      and @courtship.floor.has_machine(spot)
+      and spot != @courtship.home
+      and not @courtship.has_menu_from(spot))
+
+  @courtship.stage == :courting
+    and @paper_left() <= menu_length
+    and @courtship.floor.has_machine(spot)
+    and spot != @courtship.home
+    and not @courtship.wrong_numbers().has(spot)
 }
 
 // What the roll will have left once the draft has been sent.

@@ -9,6 +9,10 @@ import ./tray { meters }
 
 pub view Dialer(spot: Spot) {
   <div class="dialer">
+    // This goes on top, where the tooltip can't cover it.
+    if game.is_last_call(spot) {
+      <p id="last-call" role="alert">"Last call: a wrong number ends the game."</p>
+    }
     <div>
       <strong>"Ext. {directory.number(game.current.floor, spot)}"</strong>
       <small>{directory.department(game.current.floor, spot)}</small>
@@ -21,6 +25,7 @@ pub view Dialer(spot: Spot) {
       <button
         class="primary"
         disabled={phone.is_ringing}
+        aria-describedby={if game.is_last_call(spot) { "last-call" } else { none }}
         data-tip="A wrong number uses {meters(menu_length)} of paper."
         on.click={phone.dial(spot)}
       >

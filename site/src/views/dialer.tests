@@ -1,0 +1,95 @@
+import test_tabs { BrowserTab, css, open_tab, role, wait }
+import ../rules/helpers { fine_dabs }
+import ../rules/journal { Journal, Move }
+import ../visits { canvas, press_arrows, restore }
+
+with test_tabs
+
+const warning = "Last call: a wrong number ends the game."
+
+// These are on floor 42, where the desks from column 138 to 162 are side by side.
+const home = Spot { x: 144, y: 167 }
+const admirer = Spot { x: 224, y: 133 }
+
+fn stranger(number: Int) -> Spot {
+  Spot { ..home, x: if number <= 6 { 137 + number } else { 138 + number } }
+}
+
+// With no GPU the camera stays close, so each arrow goes one desk. The aim starts at home.
+data Player { tab: BrowserTab, aim: Spot = home }
+
+fn after_18_menus(more: List<Move> = []) -> Player {
+  tab = open_tab("/?seed=42")
+  restore(tab, Journal {
+    seed: 42,
+    moves: List.filled_by(18, k => Move.call(stranger(k + 1))) + more,
+  })
+
+  Player { tab }
+}
+
+fn Player.walk_to(edit self, spot: Spot) {
+  @tab.focus(canvas)
+  press_arrows(@tab, spot.x - @aim.x, spot.y - @aim.y)
+  @aim = spot
+}
+
+fn Player.pick(edit self, spot: Spot) {
+  @walk_to(spot)
+  @tab.press("enter")
+}
+
+fn Player.dial(self) {
+  @tab.click("Dare to dial")
+  wait(2300ms)
+}
+
+fn Player.is_warned(self) -> Bool { @tab.has_text(css(".dialer"), warning) }
+
+test "a drawing that leaves 1.5 m brings the warning before it's sent" {
+  set_time_limit(8m)
+  var player = after_18_menus()
+  tab = player.tab
+  player.pick(stranger(19))
+  expect tab.texts(css(".paper-left")) == ["3.00 m"] and not player.is_warned()
+
+  // The first square has a dab too.
+  tab.key_down("space")
+  for step in 0..399 {
+    if step == 398 { expect not player.is_warned() }
+    tab.press(if step % 2 == 0 { "up" } else { "down" })
+  }
+
+  expect tab.texts(css(".paper-left")) == ["1.50 m"] and tab.count(css(".scrap")) == 1
+  expect tab.texts(role(:alert)).has(warning)
+  expect tab.attribute("Dare to dial", "aria-describedby") == "last-call"
+
+  tab.key_up("space")
+  player.dial()
+  expect tab.is_visible("Out of paper. They were here all along.")
+}
+
+test "1,501 mm is enough for a menu, and then only machines that haven't been tried have the warning" {
+  set_time_limit(8m)
+  var player = after_18_menus(more: [:drawing(fine_dabs(1_199))])
+  tab = player.tab
+  player.pick(stranger(19))
+  expect tab.texts(css(".paper-left")) == ["1.50 m"] and not player.is_warned()
+  player.dial()
+  expect tab.is_visible("Too little paper to draw. You have one last call.")
+
+  for spot in [home] + List.filled_by(19, k => stranger(k + 1)) {
+    player.pick(spot)
+    expect tab.is_visible(if spot == home { "That's you." } else { "You have their menu." })
+    expect not player.is_warned()
+  }
+
+  for spot in [stranger(20), admirer] {
+    player.pick(spot)
+    expect player.is_warned()
+  }
+
+  expect tab.is_visible("Ext. 29697")
+  player.dial()
+  expect tab.is_visible("Connected. Neither of you is going to hang up.")
+}
