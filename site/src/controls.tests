@@ -172,10 +172,12 @@ test "no tool, key or lost GPU refills the roll or changes the admirer" {
   tab.lose_gpu(missing_for: 1s)
   wait(6s)
   expect tab.count(css(".scrap")) == 3 and tab.texts(css(".paper-left")) == ["28.80 m"]
-  expect not tab.is_visible("Next floor")
+  expect not tab.is_visible("Keepsake") and not tab.is_visible("Next floor")
 
   visit.zoom_out()
   visit.dial(visit.admirer())
+  tab.click("Keepsake")
+  tab.click("Roll it up")
   expect tab.is_visible("Next floor") and tab.texts(css(".paper-left")) == ["28.80 m"]
 }
 

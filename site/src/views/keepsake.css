@@ -28,6 +28,8 @@ section { position: relative; padding: 0.9rem 0; border-top: 2px dashed #2b24384
   position: relative; inset: auto; margin: -1.2rem -0.4rem 0; padding: 0 0 0.7rem; background: none;
 }
 
+footer > p { width: 100%; margin: 0; font-size: 0.8rem; line-height: 1.2; text-align: center; text-wrap: balance; }
+
 /* This is the rest of the roll. */
 footer::before {
   content: ""; width: 100%; height: 1.8rem; border-radius: 0.5rem / 0.9rem;

@@ -26,7 +26,9 @@ pub view Ending(admirer: Spot) {
 
   <div class="ending">
     <button on.click={@phase = :unrolled}>"Keepsake"</button>
-    <button class="primary" on.click={game.go_upstairs()}>"Next floor"</button>
+    if @phase != :awaited {
+      <button class="primary" on.click={game.go_upstairs()}>"Next floor"</button>
+    }
   </div>
   if @phase == :unrolled {
     <dialog.Sheet
@@ -37,6 +39,7 @@ pub view Ending(admirer: Spot) {
     >
       <Scroll admirer={admirer}/>
       <footer>
+        <p>"Print this to keep it. It won't follow you upstairs."</p>
         <button on.click={@phase = :rolled_up}>"Roll it up"</button>
         <button on.click={Window.print()}>"Print"</button>
         <button class="primary" on.click={game.go_upstairs()}>"Play again"</button>

@@ -1,4 +1,4 @@
-import test_tabs { BrowserTab, css, open_tab, wait }
+import test_tabs { BrowserTab, becomes_true, css, open_tab, wait }
 import ../visits { open_office }
 
 with test_tabs
@@ -112,6 +112,58 @@ test "a keepsake unrolls just once, whoever opens it and however it's closed" {
   if each(true, false) { tab.click("Roll it up") } else { tab.press("escape") }
   wait(1m)
   expect not tab.is_visible("Roll it up")
+}
+
+const reminder = "Print this to keep it. It won't follow you upstairs."
+
+test "the way upstairs is through the keepsake, which asks to be printed" {
+  set_time_limit(8m)
+  var visit = open_office(seed: 42)
+  tab = visit.tab
+  visit.dial(visit.admirer())
+  wait(3s)
+  expect tab.is_visible("Keepsake") and not tab.is_visible("Next floor")
+
+  tab.click("Keepsake")
+  expect tab.is_visible(reminder)
+  tab.set_printing(true)
+  expect tab.is_visible("Our Correspondence") and not tab.is_visible(reminder)
+  tab.set_printing(false)
+
+  tab.click("Roll it up")
+  tab.click("Next floor")
+  expect tab.is_visible("Floor 43") and tab.texts(css(".paper-left")) == ["30.00 m"]
+}
+
+test "after either ending, and on each floor, Next floor waits for the keepsake to unroll" {
+  set_time_limit(8m)
+  tab = open_ending(is_won: each(true, false))
+  for floor in [7, 8] {
+    if floor == 8 { tab.click("Watch Cupid") }
+    expect becomes_true(3m, () => tab.is_visible("Keepsake"))
+    while not tab.is_visible("Roll it up") {
+      expect not tab.is_visible("Next floor")
+      wait(1s)
+    }
+
+    tab.click("Roll it up")
+    tab.click("Next floor")
+    expect tab.is_visible("Floor {floor + 1}")
+  }
+}
+
+test "the reminder and the keepsake's buttons fit a phone" {
+  set_time_limit(8m)
+  tab = open_ending(is_won: false)
+  wait(8s)
+  for (width, height) in [(320, 568), (568, 320)] {
+    tab.resize(width, height)
+    parts = tab.bounding_boxes(css("dialog > :not(footer), footer > *"))
+    expect parts.all(
+      part => part.x + part.width <= F64(width) and part.y + part.height <= F64(height)
+    )
+    expect parts.all(part => parts.count(it => it.overlaps(part)) == 1)
+  }
 }
 
 test "the browser's own Print isn't blank once the keepsake is rolled up" {
