@@ -1,4 +1,5 @@
-import test_tabs { BoundingBox, css, open_tab, wait }
+import test_tabs { BoundingBox, BrowserTab, css, open_tab, wait }
+import ./rules/grid { Spot }
 import ./rules/helpers { fine_dabs }
 import ./rules/journal { Journal }
 import ./visits { restore }
@@ -63,4 +64,19 @@ test "every screen has room for the floor, for all that lies over it, and for a 
   }
 
   expect faults.join(", ") == ""
+}
+
+fn open_with_keepsake_rolled_up() -> BrowserTab {
+  tab = open_tab("/?seed=42")
+  restore(tab, Journal { seed: 42, moves: [:call(Spot { x: 224, y: 133 })] })
+  tab.click("Keepsake")
+  tab.click("Roll it up")
+  tab
+}
+
+test "Next floor leaves room for Zoom in on a phone" {
+  set_time_limit(8m)
+  tab = open_with_keepsake_rolled_up()
+  tab.resize(390, 800)
+  expect not tab.bounding_box("Next floor").overlaps(tab.bounding_box("Zoom in"))
 }
