@@ -6,6 +6,9 @@ import ./visits { restore }
 
 with test_tabs
 
+const widths = [320, 360, 390, 568, 667, 700, 701, 844, 900, 901, 1280]
+const heights = [320, 400, 568, 800]
+
 test "a phone on its side has room for the floor" {
   set_time_limit(8m)
   tab = open_tab("/?seed=7")
@@ -35,8 +38,8 @@ test "every screen has room for the floor, for all that lies over it, and for a 
   wait(2s)
 
   var faults = List<Text>()
-  for width in [320, 360, 390, 568, 667, 700, 701, 844, 900, 901, 1280] {
-    for height in [320, 400, 568, 800] {
+  for width in widths {
+    for height in heights {
       if max(width, height) < 568 { continue }
       tab.resize(width, height)
       (size, floor) = ("{width}x{height}", tab.bounding_box(css("canvas")))
@@ -79,4 +82,22 @@ test "Next floor leaves room for Zoom in on a phone" {
   tab = open_with_keepsake_rolled_up()
   tab.resize(390, 800)
   expect not tab.bounding_box("Next floor").overlaps(tab.bounding_box("Zoom in"))
+}
+
+test "every screen has room for the controls once the game is over" {
+  set_time_limit(8m)
+  tab = open_with_keepsake_rolled_up()
+  var faults = List<Text>()
+  for width in widths {
+    for height in heights {
+      if max(width, height) < 568 { continue }
+      tab.resize(width, height)
+      parts = tab.bounding_boxes(css(".gossip, .office button"))
+      if not fit_side_by_side(parts, tab.bounding_box(css("canvas"))) {
+        faults.push("{width}x{height}")
+      }
+    }
+  }
+
+  expect faults.join(", ") == ""
 }
