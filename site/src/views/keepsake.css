@@ -1,5 +1,10 @@
 .ending { position: absolute; bottom: 0.6rem; left: 50%; translate: -50%; display: flex; gap: 0.5rem; }
 
+/* This leaves room for the zoom buttons. */
+@media (max-width: 900px) {
+  .ending { left: 0.5rem; translate: none; }
+}
+
 .keepsake {
   display: flex; flex-direction: column; gap: 0; width: min(19.5rem, 100vw); max-width: none;
   padding: 0 0.7rem; border: 0; overflow: hidden; background: #12132a;
