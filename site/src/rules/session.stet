@@ -129,7 +129,9 @@ pub fn Session.dial(edit self, spot: Spot) {
   }
 
   // A new stranger ends the game just when the player was warned.
-  claim if old @courtship.stage == :courting and is_stranger and not old @courtship.has_menu_from(spot) {
+  claim if old @courtship.stage == :courting
+      and is_stranger
+      and not old @courtship.has_menu_from(spot) {
     (@courtship.stage == :out_of_paper) == old @is_last_call(spot)
   }
 
