@@ -3,7 +3,7 @@
 Forty thousand fax machines sleep on a dark office floor, and one is in love with yours. Draw across them, and those under your stroke wake up. Your admirer replies with a streaky picture of the seven by seven squares around it. Work out which part of your drawing that is, zoom in, and dial. A wrong number sends a lunch menu. The right one throws a streamer across the room, and your correspondence unrolls as a keepsake that you can print.
 
     stet run              # serves it at http://127.0.0.1:8080, for a browser that has WebGPU
-    stet test --scripts   # needs Chromium, and Python 3 for the script
+    stet test --scripts   # needs Chromium, and Python 3 for the scripts
     stet prove
 
 ## Playing
@@ -35,6 +35,9 @@ These hold for every seed and every way of playing.
 - Every reply shows the same seven by seven squares, the right way up, with the admirer in the middle. It has a desk just where the floor does, which is lit just when a dab of that drawing covers it. A dab is a disc that's 15, 5 or 1 squares wide.
 - A cover note is chosen by whether nothing is lit, everything is, the admirer is, or only its neighbors are. In that last case, it names a side just when all of the light is on it.
 - Each move of the pen leaves no gaps until it runs dry, puts no ink off its line, and never costs more than the roll has left. Ink stays until it's answered, except that an unfinished stroke can be taken back. Sending or dialing always gets it answered.
+- A stroke can be taken back just while its first ink is less than half a second old, even if part of it has been sent.
+- A call counts as the last just when the game is on, 1.5 m or less is left after any unsent drawing, and the machine isn't yours and hasn't sent a menu. A new stranger's number ends the game just then.
+- Playing a tune while Sound is off starts no tone.
 - The display says that there's too little paper to draw just when the game is on and no nib would work.
 - The paper on the roll and in the correspondence always adds up to one roll.
 - The gossip suspects exactly the machines that aren't yours, haven't sent a menu, and would have seen light in just the drawings in which the admirer did. So it never rules out the admirer. While the game is on, those machines and no others are given the blushing mood.
@@ -47,7 +50,7 @@ The compiler also checks that no handler or task sends or dials except through a
 ### Where the proofs stop
 
 - They're about calls that return. Only the thoughtful player is proved to finish, and only it and Cupid's search are proved not to panic. Other indexes and sums are checked at run time wherever the compiler can't show that they're safe. No rule above rests on such a check.
-- They start from moves in whole squares. Turning a pointer or the keys into those, joining them into a stroke, and the timers that send a drawing and end a call, are only tested.
+- They start from moves in whole squares. Turning a pointer or the keys into those, joining them into a stroke, giving each its time, and the timers that send a drawing and end a call, are only tested.
 - They cover each method of the session, and not the var that holds it. That's private to [game.stet](site/src/game.stet), which never assigns to it, but no claim would stop it from doing so.
 - They end at values, and say nothing of what a view or a shader draws, or of what a note's jokes say.
 - A saved game is read back by playing its moves, so it keeps every rule above. That it's the same game is only tested.
@@ -58,15 +61,18 @@ The compiler also checks that no handler or task sends or dials except through a
 - The prices are those above, and a slanting stroke is straight.
 - A drawing is sent once the pen has been lifted, even over the tray. The tools, the keys and a lost GPU leave the roll and the admirer alone.
 - A stroke is in one piece even if the view moves under it, and the keys alone can draw and win.
+- A stroke that a touch has ended is answered, and Escape hangs up a call wherever the focus is.
+- The card shows its warning on a last call, as an alert for a screen reader. "Next floor" waits for the keepsake, whose reminder isn't printed.
 - A reload keeps the game, after any kind of turn. If the browser can't save it, the page says so.
 - Cupid's hearts and squiggles win too, on forty floors. Once it's stopped, it spends nothing more.
-- The floor, the controls and a reply fit screens from 320 pixels across, upright or on their side.
+- The floor, the controls, the warning and a reply fit screens from 320 pixels across, upright or on their side.
 - Printing gives every page: the keepsake's if it's open, and otherwise the tray's.
 - The floor looks as the rules say. Tests on a software GPU look in the picture for sleeping, waking, blushing and sulking machines, the furniture, the polishers, the guides, the streamer and the confetti.
 - So do the pages. Tests read back the replies, the menus, the gauge and the gossip's count, and measure where the keepsake puts the ring, the drawing and the rooms.
 - [A script](test/printed_pages.py) reads the pixels of one whole game. Each square of each reply has to look lit, dark or empty as it should, through the streaks: in the tray, in the keepsake and with the styles for printing. The ring and the ink have to show too.
+- Two more record the sound's samples. [One](test/silence.py) listens for silence after muting and hanging up. [The other](test/strict_browser.py) lets the sound resume only during a press, and listens for the right tunes and no late ones.
 
-Nobody has listened to the sound, or tried the page on a real GPU, a real printer or any browser but Chromium.
+The page has been tried only in Chromium, so that strict browser is an imitation, and not Safari. No person has listened to the sound, or tried a real GPU, a real printer or a screen reader.
 
 ## The code
 
@@ -79,4 +85,4 @@ It's all in site/src.
 | views/, words/ | The fax pages and the controls, and what's written on them. The replies are SVG, so that they can be printed. |
 | The rest | The page's state and its input, Cupid, the camera and the sound. stage.stet runs each frame. |
 
-The page uses Stet's look, icons, dialog, tooltips, extra/gestures and extra/zoomable's buttons. It leaves out `Zoomable` itself, which enlarges a finished picture and takes every drag, where this one is redrawn at each zoom and a drag is a stroke. It leaves out shortcuts, since the keys belong to the floor alone and Space is held, and toasts, since news comes by fax.
+The page uses Stet's look, icons, dialog, tooltips, extra/gestures and extra/zoomable's buttons. It leaves out `Zoomable` itself, which enlarges a finished picture and takes every drag, where this one is redrawn at each zoom and a drag is a stroke. It leaves out shortcuts, since Space is held and the keys belong to the floor alone, apart from Escape during a call, and toasts, since news comes by fax.
