@@ -32,7 +32,7 @@ fn play(tab: BrowserTab, turn: Turn) {
       wait(2m)
       tab.click("Roll it up")
     }
-    :go_upstairs => tab.click("Next floor")
+    :go_upstairs => for label in ["Keepsake", "Roll it up", "Next floor"] { tab.click(label) }
   }
 
   wait(4s)
