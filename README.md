@@ -8,7 +8,7 @@ Forty thousand fax machines sleep on a dark office floor, and one is in love wit
 
 ## Playing
 
-- **Drag** to draw, with a broad, felt or fine nib. The drawing is sent when you lift the pen for a moment. Any earlier one can be shown again for free.
+- **Drag** to draw, with a broad, felt or fine nib. The drawing is sent when you lift the pen for a moment. Any earlier one can be shown again for free. Putting it to sleep is free too, and darkens the floor, so that the blushes show, until you show, trace or begin a drawing. A reload lights the newest.
 - **Scroll or pinch** to zoom. To move, drag with Shift, the right button, two fingers or the hand.
 - **A second finger,** or an interrupted touch, takes a stroke back only if its first ink is less than half a second old, as when a pinch begins. An older stroke ends there, and is paid for and sent as if you had lifted the pen. Earlier strokes stay.
 - **Tap** to zoom in, and again to pick a machine. A frame shows what it can see, to compare with a reply.
@@ -22,6 +22,18 @@ The roll is 30 m long. A drawing takes 30 cm, and 1 to 3 mm for each square that
 After either ending, "Next floor" is offered once the keepsake has unrolled, and a reload starts that wait again. The keepsake doesn't follow you upstairs, and says so. Print it to keep it.
 
 `/?seed=7` chooses the floor plan and the sweetheart. A tab keeps its game through a reload, until it's closed or you make a move on another floor. To play a floor afresh, open it in a new tab.
+
+### Tracing
+
+While the game is on, "Trace" lays a see-through copy of a reply, or of the first page, on the floor. A yellow ring is a lit desk, a blue box is a dark one, a white slash is no desk, and the heart is your admirer. The floor shows the drawing that the page answered, so on your admirer every square agrees. Judging that is up to you. Tracing is free, and the display suggests it when the newest page is a reply with both lit and dark desks.
+
+- **It lands** on the picked machine if that's in view, and otherwise in the middle of the view. A drawing that's waiting is sent first, and Cupid stops. There's only one, so "Trace" or "Show this drawing again" on another page swaps the picture and the drawing, and leaves it where it is.
+- **Drag it** to slide it by whole squares, even with the hand. Any other drag moves the view, as do Shift, the right button and two fingers, and nothing draws. A tap on the floor brings its middle there. The rest of it may hang over the edge.
+- **With a keyboard,** the crosshair is on its middle. The arrows move both, and the view follows, as it does if you press "Trace" while it's out of sight. They go one square at a time whenever you're close enough to pick a machine.
+- **Dial** from the card of the machine under its middle. While a call rings, it stays on that number, and one that's laid then lands there. It's still out after a menu, or after hanging up.
+- **Put it away** by its page's button, a nib, Cupid, Escape or the card's cross. During a call, those last two only hang up. The machine is no longer picked, and the drawing stays lit. Putting the drawing to sleep, an ending or a reload puts it away too, and it's never printed.
+
+**A question for the owner:** should "Put away", a nib or putting the drawing to sleep hang up a call that's ringing? For now the tracing goes and the call rings on, since a nib has never hung up. That machine keeps its card until the call is over, so that you still can.
 
 ## The rules that it keeps
 
