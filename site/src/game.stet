@@ -1,7 +1,7 @@
 // The game that's being played.
 import router
 import storage
-import ./rules/drawing { Drawing, Nib }
+import ./rules/drawing { Nib }
 import ./rules/grid { Spot }
 import ./rules/journal { Journal }
 import ./rules/session { Session }
@@ -35,18 +35,8 @@ pub live seed = @state.seed
 pub live current = @state.courtship
 pub live draft = @state.draft
 pub live paper_left = @state.paper_left()
-
-// Which exchange's drawing lights the floor, while no other is being drawn.
-pub var shown_index: Int? = if @current.stage == :courting {
-  @current.exchanges.find_last_where(exchange => exchange is :letter(_, _))
-} else {
-  none
-}
-
-pub live shown = match @current.exchanges.get(@shown_index else -1) {
-  some(:letter(sent, _)) => sent
-  else => Drawing()
-}
+pub live shown_index = @state.shown_index
+pub live lit_drawing = @state.lit_drawing()
 
 pub fn is_last_call(spot: Spot) -> Bool { @state.is_last_call(spot) }
 
@@ -56,26 +46,13 @@ pub fn finish_stroke() { @state.finish_stroke() }
 
 pub fn take_back_stroke(now: Duration) -> Bool { @state.take_back_stroke(now) }
 
-pub fn send() {
-  keep_draft_lit()
-  @state.send()
-}
+pub fn send() { @state.send() }
 
-pub fn dial(spot: Spot) {
-  keep_draft_lit()
-  @state.dial(spot)
-  if @current.stage != :courting { @shown_index = none }
-}
+pub fn dial(spot: Spot) { @state.dial(spot) }
 
-// The draft is about to become the next exchange.
-fn keep_draft_lit() {
-  if not @draft.dabs.is_empty() { @shown_index = @current.exchanges.size }
-}
-
-pub fn show_again(index: Int) { @shown_index = index }
+pub fn show_again(index: Int) { @state.show_again(index) }
 
 pub fn go_upstairs() {
   @state.go_upstairs()
-  @shown_index = none
   router.replace("?seed={@seed}")
 }

@@ -63,7 +63,7 @@ task play {
       vec2(F32(max(canvas.client_width, 1)), F32(max(canvas.client_height, 1))),
       seconds,
     )
-    scene.show(if pen.is_drawing { game.draft } else { game.shown })
+    scene.show(game.lit_drawing)
     scene.follow(game.current)
     scene.step(seconds)
     scene.draw(canvas, viewpoint.lens, guides())

@@ -10,11 +10,13 @@ const time_to_pinch = 500ms
 
 // `finished_dabs` is how many of the draft's dabs belong to finished strokes. `first_ink` is when
 // the stroke that's under way began to leave ink, even if that part of it has been sent.
+// `shown_index` is the exchange whose drawing lights the floor, while no other is being drawn.
 pub type Session {
   pub readonly seed: Int,
   pub readonly courtship: Courtship,
   pub readonly draft: Drawing,
   pub readonly finished_dabs: Size = 0,
+  pub readonly shown_index: Int? = none,
   first_ink: Duration? = none,
 }
   // The roll can always pay for what the pen has allowed.
@@ -105,7 +107,9 @@ pub fn Session.send(edit self) {
   claim @courtship.paper == old @paper_left()
 
   @finished_dabs = 0
-  if not @draft.dabs.is_empty() { _ = @courtship.send(replace(edit @draft, Drawing())) }
+  if @draft.dabs.is_empty() { return }
+  @shown_index = @courtship.exchanges.size
+  _ = @courtship.send(replace(edit @draft, Drawing()))
 }
 
 // A drawing that's under way was measured against the roll as it is now, so it goes first.
@@ -137,6 +141,22 @@ pub fn Session.dial(edit self, spot: Spot) {
 
   @send()
   _ = @courtship.dial(spot)
+  if @courtship.stage != :courting { @shown_index = none }
+}
+
+// The drawing that the machines are awake under.
+pub fn Session.lit_drawing(self) -> Drawing {
+  if not @draft.dabs.is_empty() { return @draft }
+  match @courtship.exchanges.get(@shown_index else -1) {
+    some(:letter(sent, _)) => sent
+    else => Drawing()
+  }
+}
+
+pub fn Session.show_again(edit self, index: Int) {
+  claim identical(self, Session { ..old self, shown_index: index })
+
+  @shown_index = index
 }
 
 // Whether the game would end if this machine, which the player has yet to try, sent a menu.

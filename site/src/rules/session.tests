@@ -49,3 +49,19 @@ test "the next floor opens only once the game is over, and no ink is carried up 
   session.go_upstairs()
   expect session == Session(8)
 }
+
+test "the floor shows the newest drawing, or one that's shown again, until the game ends" {
+  var session = Session(7)
+  for y in [10, 50] {
+    session.sweep(y)
+    expect session.lit_drawing().dabs[0].at.y == y
+    session.dial(stranger)
+    expect session.lit_drawing().dabs[0].at.y == y
+  }
+
+  session.show_again(0)
+  session.send()
+  expect session.lit_drawing().dabs[0].at.y == 10
+  session.dial(admirer)
+  expect session.lit_drawing().dabs.is_empty()
+}
