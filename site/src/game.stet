@@ -52,6 +52,8 @@ pub fn dial(spot: Spot) { @state.dial(spot) }
 
 pub fn show_again(index: Int) { @state.show_again(index) }
 
+pub fn put_drawing_to_sleep() { @state.put_drawing_to_sleep() }
+
 pub fn go_upstairs() {
   @state.go_upstairs()
   router.replace("?seed={@seed}")

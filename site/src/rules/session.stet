@@ -159,6 +159,12 @@ pub fn Session.show_again(edit self, index: Int) {
   @shown_index = index
 }
 
+pub fn Session.put_drawing_to_sleep(edit self) {
+  claim identical(self, Session { ..old self, shown_index: none })
+
+  @shown_index = none
+}
+
 // Whether the game would end if this machine, which the player has yet to try, sent a menu.
 pub fn Session.is_last_call(self, spot: Spot) -> Bool {
   // The admirer is treated like any stranger, so a warning gives nothing away.

@@ -27,7 +27,7 @@ li:first-child { animation: print 1.1s steps(22); }
 @keyframes print { from { margin-top: -22rem; } }
 
 .relight { margin-top: 0.4rem; color: #a3245a; font: 0.7rem var(--typewriter); text-decoration: underline; }
-.relight:disabled { color: #1b6b3c; text-decoration: none; opacity: 1; }
+.relight.shown { color: #1b6b3c; }
 
 @media (max-width: 700px), (max-height: 480px) {
   aside { width: min(19.5rem, 36vw); --picture-width: 9rem; }

@@ -57,7 +57,11 @@ view Pages() {
 view Relight(index: Int) {
   live is_shown = game.shown_index == index and not pen.is_drawing
 
-  <button class="plain relight" disabled={@is_shown} on.click={game.show_again(index)}>
-    if @is_shown { "This drawing is on the floor" } else { "Show this drawing again" }
+  <button
+    class="plain relight"
+    class.shown={@is_shown}
+    on.click={if @is_shown { game.put_drawing_to_sleep() } else { game.show_again(index) }}
+  >
+    if @is_shown { "Put this drawing to sleep" } else { "Show this drawing again" }
   </button>
 }

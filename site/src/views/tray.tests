@@ -1,6 +1,6 @@
 import test_tabs { BrowserTab, css, wait }
 import ../rules/grid { Spot }
-import ../visits { is_green, open_office }
+import ../visits { is_green, is_pink, open_office }
 
 with test_tabs
 
@@ -52,4 +52,24 @@ test "quick strokes are one drawing, which can be shown again for free" {
   spots = [Spot { x: 50, y: 44 }, Spot { x: 60, y: 100 }, Spot { x: 200, y: 120 }]
   expect spots.map(spot => is_green(visit.color_of(spot))) == [true, true, false]
   expect visit.tab.texts(css(".paper-left")) == paper
+}
+
+test "putting a drawing to sleep is free, and shows the blushes until it's shown again" {
+  set_time_limit(8m)
+  visit = open_office(seed: 42)
+  (tab, under_line) = (visit.tab, List.filled_by(7, k => Spot { x: 225 + k, y: 131 }))
+  visit.send_line(125, 200, 249)
+  visit.look()
+  expect under_line.all(spot => is_green(visit.color_of(spot)))
+
+  tab.click("Put this drawing to sleep")
+  wait(2s)
+  visit.look()
+  expect under_line.all(spot => is_pink(visit.color_of(spot)))
+  expect tab.texts(css(".paper-left, .gossip")) == ["1,155 machines are still blushing.", "29.55 m"]
+
+  tab.click("Show this drawing again")
+  wait(1s)
+  visit.look()
+  expect under_line.all(spot => is_green(visit.color_of(spot)))
 }
