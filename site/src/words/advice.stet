@@ -11,6 +11,14 @@ pub fn next_step(game: Courtship) -> Str {
   claim result.starts_with("Too little paper")
     == (game.stage == :courting and every nib: Nib { cover_sheet + nib.price > game.paper })
 
+  // Otherwise an edge is always pointed out, however many machines blush.
+  claim result.starts_with("They saw an edge!")
+    == (game.stage == :courting
+      and game.paper > 300
+      and game.exchanges.last() is some(:letter(_, reply))
+      and reply.sights.has(:lit)
+      and reply.sights.has(:dark))
+
   if game.stage == :united { return "Connected. Neither of you is going to hang up." }
   if game.stage == :out_of_paper { return "Out of paper. They were here all along." }
   if not game.can_afford(cover_sheet + Nib.fine.price) {
@@ -22,6 +30,8 @@ pub fn next_step(game: Courtship) -> Str {
     some(:wrong_number(_, _)) => "Wrong number. Match the frame to a reply, gaps and all."
     some(:letter(_, reply)) if not reply.has_light() =>
       "They saw none of that. Draw over the machines that blush."
+    some(:letter(_, reply)) if reply.sights.has(:dark) =>
+      "They saw an edge! Trace the reply, and slide it along your drawing."
     some(_) if game.suspects.size <= few_suspects =>
       "Zoom in, and tap the machine whose view matches the reply."
     some(_) => "They saw it! But which part? Draw something more telling."

@@ -24,3 +24,16 @@ test "the display doesn't rule out a drawing that the fine nib could still make"
   expect game.paper == 301 and not next_step(game).starts_with("Too little paper")
   expect game.send(dot(9, 9, :fine)) is not none and next_step(game).starts_with("Too little paper")
 }
+
+test "the display points out an edge, with many machines blushing or few, and not a gap" {
+  var game = Courtship(42)
+  edge = "They saw an edge! Trace the reply, and slide it along your drawing."
+  _ = game.send(dot(224, 133, :broad))
+  expect next_step(game) == "They saw it! But which part? Draw something more telling."
+  _ = game.send(dot(224, 125, :broad))
+  expect game.suspects.size > 150 and next_step(game) == edge
+  _ = game.send(dot(226, 133, :fine))
+  expect game.suspects.size <= 150 and next_step(game) == edge
+  _ = game.send(dot(224, 133, :broad))
+  expect next_step(game) == "Zoom in, and tap the machine whose view matches the reply."
+}
