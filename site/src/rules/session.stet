@@ -2,21 +2,25 @@
 // the courtship, since it has been promised some of the roll.
 import ./courtship { Courtship, menu_length }
 import ./drawing { Dab, Drawing, Nib }
+import ./glimpse { Sight }
 import ./grid { Spot }
 import ./strokes { Point }
+import ./tracing { Tracing }
 
 // The second finger of a pinch lands sooner than this after the first has left ink.
 const time_to_pinch = 500ms
 
 // `finished_dabs` is how many of the draft's dabs belong to finished strokes. `first_ink` is when
 // the stroke that's under way began to leave ink, even if that part of it has been sent.
-// `shown_index` is the exchange whose drawing lights the floor, while no other is being drawn.
+// `shown_index` is the exchange whose drawing lights the floor, while no other is being drawn. A
+// tracing is always of that exchange's reply, or of the first page if there's none.
 pub type Session {
   pub readonly seed: Int,
   pub readonly courtship: Courtship,
   pub readonly draft: Drawing,
   pub readonly finished_dabs: Size = 0,
   pub readonly shown_index: Int? = none,
+  pub readonly tracing_middle: Spot? = none,
   first_ink: Duration? = none,
 }
   // The roll can always pay for what the pen has allowed.
@@ -34,6 +38,12 @@ pub type Session {
   // Ink stays in the draft until it's answered, unless the player takes it back.
   claim every method except [take_back_stroke] {
     @draft.dabs.starts_with(old @draft.dabs) or @has_answered(old self)
+  }
+  // There's no new ink while a tracing is out, and no tracing once the game is over.
+  claim @tracing_middle is none or @draft.dabs.is_empty() and @courtship.stage == :courting
+  // Only the player moves a tracing.
+  claim every method except [slide_tracing] {
+    old @tracing_middle is none or @tracing_middle is none or @tracing_middle == old @tracing_middle
   }
 
 // Whether the next page after those that `before` had is a reply to its draft.
@@ -55,15 +65,20 @@ pub fn Session.draw(edit self, from: Point, to: Point, nib: Nib, now: Duration) 
     @first_ink == (if @draft.dabs.size > old @draft.dabs.size { some(now) } else { none })
   }
 
-  // The pen works for as long as the game is on and the roll can pay.
+  claim @tracing_middle == old @tracing_middle
+
+  // The pen works for as long as the game is on, no tracing is out and the roll can pay.
   claim if @courtship.stage == :courting
+      and @tracing_middle is none
       and @draft.price + nib.price <= @courtship.paper
       and Spot.inside(to.x, to.y) is some(at) {
     @draft.dabs.has(Dab { at, nib })
   }
 
   // It leaves no gap on the way there, and no ink anywhere else.
-  claim if @courtship.stage == :courting and @draft.price + nib.price <= @courtship.paper {
+  claim if @courtship.stage == :courting
+      and @tracing_middle is none
+      and @draft.price + nib.price <= @courtship.paper {
     every point in strokes.line(from, to) {
       if Spot.inside(point.x, point.y) is some(at) { @draft.dabs.has(Dab { at, nib }) }
     }
@@ -74,7 +89,7 @@ pub fn Session.draw(edit self, from: Point, to: Point, nib: Nib, now: Duration) 
     dab.nib == nib and strokes.line(from, to).has(Point { x: dab.at.x, y: dab.at.y })
   }
 
-  if @courtship.stage != :courting { return }
+  if @courtship.stage != :courting or @tracing_middle is not none { return }
   strokes.add_line(edit @draft, from, to, nib, @courtship.paper)
   if @first_ink is none and @draft.dabs.size > @finished_dabs { @first_ink = now }
 }
@@ -139,9 +154,14 @@ pub fn Session.dial(edit self, spot: Spot) {
     (@courtship.stage == :out_of_paper) == old @is_last_call(spot)
   }
 
+  // A menu leaves a tracing as it was.
+  claim if @courtship.stage == :courting and old @tracing_middle is not none {
+    @tracing_middle == old @tracing_middle and @shown_index == old @shown_index
+  }
+
   @send()
   _ = @courtship.dial(spot)
-  if @courtship.stage != :courting { @shown_index = none }
+  if @courtship.stage != :courting { (@shown_index, @tracing_middle) = (none, none) }
 }
 
 // The drawing that the machines are awake under.
@@ -160,9 +180,79 @@ pub fn Session.show_again(edit self, index: Int) {
 }
 
 pub fn Session.put_drawing_to_sleep(edit self) {
-  claim identical(self, Session { ..old self, shown_index: none })
+  claim identical(self, Session { ..old self, shown_index: none, tracing_middle: none })
 
-  @shown_index = none
+  (@shown_index, @tracing_middle) = (none, none)
+}
+
+// Traces this exchange's reply, or the first page. A tracing that's already out keeps its place.
+pub fn Session.trace(edit self, index: Int?, landing: Spot) {
+  claim if @courtship.stage == :courting {
+    @shown_index == index and @tracing_middle == some(old @tracing_middle else landing)
+  }
+
+  // It's free. All that it can do to the game is to send a drawing that was waiting.
+  claim @paper_left() == old @paper_left()
+  claim if old @draft.dabs.is_empty() {
+    identical(@courtship, old @courtship)
+  } else {
+    @has_answered(old self) and @courtship.exchanges.size == old @courtship.exchanges.size + 1
+  }
+
+  if @courtship.stage != :courting { return }
+  @send()
+  (@shown_index, @tracing_middle) = (index, @tracing_middle else landing)
+}
+
+pub fn Session.slide_tracing(edit self, to: Point) {
+  claim identical(self, Session { ..old self, tracing_middle: @tracing_middle })
+
+  // Where it stops has nothing to do with who's there.
+  claim @tracing_middle == (old @tracing_middle).map(_ => tracing.nearest_spot(to))
+
+  if @tracing_middle is not none { @tracing_middle = tracing.nearest_spot(to) }
+}
+
+pub fn Session.put_tracing_away(edit self) {
+  claim identical(self, Session { ..old self, tracing_middle: none })
+
+  @tracing_middle = none
+}
+
+pub fn Session.laid_tracing(self) -> Tracing? {
+  claim if result is some(laid) { @tracing_middle == laid.middle } else { @tracing_middle is none }
+
+  // It's its page's picture, over the drawing that its page answered, wherever it lies.
+  claim if result is some(laid) {
+    if @shown_index is some(index)
+        and @courtship.exchanges.get(index) is some(:letter(sent, reply)) {
+      laid.picture == reply and @lit_drawing().dabs == sent.dabs
+    } else {
+      laid.picture == @courtship.introduction() and @lit_drawing().dabs.is_empty()
+    }
+  }
+
+  middle = try @tracing_middle
+  match @courtship.exchanges.get(@shown_index else -1) {
+    some(:letter(_, reply)) => Tracing { picture: reply, middle }
+    else => Tracing { picture: @courtship.introduction(), middle }
+  }
+}
+
+// No square of a tracing can turn the player away from the right machine.
+pub proof fn tracing_fits_the_admirer(game: Session) {
+  require game.tracing_middle == game.courtship.secret()
+  claim game.laid_tracing() is some(laid) and every square in laid.squares() {
+    square.sight == match Spot.inside(square.at.x, square.at.y) {
+      some(spot)
+        if game.courtship.floor.has_machine(spot) => if game.lit_drawing().inked[spot.index()] {
+          Sight.lit
+        } else {
+          Sight.dark
+        }
+      else => Sight.no_desk
+    }
+  }
 }
 
 // Whether the game would end if this machine, which the player has yet to try, sent a menu.

@@ -65,3 +65,38 @@ test "the floor shows the newest drawing, or one that's shown again, until the g
   session.dial(admirer)
   expect session.lit_drawing().dabs.is_empty()
 }
+
+test "tracing sends a drawing that's waiting, and then nothing draws until it's put away" {
+  var session = Session(7)
+  session.sweep(40)
+  session.trace(none, stranger)
+  session.sweep(50)
+  expect session.courtship.exchanges.size == 1 and session.paper_left() == 28_836
+  expect session.laid_tracing()
+    == Tracing { picture: session.courtship.introduction(), middle: stranger }
+  expect session.lit_drawing().dabs.is_empty()
+
+  session.put_tracing_away()
+  session.sweep(50)
+  expect session.laid_tracing() is none and session.paper_left() == 27_672
+}
+
+test "a tracing's middle stops at the walls, and the rest hangs over" {
+  var session = Session(7)
+  session.trace(none, stranger)
+  session.slide_tracing(Point { x: 999, y: 180 })
+  expect session.tracing_middle == Spot { x: 287, y: 179 }
+  session.slide_tracing(Point { x: -9, y: 1 })
+  expect session.laid_tracing()?.squares()[1].at == Point { x: -2, y: -2 }
+}
+
+test "a tracing outlasts a menu, but neither ending" {
+  var session = Session(7)
+  session.trace(none, stranger)
+  for _ in 0..19 { session.dial(stranger) }
+  expect session.tracing_middle == stranger
+  session.dial(each(admirer, stranger))
+  expect session.laid_tracing() is none
+  session.trace(none, stranger)
+  expect session.laid_tracing() is none
+}
