@@ -59,6 +59,11 @@ pub fn Camera.to_window(self, place: Vec2) -> Vec2 {
   (place - @shot.center) * @square() + @window / 2
 }
 
+pub fn Camera.shows(self, place: Vec2) -> Bool {
+  pixel = @to_window(place)
+  0 <= pixel.x <= @window.x and 0 <= pixel.y <= @window.y
+}
+
 pub fn Camera.visible(self) -> Camera2d {
   Camera2d { top_left: @to_floor(Vec2.zero()), size: @window / @square() }
 }

@@ -1,10 +1,5 @@
 fn is_near(a: Vec2, b: Vec2) -> Bool { (a - b).length() < 0.05 }
 
-fn Camera.shows(self, place: Vec2) -> Bool {
-  pixel = @to_window(place)
-  0 <= pixel.x <= @window.x and 0 <= pixel.y <= @window.y
-}
-
 test "the widest shot shows the whole floor, in a window of any shape" {
   camera = Camera { window: each(vec2(390, 700), vec2(2000, 500)) }
   expect camera.shows(Vec2.zero()) and camera.shows(floor_size)

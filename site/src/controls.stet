@@ -24,7 +24,15 @@ pub fn take_hand() { @is_moving = true }
 
 pub fn take_pen(nib: Nib) {
   @is_moving = false
+  game.put_tracing_away()
   pen.choose(nib)
+}
+
+// `index` is a reply's place among the exchanges, or none for the first page.
+pub fn take_tracing(index: Int?) {
+  cupid.give_back_pen()
+  put_down_pen()
+  phone.lay_tracing(index)
 }
 
 pub fn press(event: PointerEvent) {

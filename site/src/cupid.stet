@@ -33,6 +33,7 @@ action take_over(plays_to_end: Bool) {
   skip if running
 
   phone.hang_up()
+  game.put_tracing_away()
   game.send()
   if not plays_to_end { return await doodle() }
   while game.current.stage == :courting {

@@ -37,6 +37,8 @@ pub live draft = @state.draft
 pub live paper_left = @state.paper_left()
 pub live shown_index = @state.shown_index
 pub live lit_drawing = @state.lit_drawing()
+pub live tracing = @state.laid_tracing()
+pub live is_tracing = @tracing is not none
 
 pub fn is_last_call(spot: Spot) -> Bool { @state.is_last_call(spot) }
 
@@ -53,6 +55,10 @@ pub fn dial(spot: Spot) { @state.dial(spot) }
 pub fn show_again(index: Int) { @state.show_again(index) }
 
 pub fn put_drawing_to_sleep() { @state.put_drawing_to_sleep() }
+
+pub fn trace(index: Int?, landing: Spot) { @state.trace(index, landing) }
+
+pub fn put_tracing_away() { @state.put_tracing_away() }
 
 pub fn go_upstairs() {
   @state.go_upstairs()

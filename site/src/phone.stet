@@ -1,4 +1,4 @@
-// Picking a machine, and dialing it.
+// Picking a machine, by a tap or with a tracing, and dialing it.
 import shading { Vec2 }
 import ./camera { middle_of, spot_at }
 import ./game
@@ -10,7 +10,13 @@ const ringing_time = 2200ms
 // A square that's fewer pixels wide than this is too small to aim at.
 const smallest_target: F32 = 14
 
-pub var picked: Spot? = none
+// The machine that was tapped, or is being dialed.
+var chosen: Spot? = none
+
+pub live picked = match game.tracing {
+  some(laid) => if game.current.floor.has_machine(laid.middle) { some(laid.middle) } else { none }
+  none => @chosen
+}
 
 pub live is_ringing = dial.running
 
@@ -19,12 +25,28 @@ pub fn tap(place: Vec2) {
   spot = spot_at(place) else return
   if viewpoint.lens.square() < smallest_target { return viewpoint.move_in_on(middle_of(spot)) }
   if @is_ringing or game.current.stage != :courting { return }
-  @picked = if game.current.floor.has_machine(spot) and @picked != spot { spot } else { none }
+  @chosen = if game.current.floor.has_machine(spot) and @chosen != spot { spot } else { none }
+}
+
+// The tracing does the picking from now on. A call keeps its machine, in case it's put away.
+pub fn lay_tracing(index: Int?) {
+  viewpoint.hold_still()
+  game.trace(index, landing())
+  if not @is_ringing { @chosen = none }
+}
+
+fn landing() -> Spot {
+  if @chosen is some(spot) and (@is_ringing or viewpoint.lens.shows(middle_of(spot))) {
+    return spot
+  }
+
+  // Holding still has brought the aim to the middle of the view.
+  spot_at(viewpoint.lens.aim) else panic("the aim stays on the floor")
 }
 
 pub fn hang_up() {
   dial.stop()
-  @picked = none
+  @chosen = none
 }
 
 // Dialing takes the focus from the floor, which is where the keys are otherwise heard.
@@ -38,8 +60,8 @@ task hear_escape {
 pub action dial(spot: Spot) {
   skip if running
 
-  @picked = spot
+  @chosen = spot
   await sleep(ringing_time)
   game.dial(spot)
-  @picked = none
+  @chosen = none
 }

@@ -76,11 +76,14 @@ fn guides() -> List<Mark> {
     all.push(Mark { kind: :nib, center, radius: F32(pen.nib.radius) + 0.5 })
   }
 
-  if phone.picked is some(spot) {
+  if game.tracing is some(laid) {
+    all.append(marks.of_tracing(laid))
+  } else if phone.picked is some(spot) {
     all.push(Mark { kind: :frame, center: middle_of(spot), radius: marks.frame_radius })
-    if phone.is_ringing {
-      all.push(Mark { kind: :ringing, center: middle_of(spot), radius: 5 })
-    }
+  }
+
+  if phone.is_ringing and phone.picked is some(spot) {
+    all.push(Mark { kind: :ringing, center: middle_of(spot), radius: 5 })
   }
 
   all
@@ -88,7 +91,7 @@ fn guides() -> List<Mark> {
 
 fn nib_places() -> List<Vec2> {
   var places = List<Vec2>()
-  if game.current.stage != :courting { return places }
+  if game.current.stage != :courting or game.is_tracing { return places }
   if keys.are_in_use { places.push(viewpoint.lens.aim) }
   if controls.hover is some(pixel) and not controls.is_moving {
     places.push(viewpoint.lens.to_floor(pixel))

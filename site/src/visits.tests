@@ -94,7 +94,7 @@ pub fn Visit.zoom_in_on(edit self, spot: Spot, width: F32 = 100) {
   }
 }
 
-fn Visit.pan(edit self, pixels: Vec2) {
+pub fn Visit.pan(edit self, pixels: Vec2) {
   (from, to) = (@lens.window / 2, @lens.window / 2 + pixels)
   @tab.key_down("shift")
   @tab.point_at(canvas, F64(from.x), F64(from.y))

@@ -1,11 +1,14 @@
-// The guides that lie over the floor: the nib's outline, and a frame around the picked machine.
+// The guides that lie over the floor: the nib's outline, a frame around the picked machine, and the
+// tracing.
 import gpu
 import graphics { RenderPass }
-import shading { Quad, Rgba, Vec2, abs, fract, rgb, smoothstep }
-import ../rules/glimpse
-import ./shapes { coverage, outline, slab }
+import shading { Quad, Rgb, Rgba, Vec2, abs, black, fract, gray, rgb, smoothstep, vec2 }
+import ../camera { middle_of }
+import ../rules/glimpse { Sight }
+import ../rules/tracing { Tracing }
+import ./shapes { coverage, heart, line, outline, slab }
 
-pub type Kind = nib | frame | ringing
+pub type Kind = nib | frame | ringing | sheet | traced(Sight) | heart
 
 pub data Mark { kind: Kind, center: Vec2, radius: F32 }
 
@@ -13,6 +16,19 @@ pub data Mark { kind: Kind, center: Vec2, radius: F32 }
 pub const frame_radius = F32(glimpse.side) / 2
 
 const pink = rgb(1, 0.2, 0.4)
+
+pub fn of_tracing(laid: Tracing) -> List<Mark> {
+  middle = middle_of(laid.middle)
+  squares = laid.squares().map(square => Mark {
+    kind: :traced(square.sight),
+    center: vec2(F32(square.at.x), F32(square.at.y)) + 0.5,
+    radius: 0.5,
+  })
+
+  [Mark { kind: :sheet, center: middle, radius: frame_radius }]
+    + squares
+    + [Mark { kind: :heart, center: middle, radius: 0.5 }]
+}
 
 pub fn draw(edit pass: RenderPass, marks: [Mark], blur: F32, time: F32) {
   pass.draw_quads(
@@ -41,5 +57,21 @@ fn Mark.color_at(self, place: Vec2, blur: F32, time: F32) -> Rgba {
       fade = smoothstep(@radius, 1, at.length()) * smoothstep(0.5, 0.9, at.length())
       rgb(1, 0.7, 0.75).with_alpha(coverage(outline(wave, width), blur) * fade * 0.7)
     }
+    :sheet => {
+      paper = slab(at, 0, 0, @radius * 2, @radius * 2, 0.1)
+      edge = coverage(outline(paper - width / 2, width), blur)
+      rgb(1, 0.95, 0.85).with_alpha(max(edge, coverage(paper, blur) * 0.012))
+    }
+    :traced(:lit) => pencil(at.length() - 0.41, rgb(1, 0.8, 0.05), blur)
+    :traced(:dark) => pencil(slab(at, 0, 0, 0.82, 0.82, 0.04), rgb(0.12, 0.25, 1), blur)
+    :traced(:no_desk) => pencil(line(at, vec2(-0.36, 0.36), vec2(0.36, -0.36), 0), gray(0.9), blur)
+    :heart => pencil(heart(at / 0.32) * 0.32, pink, blur)
   }
+}
+
+// A thin line around a shape, which leaves what's beneath in sight. Its dark edges set it off from
+// a glowing machine.
+fn pencil(distance: F32, color: Rgb, blur: F32) -> Rgba {
+  stroke = outline(distance, max(0.06, blur))
+  black.mix(color, coverage(stroke, blur)).with_alpha(coverage(stroke - 0.02, blur))
 }

@@ -1,6 +1,7 @@
 // The nibs, and the hand that moves the view.
 import icons { Icon }
 import ../controls
+import ../game
 import ../pen
 import ../rules/drawing { Nib }
 
@@ -9,7 +10,7 @@ pub view Toolbar() {
     for nib in Nib.all {
       <button
         class="ghost"
-        aria-pressed={pen.nib == nib and not controls.is_moving}
+        aria-pressed={pen.nib == nib and not controls.is_moving and not game.is_tracing}
         data-tip="{(nib.radius * 2 + 1).with_noun("desk", "desks")} wide. It uses {nib.price} mm of paper for each desk that it travels."
         on.click={controls.take_pen(nib)}
       >

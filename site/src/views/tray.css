@@ -26,8 +26,11 @@ li {
 li:first-child { animation: print 1.1s steps(22); }
 @keyframes print { from { margin-top: -22rem; } }
 
-.relight { margin-top: 0.4rem; color: #a3245a; font: 0.7rem var(--typewriter); text-decoration: underline; }
-.relight.shown { color: #1b6b3c; }
+.uses { display: flex; flex-wrap: wrap; gap: 0.3rem 0.5rem; align-items: center; margin-top: 0.4rem; }
+.uses button { width: auto; color: #a3245a; font: 0.7rem var(--typewriter); }
+.uses .trace { padding: 0.25rem 0.4rem; border: 1px solid; border-radius: 6px; font-weight: bold; }
+.relight { text-decoration: underline; }
+.uses .shown { color: #1b6b3c; }
 
 @media (max-width: 700px), (max-height: 480px) {
   aside { width: min(19.5rem, 36vw); --picture-width: 9rem; }
@@ -57,5 +60,5 @@ li:first-child { animation: print 1.1s steps(22); }
   ol { overflow: visible; }
   li { break-inside: avoid; }
   li:first-child { animation: none; }
-  .relight { display: none; }
+  .uses { display: none; }
 }

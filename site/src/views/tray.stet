@@ -1,4 +1,5 @@
 // The player's own machine: its roll, its display, and the pages that it has printed, newest first.
+import ../controls
 import ../cupid
 import ../game
 import ../pen
@@ -11,7 +12,7 @@ live message = if cupid.is_busy {
 } else if pen.is_drawing {
   "Lift the pen a moment to send."
 } else {
-  advice.next_step(game.current)
+  advice.next_step(game.current, is_tracing: game.is_tracing)
 }
 
 pub fn meters(millimeters: Int) -> Text { "{(F64(millimeters) / 1000.0).to_fixed(2)} m" }
@@ -44,14 +45,30 @@ view Pages() {
         match exchange {
           :letter(_, reply) => {
             <ReplyPage reply={reply} index={index}/>
-            <Relight index={index}/>
+            <div class="uses"><Trace index={index}/><Relight index={index}/></div>
           }
           :wrong_number(dialed, _) => <MenuPage dialed={dialed} index={index}/>
         }
       </li>
     }
-    <li><FirstPage/></li>
+    <li>
+      <FirstPage/>
+      <div class="uses"><Trace index={none}/></div>
+    </li>
   </ol>
+}
+
+view Trace(index: Int?) {
+  live is_out = game.is_tracing and game.shown_index == index
+
+  if game.current.stage == :courting {
+    <button
+      class="plain trace"
+      on.click={if @is_out { game.put_tracing_away() } else { controls.take_tracing(index) }}
+    >
+      if @is_out { "Put away" } else { "Trace" }
+    </button>
+  }
 }
 
 view Relight(index: Int) {

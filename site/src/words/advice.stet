@@ -6,15 +6,19 @@ import ./directory
 // With no more suspects than this, they can all be compared with a reply by eye.
 const few_suspects = 150
 
-pub fn next_step(game: Courtship) -> Str {
+pub fn next_step(game: Courtship, is_tracing: Bool = false) -> Str {
   // The player is told to give up drawing just when no nib would work.
   claim result.starts_with("Too little paper")
     == (game.stage == :courting and every nib: Nib { cover_sheet + nib.price > game.paper })
+
+  claim result.starts_with("Slide the tracing")
+    == (game.stage == :courting and game.paper > 300 and is_tracing)
 
   // Otherwise an edge is always pointed out, however many machines blush.
   claim result.starts_with("They saw an edge!")
     == (game.stage == :courting
       and game.paper > 300
+      and not is_tracing
       and game.exchanges.last() is some(:letter(_, reply))
       and reply.sights.has(:lit)
       and reply.sights.has(:dark))
@@ -23,6 +27,10 @@ pub fn next_step(game: Courtship) -> Str {
   if game.stage == :out_of_paper { return "Out of paper. They were here all along." }
   if not game.can_afford(cover_sheet + Nib.fine.price) {
     return "Too little paper to draw. You have one last call."
+  }
+
+  if is_tracing {
+    return "Slide the tracing until it fits. Choose a nib to draw."
   }
 
   match game.exchanges.last() {

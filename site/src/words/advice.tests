@@ -37,3 +37,16 @@ test "the display points out an edge, with many machines blushing or few, and no
   _ = game.send(dot(224, 133, :broad))
   expect next_step(game) == "Zoom in, and tap the machine whose view matches the reply."
 }
+
+test "the display speaks of a tracing after any page, until there's too little paper to draw" {
+  var game = Courtship(42)
+  slide = "Slide the tracing until it fits. Choose a nib to draw."
+  _ = game.send(dot(224, 125, :broad))
+  for _ in 0..20 {
+    expect next_step(game, is_tracing: true) == slide
+    if game.paper > 1_500 { _ = game.dial(Spot { x: 225, y: 133 }) }
+  }
+
+  _ = game.send(Drawing.of(helpers.fine_dabs(game.paper - 600)))
+  expect next_step(game, is_tracing: true) == "Too little paper to draw. You have one last call."
+}
