@@ -24,6 +24,9 @@ claim never uses Session.new except [game.first_session, Session.go_upstairs]
 // Only a second finger or an interrupted touch takes ink back.
 claim never uses Session.take_back_stroke except [controls.press, controls.cancel]
 
+// Nothing gets around the rule that a tracing stays on a number that's ringing.
+claim never uses Session.slide_tracing except [phone.slide_tracing]
+
 view Page() {
   <main class="dark">
     <section class="office">

@@ -1,6 +1,7 @@
 // What the mouse and the fingers do on the floor.
-import shading { Vec2, vec2 }
+import shading { Vec2, floor, vec2 }
 import extra/gestures
+import ./camera { middle_of, point_at }
 import ./cupid
 import ./game
 import ./pen
@@ -17,6 +18,9 @@ pub var is_moving = false
 // view can move during a stroke.
 var tip: Vec2? = none
 
+// The way from the tracing's middle to the square that the pointer holds it by, if it does.
+var grip: Vec2? = none
+
 // Where the mouse is in the window, if it's over the floor.
 pub var hover: Vec2? = none
 
@@ -31,7 +35,7 @@ pub fn take_pen(nib: Nib) {
 // `index` is a reply's place among the exchanges, or none for the first page.
 pub fn take_tracing(index: Int?) {
   cupid.give_back_pen()
-  put_down_pen()
+  let_go()
   phone.lay_tracing(index)
 }
 
@@ -43,8 +47,16 @@ pub fn press(event: PointerEvent) {
 
   // A second finger means that the first was the start of a pinch, unless it's too late for that.
   if @tip is not none and not game.take_back_stroke(time_of(event)) { pen.lift() }
-  is_pen = @pointers.count() == 1 and event.button == 0 and not event.shift and not @is_moving
-  @tip = if is_pen { place_under(event.x, event.y) } else { none }
+  is_plain = @pointers.count() == 1 and event.button == 0 and not event.shift
+  place = place_under(event.x, event.y)
+  @tip = if is_plain and not @is_moving and not game.is_tracing { place } else { none }
+  @grip = if is_plain { grip_at(place) } else { none }
+}
+
+fn grip_at(place: Vec2) -> Vec2? {
+  laid = try game.tracing
+  if not laid.covers(try point_at(place)) { return none }
+  place.map(floor) - middle_of(laid.middle).map(floor)
 }
 
 pub fn move(event: PointerEvent) {
@@ -54,6 +66,8 @@ pub fn move(event: PointerEvent) {
     to = place_under(motion.x, motion.y)
     pen.draw(from, to, now: time_of(event))
     @tip = to
+  } else if @grip is some(offset) {
+    phone.slide_tracing(place_under(motion.x, motion.y) - offset)
   } else {
     viewpoint.follow(motion)
   }
@@ -61,19 +75,19 @@ pub fn move(event: PointerEvent) {
 
 pub fn lift(event: PointerEvent) {
   if @pointers.lift(event) and event.button == 0 { phone.tap(place_under(event.x, event.y)) }
-  put_down_pen()
+  let_go()
 }
 
 pub fn cancel(event: PointerEvent) {
   @pointers.cancel(event)
   if @tip is not none { _ = game.take_back_stroke(time_of(event)) }
-  put_down_pen()
+  let_go()
 }
 
 pub fn leave() { @hover = none }
 
-fn put_down_pen() {
-  @tip = none
+fn let_go() {
+  (@tip, @grip) = (none, none)
   pen.lift()
 }
 

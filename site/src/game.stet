@@ -58,6 +58,8 @@ pub fn put_drawing_to_sleep() { @state.put_drawing_to_sleep() }
 
 pub fn trace(index: Int?, landing: Spot) { @state.trace(index, landing) }
 
+pub fn slide_tracing(to: Point) { @state.slide_tracing(to) }
+
 pub fn put_tracing_away() { @state.put_tracing_away() }
 
 pub fn go_upstairs() {

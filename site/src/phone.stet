@@ -1,6 +1,6 @@
 // Picking a machine, by a tap or with a tracing, and dialing it.
 import shading { Vec2 }
-import ./camera { middle_of, spot_at }
+import ./camera { middle_of, point_at, spot_at }
 import ./game
 import ./rules/grid { Spot }
 import ./viewpoint
@@ -20,11 +20,13 @@ pub live picked = match game.tracing {
 
 pub live is_ringing = dial.running
 
-// A tap from afar zooms in. Up close it picks a machine, or lets go of the one that was picked.
+// A tap from afar zooms in. Up close it picks a machine, or lets go of the one that was picked. At
+// any distance, it brings a tracing there.
 pub fn tap(place: Vec2) {
   spot = spot_at(place) else return
+  slide_tracing(place)
   if viewpoint.lens.square() < smallest_target { return viewpoint.move_in_on(middle_of(spot)) }
-  if @is_ringing or game.current.stage != :courting { return }
+  if @is_ringing or game.is_tracing or game.current.stage != :courting { return }
   @chosen = if game.current.floor.has_machine(spot) and @chosen != spot { spot } else { none }
 }
 
@@ -44,17 +46,34 @@ fn landing() -> Spot {
   spot_at(viewpoint.lens.aim) else panic("the aim stays on the floor")
 }
 
+// While a call rings, the tracing stays on the number dialed.
+pub fn slide_tracing(place: Vec2) {
+  if not @is_ringing { game.slide_tracing(point_at(place) else return) }
+}
+
 pub fn hang_up() {
   dial.stop()
   @chosen = none
 }
 
-// Dialing takes the focus from the floor, which is where the keys are otherwise heard.
-task hear_escape {
-  run while @is_ringing
-
-  await Window.wait_for_key("Escape")
+// A tracing outlasts a call that's hung up.
+pub fn close_card() {
+  if not @is_ringing { game.put_tracing_away() }
   hang_up()
+}
+
+// Dialing and the tray take the focus from the floor, which is where the keys are otherwise heard.
+task hear_escape {
+  run while @is_ringing or game.is_tracing
+
+  loop {
+    await Window.wait_for_key("Escape")
+    if not @is_ringing { return game.put_tracing_away() }
+    hang_up()
+
+    // A key that's held repeats, and would put the tracing away too.
+    await Window.wait_for(["keyup", "blur"])
+  }
 }
 
 pub action dial(spot: Spot) {

@@ -104,7 +104,7 @@ pub view Stage() {
   <canvas
     role="img"
     aria-label="A dark office floor with forty thousand sleeping fax machines"
-    class.moving={controls.is_moving}
+    class.moving={controls.is_moving or game.is_tracing}
     tabindex="0"
     autofocus
     on.mount={@screen = element}

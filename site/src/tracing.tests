@@ -4,6 +4,7 @@ import test_tabs { BrowserTab, TestColor, becomes_true, css, in_row, open_tab, w
 import ./camera { middle_of }
 import ./rules/drawing { Dab }
 import ./rules/grid { Spot }
+import ./rules/helpers { fine_dabs }
 import ./rules/journal { Journal }
 import ./visits { Visit, brightness, canvas, is_green, is_pink, open_office, restore }
 
@@ -214,4 +215,211 @@ test "tracing stops Cupid, sends what it has drawn, and hangs up its call" {
     expect tally(tab).0 == paper
       and tally(tab).2 == pages + (if moment == "Ringing…" { 0 } else { 1 })
   }
+}
+
+fn Visit.drag(self, from: Spot, to: Spot, is_finger: Bool = false) {
+  if not is_finger { return @stroke([from, to]) }
+  @touch(from)
+  @slide_to(to)
+  @tab.finger_up()
+}
+
+// This moves just when the view does.
+fn name_tag(tab: BrowserTab) -> Text? { tab.attribute(css(".name-tag"), "style") }
+
+test "dragged onto the admirer by its corner, a tracing agrees with the floor, and wins" {
+  set_time_limit(8m)
+  visit = line_traced_on(ext_29701)
+  (tab, view_before) = (visit.tab, name_tag(visit.tab))
+  (corner, goal) = (Spot { x: 225, y: 130 }, Spot { x: 221, y: 130 })
+  visit.drag(corner, goal, is_finger: true)
+  expect card(tab) == "Ext. 29697"
+  visit.drag(goal, corner)
+  expect card(tab) == "Ext. 29701"
+  visit.drag(corner, goal)
+  expect card(tab) == "Ext. 29697" and name_tag(tab) == view_before
+
+  visit.look_again()
+  expect visit.tracing_around(admirer) == line_reply and visit.floor_around(admirer) == line_reply
+  expect tally(tab) == ("29.55 m", "1,155", 2)
+
+  tab.click("Dare to dial")
+  wait(2300ms)
+  expect tab.is_visible("Connected. Neither of you is going to hang up.")
+  expect not is_tracing(tab) and not tab.is_visible("Trace") and card(tab) is none
+}
+
+test "any other drag, the wheel and a pinch move the view, and a tap brings the tracing" {
+  set_time_limit(8m)
+  var visit = line_traced_on(ext_29701)
+  tab = visit.tab
+  for (from, to) in [
+    (Spot { x: 219, y: 133 }, Spot { x: 221, y: 135 }),
+    (Spot { x: 224, y: 133 }, Spot { x: 222, y: 132 }),
+    (Spot { x: 228, y: 129 }, Spot { x: 228, y: 128 }),
+  ] {
+    view_before = name_tag(tab)
+    visit.drag(from, to)
+    expect name_tag(tab) != view_before and card(tab) == "Ext. 29701"
+  }
+
+  // Those three drags have brought the view back. The first finger of this pinch is on the tracing.
+  for first_finger in [Spot { x: 228, y: 131 }, Spot { x: 222, y: 131 }] {
+    visit.touch(first_finger)
+    visit.touch(Spot { x: 220, y: 131 }, finger: 2)
+    view_before = name_tag(tab)
+    visit.slide_to(Spot { x: 224, y: 131 })
+    expect name_tag(tab) != view_before and card(tab) == "Ext. 29701"
+    visit.slide_to(first_finger)
+    tab.finger_up()
+    tab.finger_up(finger: 2)
+  }
+
+  for turn in [100.0, -100.0] { tab.scroll_by(canvas, 0.0, turn) }
+
+  // This is a drag with Shift, which starts on the tracing.
+  visit.pan(shading.vec2(50, 0))
+  wait(2s)
+  expect card(tab) == "Ext. 29701" and tally(tab) == ("29.55 m", "1,155", 2)
+
+  plant = Spot { x: 223, y: 133 }
+  visit.tap(plant)
+  visit.look()
+  expect visit.tracing_around(plant) == line_reply and card(tab) is none
+
+  tab.click("Felt")
+  visit.look_again()
+  expect visit.traced(plant) == "?" and visit.beneath(Spot { x: 223, y: 131 }) == "O"
+  visit.send_line(134, 221, 225)
+  expect tally(tab).0 == "29.24 m" and tally(tab).2 == 3
+}
+
+test "a tracing stays on the number that's ringing, and is still out afterward" {
+  set_time_limit(8m)
+  ext_29698 = Spot { x: 225, y: 133 }
+  visit = line_traced_on(ext_29698)
+  tab = visit.tab
+  tab.click("Dare to dial")
+  wait(1s)
+  tab.press("escape")
+  wait(3s)
+  expect is_tracing(tab) and card(tab) == "Ext. 29698" and tally(tab) == ("29.55 m", "1,155", 2)
+
+  tab.click("Dare to dial")
+  visit.drag(ext_29698, admirer)
+  visit.tap(admirer)
+  expect card(tab) == "Ext. 29698"
+  wait(3s)
+  expect tab.is_visible("From: ext. 29698") and tally(tab) == ("28.05 m", "1,154", 3)
+  expect is_tracing(tab) and tab.is_visible("You have their menu.")
+
+  visit.drag(ext_29698, admirer)
+  expect card(tab) == "Ext. 29697"
+}
+
+test "from afar, tracing sends the line, a drag stops at the corner, and a tap zooms in" {
+  set_time_limit(8m)
+  var visit = open_office(seed: 42)
+  tab = visit.tab
+  visit.stroke([Spot { x: 200, y: 125 }, Spot { x: 249, y: 125 }])
+  tab.click("Trace")
+  for _ in 0..2 {
+    expect tally(tab) == ("29.55 m", "1,155", 2) and tab.is_visible("Show this drawing again")
+    visit.look_again()
+    expect not is_green(visit.color_of(Spot { x: 225, y: 131 }))
+  }
+
+  visit.point_at(Spot { x: 144, y: 90 })
+  tab.pointer_down()
+  tab.point_at(canvas, 1.0, 60.0)
+  tab.pointer_up()
+  visit.zoom_in_on(Spot { x: 0, y: 0 }, width: 40)
+  visit.look()
+  for row in 0..7 {
+    for column in 0..7 {
+      side = visit.color_of(Spot { x: 0, y: 0 }, F32(column - 3) - 0.41, F32(row - 3))
+      expect is_blue(side) == (first_page[row * 8 + column] == '.')
+    }
+  }
+
+  visit.zoom_out()
+  visit.tap(ext_29701)
+  expect card(tab) == "Ext. 29701"
+  wait(1s)
+  visit.lens.cut_to(visit.lens.close_up(middle_of(ext_29701), 15))
+  visit.tap(admirer)
+  expect card(tab) == "Ext. 29697"
+
+  tab.click("Doodle for me")
+  expect not tab.is_visible("Put away") and card(tab) is none
+  wait(5s)
+  expect tally(tab).2 == 3
+}
+
+test "Escape and the cross put a tracing away, but during a call they only hang up" {
+  set_time_limit(8m)
+  tab = line_without_gpu()
+  is_escape = each(true, false)
+  tab.click(on_page(1, "Trace"))
+  tab.click("Show this drawing again")
+  tab.click("Dare to dial")
+  for is_still_out in [true, false] {
+    if is_escape { tab.press("escape") } else { tab.click("Hang up") }
+    wait(3s)
+    expect is_tracing(tab) == is_still_out and (card(tab) == beside_home) == is_still_out
+    expect tally(tab) == ("29.55 m", "1,155", 2) and tab.is_visible("Put this drawing to sleep")
+  }
+}
+
+test "Escape puts a tracing away, wherever the focus is, and even while a tooltip shows" {
+  set_time_limit(8m)
+  tab = line_without_gpu()
+  for target in [canvas, "Put away", "Dare to dial", "Felt", "Sound"] {
+    tab.click(on_page(2, "Trace"))
+    tab.focus(target)
+    tab.hover(target)
+    wait(1s)
+    tab.press("escape")
+    expect not is_tracing(tab)
+  }
+}
+
+test "holding Escape down only hangs up" {
+  set_time_limit(8m)
+  tab = line_without_gpu()
+  tab.click(on_page(2, "Trace"))
+  tab.click("Dare to dial")
+  tab.focus(canvas)
+  tab.key_down("escape")
+  tab.key_repeat("escape")
+  expect is_tracing(tab) and tab.is_visible("Dare to dial")
+  tab.key_up("escape")
+  tab.press("escape")
+  expect not is_tracing(tab)
+}
+
+test "a tracing laid during a call lands on its number, and the call outlasts it" {
+  set_time_limit(8m)
+  tab = line_without_gpu()
+  tab.press("enter")
+  visits.press_arrows(tab, 8, 0)
+  tab.click("Dare to dial")
+  tab.click(on_page(2, "Trace"))
+  expect card(tab) == beside_home
+  tab.click(each("Put away", "Fine", "Put this drawing to sleep"))
+  expect not is_tracing(tab) and tab.is_visible("Ringing…")
+  wait(3s)
+  expect card(tab) is none and tab.is_visible("From: ext. 37420")
+}
+
+test "a tracing's card warns of the last call, and losing puts it away" {
+  set_time_limit(8m)
+  tab = open_tab("/?seed=42")
+  restore(tab, Journal { seed: 42, moves: [:drawing(fine_dabs(29_000))] })
+  tab.press("right")
+  tab.click(on_page(2, "Trace"))
+  expect tab.is_visible("Last call: a wrong number ends the game.") and is_tracing(tab)
+  tab.click("Dare to dial")
+  wait(2300ms)
+  expect not is_tracing(tab) and not tab.is_visible("Trace") and card(tab) is none
 }

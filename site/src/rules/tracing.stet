@@ -27,6 +27,10 @@ pub fn Tracing.squares(self) -> List<Traced> {
   })
 }
 
+pub fn Tracing.covers(self, point: Point) -> Bool {
+  (point.x - @middle.x).abs() <= reach and (point.y - @middle.y).abs() <= reach
+}
+
 // The square of the floor that's nearest to this one.
 pub fn nearest_spot(point: Point) -> Spot {
   claim every spot: Spot {

@@ -33,7 +33,7 @@ pub view Dialer(spot: Spot) {
         if phone.is_ringing { "Ringing…" } else { "Dare to dial" }
       </button>
     }
-    <button class="ghost icon" aria-label="Hang up" on.click={phone.hang_up()}>
+    <button class="ghost icon" aria-label="Hang up" on.click={phone.close_card()}>
       <Icon name={icons.x}/>
     </button>
   </div>
