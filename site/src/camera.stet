@@ -88,11 +88,12 @@ pub fn Camera.dragged(self, from: Vec2, to: Vec2, growth: F32) -> Shot {
   Shot { center: @to_floor(from) - (to - @window / 2) / (@smallest_square() * zoom), zoom }
 }
 
-// The shot whose aim is one step away along `heading`. A step is about a twentieth of the view, in
-// whole squares, so that up close it skips no desk.
+// A step is about a twentieth of the view, in whole squares, so that up close it skips no desk.
+pub fn Camera.stride(self) -> F32 { max((min(@window.x, @window.y) / @square() / 20).round(), 1) }
+
+// The shot whose aim is one step away along `heading`.
 pub fn Camera.steered(self, heading: Vec2, growth: F32) -> Shot {
-  step = max((min(@window.x, @window.y) / @square() / 20).round(), 1)
-  Shot { center: @aim.map(floor) + 0.5 + heading * step, zoom: @shot.zoom * growth }
+  Shot { center: @aim.map(floor) + 0.5 + heading * @stride(), zoom: @shot.zoom * growth }
 }
 
 fn Camera.on_floor(self, shot: Shot) -> Shot {

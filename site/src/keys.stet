@@ -1,7 +1,9 @@
-// What the keys do on the floor. They act at the camera's aim, as a pointer would there.
+// What the keys do on the floor. They act at the crosshair, as a pointer would there.
 import shading { Vec2 }
 import extra/gestures
+import ./camera { middle_of }
 import ./cupid
+import ./game
 import ./pen
 import ./phone
 import ./viewpoint
@@ -12,14 +14,28 @@ pub var are_in_use = false
 // Where the keys have drawn to, while Space is held.
 var tip: Vec2? = none
 
+pub live crosshair = if game.tracing is some(laid) {
+  middle_of(laid.middle)
+} else {
+  viewpoint.lens.aim
+}
+
+// Gives the floor the keys, with the crosshair in sight.
+pub fn take_floor() {
+  lift_pen()
+  if not viewpoint.lens.shows(@crosshair) { viewpoint.center_on(@crosshair) }
+  Window.focus("floor")
+  @are_in_use = true
+}
+
 pub fn press(event: KeyEvent) {
   match event.key {
     "Escape" => return phone.hang_up()
     "Enter" => {
       cupid.give_back_pen()
-      phone.tap(viewpoint.lens.aim)
+      phone.tap(@crosshair)
     }
-    " " => if @tip is none { lower_pen() }
+    " " => if @tip is none and not game.is_tracing { lower_pen() }
     else => {
       window = viewpoint.lens.window.to_f64()
       steer(gestures.key(event, window.x, window.y) else return)
@@ -43,10 +59,18 @@ pub fn stand_down() {
 }
 
 fn steer(motion: gestures.Motion) {
+  if game.is_tracing { return steer_tracing(motion) }
   viewpoint.steer(motion)
   from = @tip else return
   pen.draw(from, viewpoint.lens.aim)
   @tip = viewpoint.lens.aim
+}
+
+// Wherever a tap could pick a machine, the arrows can bring the tracing to any of them.
+fn steer_tracing(motion: gestures.Motion) {
+  step = if phone.is_far_off() { viewpoint.lens.stride() } else { 1 }
+  phone.slide_tracing(@crosshair + viewpoint.heading(motion) * step)
+  viewpoint.center_on(@crosshair, growth: F32(motion.scale))
 }
 
 fn lower_pen() {

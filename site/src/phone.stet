@@ -20,12 +20,14 @@ pub live picked = match game.tracing {
 
 pub live is_ringing = dial.running
 
+pub fn is_far_off() -> Bool { viewpoint.lens.square() < smallest_target }
+
 // A tap from afar zooms in. Up close it picks a machine, or lets go of the one that was picked. At
 // any distance, it brings a tracing there.
 pub fn tap(place: Vec2) {
   spot = spot_at(place) else return
   slide_tracing(place)
-  if viewpoint.lens.square() < smallest_target { return viewpoint.move_in_on(middle_of(spot)) }
+  if is_far_off() { return viewpoint.move_in_on(middle_of(spot)) }
   if @is_ringing or game.is_tracing or game.current.stage != :courting { return }
   @chosen = if game.current.floor.has_machine(spot) and @chosen != spot { spot } else { none }
 }

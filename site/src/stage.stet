@@ -102,6 +102,7 @@ fn nib_places() -> List<Vec2> {
 
 pub view Stage() {
   <canvas
+    id="floor"
     role="img"
     aria-label="A dark office floor with forty thousand sleeping fax machines"
     class.moving={controls.is_moving or game.is_tracing}
@@ -133,11 +134,17 @@ pub view Stage() {
 }
 
 view Crosshair() {
-  live pixel = viewpoint.lens.to_window(viewpoint.lens.aim)
+  live pixel = viewpoint.lens.to_window(keys.crosshair)
 
   <span class="crosshair" style.left="{@pixel.x}px" style.top="{@pixel.y}px"></span>
   if phone.picked is none {
-    <p class="key-help">"Hold Space to draw with the arrows. Enter zooms in, then picks."</p>
+    <p class="key-help">
+      if game.is_tracing {
+        "The arrows slide the tracing. Escape puts it away."
+      } else {
+        "Hold Space to draw with the arrows. Enter zooms in, then picks."
+      }
+    </p>
   }
 }
 

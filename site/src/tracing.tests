@@ -1,7 +1,7 @@
 // These are on floor 42. "The line" is a broad stroke whose lower edge the admirer can see.
 import shading
 import test_tabs { BrowserTab, TestColor, becomes_true, css, in_row, open_tab, wait }
-import ./camera { middle_of }
+import ./camera { Shot, middle_of, whole_floor }
 import ./rules/drawing { Dab }
 import ./rules/grid { Spot }
 import ./rules/helpers { fine_dabs }
@@ -422,4 +422,92 @@ test "a tracing's card warns of the last call, and losing puts it away" {
   tab.click("Dare to dial")
   wait(2300ms)
   expect not is_tracing(tab) and not tab.is_visible("Trace") and card(tab) is none
+}
+
+fn Visit.has_crosshair_on(self, spot: Spot) -> Bool {
+  (mark, pixel) = (@tab.bounding_box(css(".crosshair")), @lens.to_window(middle_of(spot)).to_f64())
+  (mark.x + mark.width / 2.0 - pixel.x).abs() < 1.0
+    and (mark.y + mark.height / 2.0 - pixel.y).abs() < 1.0
+}
+
+test "the keys alone can lay a tracing, slide it and put it away, and leave no ink" {
+  set_time_limit(8m)
+  var visit = open_office(seed: 42)
+  (tab, ext_29698) = (visit.tab, Spot { x: 225, y: 133 })
+  visit.send_line(125, 200, 249)
+
+  // This is only just close enough to pick.
+  visit.zoom_in_on(ext_29701, width: 14)
+  visit.tap(ext_29698)
+  while not tab.is_focused(on_page(2, "Trace")) { tab.press("tab") }
+  tab.press("enter")
+  expect tab.is_focused(canvas) and visit.has_crosshair_on(ext_29698)
+
+  tab.press("left")
+  expect card(tab) == "Ext. 29697"
+  tab.press("up")
+  expect card(tab) == "Ext. 29478"
+  tab.key_down("space")
+  tab.press("down")
+  tab.key_up("space")
+  visit.lens.cut_to(Shot { ..visit.lens.shot, center: middle_of(admirer) })
+  expect card(tab) == "Ext. 29697" and visit.has_crosshair_on(admirer)
+
+  for key in ["enter", "+", "0"] { tab.press(key) }
+  visit.lens.cut_to(whole_floor)
+  expect card(tab) == "Ext. 29697" and visit.has_crosshair_on(admirer)
+
+  // From afar, an arrow takes its usual long step.
+  tab.press("left")
+  expect visit.has_crosshair_on(Spot { x: 210, y: 133 })
+
+  tab.press("escape")
+  wait(2s)
+  expect not is_tracing(tab) and card(tab) is none and tally(tab) == ("29.55 m", "1,155", 2)
+}
+
+test "the arrows leave a tracing on the number that's ringing, and stop it at the wall" {
+  set_time_limit(8m)
+  tab = line_without_gpu()
+  tab.click(on_page(2, "Trace"))
+  tab.click("Dare to dial")
+  tab.press_in(canvas, "right")
+  tab.press("escape")
+  expect card(tab) == beside_home
+
+  // The wall is twelve rows down.
+  visits.press_arrows(tab, 0, 20)
+  expect tab.is_visible("The arrows slide the tracing. Escape puts it away.")
+  visits.press_arrows(tab, 0, -12)
+  expect card(tab) == beside_home
+}
+
+test "tracing another page brings the view back to a tracing that's out of sight" {
+  set_time_limit(8m)
+  tab = line_without_gpu()
+  tab.click(on_page(2, "Trace"))
+  view_before = name_tag(tab)
+  tab.point_at(canvas, 900.0, 100.0)
+  tab.pointer_down()
+  tab.point_at(canvas, 100.0, 100.0)
+  tab.pointer_up()
+  expect name_tag(tab) != view_before
+  tab.click(on_page(1, "Trace"))
+  expect name_tag(tab) == view_before and card(tab) == beside_home
+}
+
+test "a stroke that's under way ends at Trace, and leaves no more ink" {
+  set_time_limit(8m)
+  tab = line_without_gpu()
+  tab.finger_down(canvas, 100.0, 400.0)
+  tab.finger_move(canvas, 500.0, 400.0)
+  (paper, _, _) = tally(tab)
+  tab.press_in(on_page(2, "Trace"), "enter")
+  tab.finger_move(canvas, 700.0, 400.0)
+  tab.press("escape")
+  tab.finger_move(canvas, 900.0, 400.0)
+  tab.cancel_touch()
+  wait(2s)
+  expect paper != "29.55 m" and tally(tab).0 == paper and tally(tab).2 == 3
+  expect tab.is_visible(on_page(2, "Put this drawing to sleep"))
 }

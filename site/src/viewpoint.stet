@@ -25,9 +25,12 @@ pub fn follow(motion: Motion) {
 }
 
 // A key's motion says which way the floor would slide, and the aim goes the other way.
-pub fn steer(motion: Motion) {
-  heading = -vec2(F32(motion.dx), F32(motion.dy)).normalize_or_zero()
-  @lens.cut_to(@lens.steered(heading, F32(motion.scale)))
+pub fn heading(motion: Motion) -> Vec2 { -vec2(F32(motion.dx), F32(motion.dy)).normalize_or_zero() }
+
+pub fn steer(motion: Motion) { @lens.cut_to(@lens.steered(heading(motion), F32(motion.scale))) }
+
+pub fn center_on(place: Vec2, growth: F32 = 1) {
+  @lens.cut_to(Shot { center: place, zoom: @lens.shot.zoom * growth })
 }
 
 pub fn zoom_by(growth: F32) {

@@ -2,6 +2,7 @@
 import ../controls
 import ../cupid
 import ../game
+import ../keys
 import ../pen
 import ../rules/courtship { roll_length }
 import ../words/advice
@@ -61,11 +62,14 @@ view Pages() {
 view Trace(index: Int?) {
   live is_out = game.is_tracing and game.shown_index == index
 
+  fn toggle() {
+    if @is_out { return game.put_tracing_away() }
+    controls.take_tracing(index)
+    keys.take_floor()
+  }
+
   if game.current.stage == :courting {
-    <button
-      class="plain trace"
-      on.click={if @is_out { game.put_tracing_away() } else { controls.take_tracing(index) }}
-    >
+    <button class="plain trace" on.click={toggle()}>
       if @is_out { "Put away" } else { "Trace" }
     </button>
   }
