@@ -1,4 +1,5 @@
 import test_tabs { BoundingBox, BrowserTab, css, open_tab, wait }
+import ./rules/drawing { Dab }
 import ./rules/grid { Spot }
 import ./rules/helpers { fine_dabs }
 import ./rules/journal { Journal }
@@ -95,6 +96,37 @@ test "every screen has room for the controls once the game is over" {
       parts = tab.bounding_boxes(css(".gossip, .office button"))
       if not fit_side_by_side(parts, tab.bounding_box(css("canvas"))) {
         faults.push("{width}x{height}")
+      }
+    }
+  }
+
+  expect faults.join(", ") == ""
+}
+
+test "every screen has room for a page's buttons, and for a whole reply under the longer messages" {
+  set_time_limit(8m)
+  tab = open_tab("/?seed=42")
+  edge = Dab { at: Spot { x: 224, y: 125 }, nib: :broad }
+  restore(tab, Journal { seed: 42, moves: [:drawing([edge])] })
+  if each(false, true) { tab.click(css("li:first-child .trace")) }
+  wait(2s)
+  var faults = List<Text>()
+  for width in widths {
+    for height in heights {
+      if max(width, height) < 568 { continue }
+      tab.resize(width, height)
+      for page in ["#pages li:first-child", "#pages li:last-child"] {
+        parts = tab.bounding_boxes(css("{page} :is(.scrap, button)"))
+        if not fit_side_by_side(parts, tab.bounding_box(css(page))) {
+          faults.push("{width}x{height}: a cramped page")
+        }
+      }
+
+      floor = tab.bounding_box(css("canvas"))
+      (reply, pages) =
+        (tab.bounding_box(css("li:first-child .scrap")), tab.bounding_box(css("#pages")))
+      if min(floor.width, floor.height) < 250.0 or not is_inside(reply, pages) {
+        faults.push("{width}x{height}: a long message")
       }
     }
   }

@@ -511,3 +511,11 @@ test "a stroke that's under way ends at Trace, and leaves no more ink" {
   expect paper != "29.55 m" and tally(tab).0 == paper and tally(tab).2 == 3
   expect tab.is_visible(on_page(2, "Put this drawing to sleep"))
 }
+
+test "a tracing is never printed" {
+  set_time_limit(8m)
+  tab = line_without_gpu()
+  tab.click(on_page(2, "Trace"))
+  tab.set_printing(true)
+  expect tab.is_visible(css(".scrap")) and not tab.is_visible(css("canvas, .crosshair, button"))
+}

@@ -28,7 +28,7 @@ li:first-child { animation: print 1.1s steps(22); }
 
 .uses { display: flex; flex-wrap: wrap; gap: 0.3rem 0.5rem; align-items: center; margin-top: 0.4rem; }
 .uses button { width: auto; color: #a3245a; font: 0.7rem var(--typewriter); }
-.uses .trace { padding: 0.25rem 0.4rem; border: 1px solid; border-radius: 6px; font-weight: bold; }
+.uses .trace { min-width: calc(8ch + 1rem); text-align: center; padding: 0.25rem 0.4rem; border: 1px solid; border-radius: 6px; font-weight: bold; }
 .relight { text-decoration: underline; }
 .uses .shown { color: #1b6b3c; }
 
@@ -51,7 +51,14 @@ li:first-child { animation: print 1.1s steps(22); }
   li { flex: 0 0 88%; overflow: auto; }
   li :global(.love-note) { --picture-width: 7.5rem; grid-template-columns: auto 1fr; gap: 0.3rem 0.7rem; }
   li :global(.love-note .note) { font-size: 0.85rem; }
+
+  /* The buttons stay in sight, in one row, while a long note scrolls behind them. */
+  .uses { position: sticky; bottom: -0.5rem; margin: 0 0 -0.5rem; padding-block: 0.3rem; background: var(--paper); }
   @keyframes print { from { margin-left: -88%; } }
+}
+
+@media screen and (max-width: 359px) {
+  .uses button { font-size: 0.62rem; }
 }
 
 @media print {
