@@ -27,7 +27,9 @@ pub fn follow(motion: Motion) {
 // A key's motion says which way the floor would slide, and the aim goes the other way.
 pub fn heading(motion: Motion) -> Vec2 { -vec2(F32(motion.dx), F32(motion.dy)).normalize_or_zero() }
 
-pub fn steer(motion: Motion) { @lens.cut_to(@lens.steered(heading(motion), F32(motion.scale))) }
+pub fn steer(motion: Motion) {
+  @lens.cut_to(@lens.steered(heading(motion), F32(motion.scale)))
+}
 
 pub fn center_on(place: Vec2, growth: F32 = 1) {
   @lens.cut_to(Shot { center: place, zoom: @lens.shot.zoom * growth })

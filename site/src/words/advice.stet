@@ -6,16 +6,18 @@ import ./directory
 // With no more suspects than this, they can all be compared with a reply by eye.
 const few_suspects = 150
 
+const slide_tracing = "Slide the tracing until it fits. Choose a nib to draw."
+const trace_edge = "They saw an edge! Trace the reply, and slide it along your drawing."
+
 pub fn next_step(game: Courtship, is_tracing: Bool = false) -> Str {
   // The player is told to give up drawing just when no nib would work.
   claim result.starts_with("Too little paper")
     == (game.stage == :courting and every nib: Nib { cover_sheet + nib.price > game.paper })
 
-  claim result.starts_with("Slide the tracing")
-    == (game.stage == :courting and game.paper > 300 and is_tracing)
+  claim (result == slide_tracing) == (game.stage == :courting and game.paper > 300 and is_tracing)
 
   // Otherwise an edge is always pointed out, however many machines blush.
-  claim result.starts_with("They saw an edge!")
+  claim (result == trace_edge)
     == (game.stage == :courting
       and game.paper > 300
       and not is_tracing
@@ -29,17 +31,14 @@ pub fn next_step(game: Courtship, is_tracing: Bool = false) -> Str {
     return "Too little paper to draw. You have one last call."
   }
 
-  if is_tracing {
-    return "Slide the tracing until it fits. Choose a nib to draw."
-  }
+  if is_tracing { return slide_tracing }
 
   match game.exchanges.last() {
     none => "Drag across the office to draw something big."
     some(:wrong_number(_, _)) => "Wrong number. Match the frame to a reply, gaps and all."
     some(:letter(_, reply)) if not reply.has_light() =>
       "They saw none of that. Draw over the machines that blush."
-    some(:letter(_, reply)) if reply.sights.has(:dark) =>
-      "They saw an edge! Trace the reply, and slide it along your drawing."
+    some(:letter(_, reply)) if reply.sights.has(:dark) => trace_edge
     some(_) if game.suspects.size <= few_suspects =>
       "Zoom in, and tap the machine whose view matches the reply."
     some(_) => "They saw it! But which part? Draw something more telling."
