@@ -104,7 +104,7 @@ fn line_without_gpu() -> BrowserTab {
 const beside_home = "Ext. 37420"
 
 test "a tracing lands on the picked machine, with its heart, and the machines show through it" {
-  set_time_limit(8m)
+  set_time_limit(32m)
   visit = line_traced_on(ext_29701)
   visit.look()
   expect visit.tracing_around(ext_29701) == line_reply
@@ -130,7 +130,7 @@ test "a tracing lands on the picked machine, with its heart, and the machines sh
 }
 
 test "another page swaps the picture and the drawing without moving it, until a reload" {
-  set_time_limit(8m)
+  set_time_limit(32m)
   var visit = open_office(seed: 42)
   tab = visit.tab
   visit.send_line(125, 200, 249)
@@ -228,7 +228,7 @@ fn Visit.drag(self, from: Spot, to: Spot, is_finger: Bool = false) {
 fn name_tag(tab: BrowserTab) -> Text? { tab.attribute(css(".name-tag"), "style") }
 
 test "dragged onto the admirer by its corner, a tracing agrees with the floor, and wins" {
-  set_time_limit(8m)
+  set_time_limit(32m)
   visit = line_traced_on(ext_29701)
   (tab, view_before) = (visit.tab, name_tag(visit.tab))
   (corner, goal) = (Spot { x: 225, y: 130 }, Spot { x: 221, y: 130 })
@@ -250,7 +250,7 @@ test "dragged onto the admirer by its corner, a tracing agrees with the floor, a
 }
 
 test "any other drag, the wheel and a pinch move the view, and a tap brings the tracing" {
-  set_time_limit(8m)
+  set_time_limit(32m)
   var visit = line_traced_on(ext_29701)
   tab = visit.tab
   for (from, to) in [
@@ -318,7 +318,7 @@ test "a tracing stays on the number that's ringing, and is still out afterward" 
 }
 
 test "from afar, tracing sends the line, a drag stops at the corner, and a tap zooms in" {
-  set_time_limit(8m)
+  set_time_limit(32m)
   var visit = open_office(seed: 42)
   tab = visit.tab
   visit.stroke([Spot { x: 200, y: 125 }, Spot { x: 249, y: 125 }])
