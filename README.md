@@ -46,18 +46,21 @@ These hold for every seed and every way of playing.
 - While the game is on, the admirer's number wins, and no other does. A stranger's adds one menu, under the number dialed, and no other call costs anything. Nobody loses with paper left.
 - Every reply shows the same seven by seven squares, the right way up, with the admirer in the middle. It has a desk just where the floor does, which is lit just when a dab of that drawing covers it. A dab is a disc that's 15, 5 or 1 squares wide.
 - A cover note is chosen by whether nothing is lit, everything is, the admirer is, or only its neighbors are. In that last case, it names a side just when all of the light is on it.
-- Each move of the pen leaves no gaps until it runs dry, puts no ink off its line, and never costs more than the roll has left. Ink stays until it's answered, except that an unfinished stroke can be taken back. Sending or dialing always gets it answered.
+- While no tracing is out, each move of the pen leaves no gaps until it runs dry, puts no ink off its line, and never costs more than the roll has left. Ink stays until it's answered, except that an unfinished stroke can be taken back. Sending or dialing always gets it answered.
 - A stroke can be taken back just while its first ink is less than half a second old, even if part of it has been sent.
 - A call counts as the last just when the game is on, 1.5 m or less is left after any unsent drawing, and the machine isn't yours and hasn't sent a menu. A new stranger's number ends the game just then.
 - Playing a tune while Sound is off starts no tone.
-- The display says that there's too little paper to draw just when the game is on and no nib would work.
+- The display's advice says that there's too little paper to draw just when the game is on and no nib would work. With more paper, it says to slide the tracing just while one is out, and otherwise points out an edge just when the newest page is a reply with lit and dark desks.
+- A tracing has exactly its page's 49 squares, the right way up, and the drawing that's lit is the one that its page answered. On the admirer, every square agrees with the floor.
+- Laying a tracing sends a drawing that's waiting. Apart from that, laying, sliding, swapping or putting it away changes no paper, page or gossip, and nor does putting a drawing to sleep. There's no new ink while it's out, and no tracing once the game is over.
+- Only a slide moves a tracing. That takes its middle to the square asked for, or the nearest one on the floor, whoever is there. A menu that doesn't end the game leaves it as it was.
 - The paper on the roll and in the correspondence always adds up to one roll.
 - The gossip suspects exactly the machines that aren't yours, haven't sent a menu, and would have seen light in just the drawings in which the admirer did. So it never rules out the admirer. While the game is on, those machines and no others are given the blushing mood.
 - The roll is long enough. From a full roll, the player in [thoughtful.stet](site/src/rules/thoughtful.stet) pays for every reply, always wins with its one call, and has more than two menus' worth of paper left.
 - Cupid's search for a number always finds a suspect that hasn't been dialed.
 - The crop of each drawing in the keepsake holds all of its ink, and the admirer.
 
-The compiler also checks that no handler or task sends or dials except through a [Session](site/src/rules/session.stet), makes one except by `first_session` or by going upstairs, or takes ink back except on a press or an interrupted touch. Those claims are in [app.stet](site/src/app.stet).
+The compiler also checks that no handler or task sends or dials except through a [Session](site/src/rules/session.stet), makes one except by `first_session` or by going upstairs, takes ink back except on a press or an interrupted touch, or slides a tracing except through the phone, which knows if a call is ringing. Those claims are in [app.stet](site/src/app.stet).
 
 ### Where the proofs stop
 
@@ -74,10 +77,11 @@ The compiler also checks that no handler or task sends or dials except through a
 - A drawing is sent once the pen has been lifted, even over the tray. The tools, the keys and a lost GPU leave the roll and the admirer alone.
 - A stroke is in one piece even if the view moves under it, and the keys alone can draw and win.
 - A stroke that a touch has ended is answered, and Escape hangs up a call wherever the focus is.
+- A tracing lands, slides and is put away as described above, by the mouse, a finger and the keys, and stays on a number that's ringing. Tests read all 49 squares back from the GPU's picture, with what's beneath them, over the admirer and over strangers. No test drags with the right button.
 - The card shows its warning on a last call, as an alert for a screen reader. "Next floor" waits for the keepsake, whose reminder isn't printed.
 - A reload keeps the game, after any kind of turn. If the browser can't save it, the page says so.
 - Cupid's hearts and squiggles win too, on forty floors. Once it's stopped, it spends nothing more.
-- The floor, the controls, the warning and a reply fit screens from 320 pixels across, upright or on their side.
+- The floor, the controls, the warning and a reply fit screens from 320 pixels across, upright or on their side. On a short one, you may have to scroll the tray to a page's buttons.
 - Printing gives every page: the keepsake's if it's open, and otherwise the tray's.
 - The floor looks as the rules say. Tests on a software GPU look in the picture for sleeping, waking, blushing and sulking machines, the furniture, the polishers, the guides, the streamer and the confetti.
 - So do the pages. Tests read back the replies, the menus, the gauge and the gossip's count, and measure where the keepsake puts the ring, the drawing and the rooms.
@@ -92,9 +96,9 @@ It's all in site/src.
 
 | | |
 |-|-|
-| rules/ | The game, in whole numbers, with most of the claims. Start with courtship.stet, and then session.stet. |
+| rules/ | The game, in whole numbers, with most of the claims. Start with courtship.stet, and then session.stet, which also keeps the tracing. |
 | scene/ | What the GPU draws. There are no images, since shaders cut out every shape. Start with scene.stet. |
 | views/, words/ | The fax pages and the controls, and what's written on them. The replies are SVG, so that they can be printed. |
 | The rest | The page's state and its input, Cupid, the camera and the sound. stage.stet runs each frame. |
 
-The page uses Stet's look, icons, dialog, tooltips, extra/gestures and extra/zoomable's buttons. It leaves out `Zoomable` itself, which enlarges a finished picture and takes every drag, where this one is redrawn at each zoom and a drag is a stroke. It leaves out shortcuts, since Space is held and the keys belong to the floor alone, apart from Escape during a call, and toasts, since news comes by fax.
+The page uses Stet's look, icons, dialog, tooltips, extra/gestures and extra/zoomable's buttons. It leaves out `Zoomable` itself, which enlarges a finished picture and takes every drag, where this one is redrawn at each zoom and a drag is a stroke. It leaves out shortcuts, since Space is held and the keys belong to the floor alone, apart from Escape during a call or with a tracing out, and toasts, since news comes by fax.
