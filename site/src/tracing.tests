@@ -519,3 +519,29 @@ test "a tracing is never printed" {
   tab.set_printing(true)
   expect tab.is_visible(css(".scrap")) and not tab.is_visible(css("canvas, .crosshair, button"))
 }
+
+test "a finger's tap doesn't go on to press the card that it brings up" {
+  set_time_limit(8m)
+  tab = line_without_gpu()
+  tab.press("enter")
+  button = tab.bounding_box(each("Dare to dial", "Hang up"))
+  tab.press("escape")
+  is_out = each(false, true)
+  if is_out {
+    // There's no card in the aisle by the wall.
+    tab.click(on_page(2, "Trace"))
+    visits.press_arrows(tab, 0, 12)
+    tab.point_at(canvas, 100.0, 100.0)
+    tab.pointer_down()
+    tab.point_at(canvas, 100.0, 790.0)
+    tab.pointer_up()
+  }
+
+  expect card(tab) is none
+  tab.focus("Sound")
+  tab.finger_down(canvas, button.x + button.width / 2.0, button.y + button.height / 2.0)
+  tab.finger_up()
+  wait(3s)
+  expect tab.is_visible("Dare to dial") and is_tracing(tab) == is_out and tally(tab).0 == "29.55 m"
+  expect tab.is_focused(canvas)
+}
