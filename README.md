@@ -78,6 +78,7 @@ The compiler also checks that no handler or task sends or dials except through a
 - A stroke is in one piece even if the view moves under it, and the keys alone can draw and win.
 - A stroke that a touch has ended is answered, and Escape hangs up a call wherever the focus is.
 - A tracing lands, slides and is put away as described above, by the mouse, a finger and the keys, and stays on a number that's ringing. Tests read all 49 squares back from the GPU's picture, with what's beneath them, over the admirer and over strangers. No test drags with the right button.
+- A finger's tap never presses the card that it brings up.
 - The card shows its warning on a last call, as an alert for a screen reader. "Next floor" waits for the keepsake, whose reminder isn't printed.
 - A reload keeps the game, after any kind of turn. If the browser can't save it, the page says so.
 - Cupid's hearts and squiggles win too, on forty floors. Once it's stopped, it spends nothing more.

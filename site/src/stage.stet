@@ -117,6 +117,8 @@ pub view Stage() {
     on.pointerup={controls.lift(event)}
     on.pointercancel={controls.cancel(event)}
     on.pointerleave={controls.leave()}
+    // The click that follows a tap would land on the card that the tap has just brought up.
+    on.touchend.prevent={Window.focus("floor")}
     on.wheel={controls.turn_wheel(event)}
     on.keydown={keys.press(event)}
     on.keyup={keys.release(event)}
