@@ -31,9 +31,20 @@ While the game is on, "Trace" lays a see-through copy of a reply, or of the firs
 - **Drag it** to slide it by whole squares, even with the hand. Any other drag moves the view, as do Shift, the right button and two fingers, and nothing draws. A tap on the floor brings its middle there. The rest of it may hang over the edge.
 - **With a keyboard,** the crosshair is on its middle. The arrows move both, and the view follows, as it does if you press "Trace" while it's out of sight. They go one square at a time whenever you're close enough to pick a machine.
 - **Dial** from the card of the machine under its middle. While a call rings, it stays on that number, and one that's laid then lands there. It's still out after a menu, or after hanging up.
-- **Put it away** by its page's button, a nib, Cupid, Escape or the card's cross. During a call, those last two only hang up. The machine is no longer picked, and the drawing stays lit. Putting the drawing to sleep, an ending or a reload puts it away too, and it's never printed.
+- **Put it away** by its page's button, a nib, Cupid, Escape or the button that closes the card. During a call, those last two only hang up. The machine is no longer picked, and the drawing stays lit. Putting the drawing to sleep, an ending or a reload puts it away too, and it's never printed. "Put away", a nib and sleep never hang up, and a ringing machine keeps its card.
 
-**A question for the owner:** should "Put away", a nib or putting the drawing to sleep hang up a call that's ringing? For now the tracing goes and the call rings on, since a nib has never hung up. That machine keeps its card until the call is over, so that you still can.
+### The pencil
+
+While the game is on, "Cross off" on a machine's card puts a pencil cross on it, unless it's yours or you have its menu. The machine stays picked, and any tracing stays put. The pencil never costs paper, leaves ink or changes a page, and a cross is only ever on a machine that you chose.
+
+- **The cross** is red, and shows up close, on a lit machine or a dark one, and through a tracing.
+- **Its card** has "Rub out", which undoes that, and no "Dare to dial".
+- **With a keyboard,** X crosses off or rubs out the picked machine, while the floor has the keys. Holding it down counts once. While a call rings, neither X nor the button does anything.
+- **The count** at the top says how many are left to try, while a blushing machine is crossed off. The gossip can't see your pencil, so that machine still blushes.
+- **Cupid** passes over the machines that you've crossed off, for as long as any other fits every reply.
+- **Crosses last** through drawings, menus and a reload, and so count as a move on their floor. They go when the game ends, and are never printed.
+
+**A question for the owner:** what should Cupid do if you've crossed off every machine that fits the replies? Your admirer is then one of them, and Cupid has always had a number to call and played to the end. So for now it dials those after all, and rubs nothing out. If several fit, that can bring a menu from one, which keeps its cross until you rub it out.
 
 ## The rules that it keeps
 
