@@ -13,7 +13,8 @@ const time_to_pinch = 500ms
 // `finished_dabs` is how many of the draft's dabs belong to finished strokes. `first_ink` is when
 // the stroke that's under way began to leave ink, even if that part of it has been sent.
 // `shown_index` is the exchange whose drawing lights the floor, while no other is being drawn. A
-// tracing is always of that exchange's reply, or of the first page if there's none.
+// tracing is always of that exchange's reply, or of the first page if there's none. `crosses` are
+// the machines that the player has crossed off in pencil.
 pub type Session {
   pub readonly seed: Int,
   pub readonly courtship: Courtship,
@@ -21,6 +22,7 @@ pub type Session {
   pub readonly finished_dabs: Size = 0,
   pub readonly shown_index: Int? = none,
   pub readonly tracing_middle: Spot? = none,
+  pub readonly crosses: Set<Spot> = Set(),
   first_ink: Duration? = none,
 }
   // The roll can always pay for what the pen has allowed.
@@ -45,6 +47,15 @@ pub type Session {
   claim every method except [slide_tracing] {
     old @tracing_middle is none or @tracing_middle is none or @tracing_middle == old @tracing_middle
   }
+  // A cross is on somebody else's machine, and there are none once the game is over.
+  claim every spot in @crosses {
+    @courtship.stage == :courting and @courtship.floor.has_machine(spot) and spot != @courtship.home
+  }
+  // Until then, only the pencil adds or removes one.
+  claim every method except [use_pencil] {
+    @courtship.stage != :courting
+      or every spot: Spot { @crosses.has(spot) == (old @crosses).has(spot) }
+  }
 
 // Whether the next page after those that `before` had is a reply to its draft.
 spec fn Session.has_answered(self, before: Session) -> Bool {
@@ -53,7 +64,7 @@ spec fn Session.has_answered(self, before: Session) -> Bool {
 }
 
 pub fn Session.new(seed: Int) -> Session {
-  claim result.seed == seed
+  claim result.seed == seed and result.crosses.is_empty()
   claim before Courtship.new(chosen) { chosen == seed }
 
   Session { seed, courtship: Courtship(seed), draft: Drawing() }
@@ -161,7 +172,9 @@ pub fn Session.dial(edit self, spot: Spot) {
 
   @send()
   _ = @courtship.dial(spot)
-  if @courtship.stage != :courting { (@shown_index, @tracing_middle) = (none, none) }
+  if @courtship.stage != :courting {
+    (@shown_index, @tracing_middle, @crosses) = (none, none, Set())
+  }
 }
 
 // The drawing that the machines are awake under.
@@ -255,6 +268,34 @@ pub proof fn tracing_fits_the_admirer(game: Session) {
   }
 }
 
+// Crosses off this machine, or rubs out its cross.
+pub fn Session.use_pencil(edit self, spot: Spot) {
+  // It's free, sends nothing, and leaves any tracing where it is.
+  claim identical(self, Session { ..old self, crosses: @crosses })
+
+  claim @crosses.has(spot) == (not (old @crosses).has(spot) and old @is_untried(spot))
+  claim every other: Spot {
+    other == spot or @crosses.has(other) == (old @crosses).has(other)
+  }
+
+  if not @crosses.swap_remove(spot) and @is_untried(spot) { @crosses.add(spot) }
+}
+
+// Whether the game is on, and this is a machine that the player has yet to call.
+pub fn Session.is_untried(self, spot: Spot) -> Bool {
+  // The admirer is treated like any stranger, so the pencil gives nothing away.
+  claim result
+    == (@courtship.stage == :courting
+      and @courtship.floor.has_machine(spot)
+      and spot != @courtship.home
+      and not @courtship.has_menu_from(spot))
+
+  @courtship.stage == :courting
+    and @courtship.floor.has_machine(spot)
+    and spot != @courtship.home
+    and not @courtship.wrong_numbers().has(spot)
+}
+
 // Whether the game would end if this machine, which the player has yet to try, sent a menu.
 pub fn Session.is_last_call(self, spot: Spot) -> Bool {
   // The admirer is treated like any stranger, so a warning gives nothing away.
@@ -265,11 +306,7 @@ pub fn Session.is_last_call(self, spot: Spot) -> Bool {
       and spot != @courtship.home
       and not @courtship.has_menu_from(spot))
 
-  @courtship.stage == :courting
-    and @paper_left() <= menu_length
-    and @courtship.floor.has_machine(spot)
-    and spot != @courtship.home
-    and not @courtship.wrong_numbers().has(spot)
+  @paper_left() <= menu_length and @is_untried(spot)
 }
 
 // What the roll will have left once the draft has been sent.

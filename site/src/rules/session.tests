@@ -100,3 +100,33 @@ test "a tracing outlasts a menu, but neither ending" {
   session.trace(none, stranger)
   expect session.laid_tracing() is none
 }
+
+test "the pencil crosses off and rubs out, and doesn't send a drawing that's waiting" {
+  var session = Session(7)
+  session.sweep(40)
+  before = copy session
+  for spot in [stranger, admirer] { session.use_pencil(spot) }
+  expect session == Session { ..before, crosses: Set.of([stranger, admirer]) }
+  for spot in [stranger, admirer] { session.use_pencil(spot) }
+  expect session == before
+}
+
+test "the pencil leaves no cross on an aisle, on your own machine or on one that has sent a menu" {
+  var session = Session(7)
+  session.dial(stranger)
+  session.use_pencil(each(Spot { x: 0, y: 0 }, session.courtship.home, stranger))
+  expect session.crosses.is_empty()
+}
+
+test "a cross outlasts a drawing and a menu, but neither ending" {
+  var session = Session(7)
+  crossed = Spot { x: 61, y: 100 }
+  session.use_pencil(crossed)
+  session.sweep(40)
+  for _ in 0..19 { session.dial(stranger) }
+  expect session.crosses.keys() == [crossed]
+  session.dial(each(admirer, stranger))
+  expect session.crosses.is_empty()
+  session.use_pencil(crossed)
+  expect session.crosses.is_empty()
+}
