@@ -1,5 +1,6 @@
-// A game as it's saved: the seed, and the player's moves. It holds no secret and no reply, and is
-// read back by playing it, so even a journal that's been tampered with gives a game by the rules.
+// A game as it's saved: the seed, the player's moves and the pencil's crosses. It holds no secret
+// and no reply, and is read back by playing it, so even a journal that's been tampered with gives a
+// game by the rules.
 import json { Json }
 import ./drawing { Dab }
 import ./grid { Spot }
@@ -9,26 +10,30 @@ import ./strokes { Point }
 pub type Move = drawing(List<Dab>) | call(Spot)
 pub Move is Json
 
-pub data Journal { seed: Int, moves: List<Move> }
+pub data Journal { seed: Int, moves: List<Move>, crosses: List<Spot> = [] }
 Journal is Json
 
-// A draft counts as a drawing, since it was about to be sent.
+// A draft's finished strokes count as a drawing, since they were about to be sent. One that's under
+// way doesn't, or saving a cross could keep ink that's then taken back.
 pub fn Journal.of(game: Session) -> Journal {
   var moves = game.courtship.exchanges.map(exchange => match exchange {
     :letter(sent, _) => Move.drawing(sent.dabs)
     :wrong_number(dialed, _) => Move.call(dialed)
   })
 
-  if not game.draft.dabs.is_empty() { moves.push(:drawing(game.draft.dabs)) }
+  if game.finished_dabs > 0 { moves.push(:drawing(game.draft.dabs[..game.finished_dabs])) }
   if game.courtship.stage == :united and game.courtship.revealed() is some(admirer) {
     moves.push(:call(admirer))
   }
 
-  Journal { seed: game.seed, moves }
+  Journal { seed: game.seed, moves, crosses: game.crosses.keys() }
 }
 
 pub fn Journal.replay(self) -> Session {
   var game = Session(@seed)
+
+  // These go first, since a machine keeps its cross through a menu, but can't get one afterward.
+  for spot in @crosses { game.use_pencil(spot) }
   for move in @moves {
     match move {
       :drawing(dabs) => {

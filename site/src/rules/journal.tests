@@ -8,6 +8,8 @@ type Step =
   | take_back(Duration)
   | send
   | dial(Spot)
+  | pencil(Spot)
+  | pencil_and_dial(Spot)
   | win
   | lose
   | go_upstairs
@@ -26,6 +28,11 @@ fn take_step(edit game: Session, step: Step) {
     :take_back(now) => _ = game.take_back_stroke(now)
     :send => game.send()
     :dial(spot) => game.dial(spot)
+    :pencil(spot) => game.use_pencil(spot)
+    :pencil_and_dial(spot) => {
+      game.use_pencil(spot)
+      game.dial(spot)
+    }
     :win => game.dial(admirer_on(game.seed))
     :lose => for spot in game.courtship.floor.machines()[..20] { game.dial(spot) }
     :go_upstairs => game.go_upstairs()
@@ -36,8 +43,8 @@ test "any game reads back as it was, with its draft sent" (seed: Int, steps: [St
   set_time_limit(4m)
   var game = Session(seed)
   for step in steps { take_step(edit game, step) }
-  saved = json.encode(Journal.of(game))
   game.finish_stroke()
+  saved = json.encode(Journal.of(game))
   game.send()
   expect json.decode<Journal>(saved).replay() == game
 }
@@ -49,4 +56,29 @@ test "the longest drawing takes under a third of a browser's 5 MB" {
   }
 
   expect game.paper_left() == 0 and json.encode(Journal.of(game)).size < 1_500_000
+}
+
+test "a cross that's made during a stroke is saved, but not that stroke" {
+  var game = Session(7)
+  game.draw(Point { x: 0, y: 10 }, Point { x: 9, y: 10 }, :fine, 0s)
+  game.finish_stroke()
+  game.draw(Point { x: 0, y: 20 }, Point { x: 9, y: 20 }, :fine, 0s)
+  game.use_pencil(Spot { x: 60, y: 100 })
+  saved = Journal.of(game)
+  expect game.take_back_stroke(0s)
+  game.send()
+  expect saved.replay() == game and game.crosses.size == 1 and game.paper_left() == 29_690
+}
+
+test "a game that was saved before there was a pencil still opens" {
+  game = json.decode<Journal>(`{"seed":7,"moves":[{"call":{"x":60,"y":100}}]}`).replay()
+  expect game.paper_left() == 28_500 and game.crosses.is_empty()
+}
+
+test "a cross on every machine takes under a megabyte, and reads back" {
+  var game = Session(7)
+  for spot in game.courtship.floor.machines() { game.use_pencil(spot) }
+  saved = json.encode(Journal.of(game))
+  expect game.crosses.size == 39_999 and saved.size < 1_000_000
+  expect json.decode<Journal>(saved).replay() == game
 }
