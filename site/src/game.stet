@@ -23,12 +23,14 @@ fn first_session() -> Session {
   Session(named else (Random.below(9999) + 1))
 }
 
-// The last floor's game is kept until there's a move on this one.
+// The last floor's game is kept until there's a move or a cross on this one. Rubbing out the only
+// cross leaves an empty journal, which has to be saved too.
 task save {
-  restart on @current.exchanges.size, @current.stage, @state.finished_dabs
+  restart on @current.exchanges.size, @current.stage, @state.finished_dabs, @crosses
 
   journal = Journal.of(@state)
-  if not journal.moves.is_empty() { @saved.set(journal) }
+  is_empty = journal.moves.is_empty() and journal.crosses.is_empty()
+  if not is_empty or @saved.value?.seed == journal.seed { @saved.set(journal) }
 }
 
 pub live seed = @state.seed
@@ -39,6 +41,9 @@ pub live shown_index = @state.shown_index
 pub live lit_drawing = @state.lit_drawing()
 pub live tracing = @state.laid_tracing()
 pub live is_tracing = @tracing is not none
+pub live crosses = @state.crosses
+
+pub fn is_untried(spot: Spot) -> Bool { @state.is_untried(spot) }
 
 pub fn is_last_call(spot: Spot) -> Bool { @state.is_last_call(spot) }
 
@@ -61,6 +66,8 @@ pub fn trace(index: Int?, landing: Spot) { @state.trace(index, landing) }
 pub fn slide_tracing(to: Point) { @state.slide_tracing(to) }
 
 pub fn put_tracing_away() { @state.put_tracing_away() }
+
+pub fn use_pencil(spot: Spot) { @state.use_pencil(spot) }
 
 pub fn go_upstairs() {
   @state.go_upstairs()

@@ -1,4 +1,4 @@
-// Picking a machine, by a tap or with a tracing, and dialing it.
+// Picking a machine, by a tap or with a tracing, and dialing it or crossing it off.
 import shading { Vec2 }
 import ./camera { middle_of, point_at, spot_at }
 import ./game
@@ -51,6 +51,11 @@ fn landing() -> Spot {
 // While a call rings, the tracing stays on the number dialed.
 pub fn slide_tracing(place: Vec2) {
   if not @is_ringing { game.slide_tracing(point_at(place) else return) }
+}
+
+// Crosses off the picked machine, or rubs out its cross.
+pub fn use_pencil() {
+  if not @is_ringing and @picked is some(spot) { game.use_pencil(spot) }
 }
 
 pub fn hang_up() {

@@ -1,9 +1,9 @@
-import test_tabs { BoundingBox, BrowserTab, css, open_tab, wait }
+import test_tabs { BoundingBox, BrowserTab, css, open_blank_tab, open_tab, wait }
 import ./rules/drawing { Dab }
 import ./rules/grid { Spot }
 import ./rules/helpers { fine_dabs }
 import ./rules/journal { Journal }
-import ./visits { restore }
+import ./visits { press_arrows, restore }
 
 with test_tabs
 
@@ -65,6 +65,42 @@ test "every screen has room for the floor, for all that lies over it, and for a 
         faults.push("{size}: a cramped tray")
       }
     }
+  }
+
+  expect faults.join(", ") == ""
+}
+
+// A touch screen has larger buttons.
+test "every screen has room for all five digits and the card's buttons, crossed off or not" {
+  set_time_limit(16m)
+  tab = open_blank_tab()
+  if each(false, true) { tab.add_touch_screen() }
+  tab.visit("/?seed=42")
+  restore(tab, Journal { seed: 42, moves: [:drawing(fine_dabs(29_000))] })
+  press_arrows(tab, 81, -34)
+  tab.press("enter")
+  expect tab.is_visible("Ext. 29698") and tab.is_visible("Dare to dial")
+
+  var faults = List<Text>()
+  for label in ["Cross off", "Rub out"] {
+    for width in widths {
+      for height in heights {
+        if max(width, height) < 568 { continue }
+        tab.resize(width, height)
+        (size, card) = ("{width}x{height} with {label}", tab.bounding_box(css(".dialer")))
+        contents = tab.bounding_boxes(css(".dialer :is(p, strong, small, em, button)"))
+        if not fit_side_by_side(contents, card) or tab.overflows_horizontally(label) {
+          faults.push("{size}: a cramped card")
+        }
+
+        others = tab.bounding_boxes(css(".gossip, .office button:not(.dialer *)"))
+        if not fit_side_by_side([card] + others, tab.bounding_box(css("canvas"))) {
+          faults.push("{size}: a hidden control")
+        }
+      }
+    }
+
+    tab.click(label)
   }
 
   expect faults.join(", ") == ""
