@@ -100,6 +100,7 @@ test "every screen has room for all five digits and the card's buttons, crossed 
       }
     }
 
+    expect tab.has_text(css(".gossip"), "39,998 left to try.") == (label == "Rub out")
     tab.click(label)
   }
 

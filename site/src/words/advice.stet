@@ -1,6 +1,7 @@
 // What the display on the player's machine suggests doing next.
 import ../rules/courtship { Courtship }
 import ../rules/drawing { Nib, cover_sheet }
+import ../rules/grid { Spot }
 import ./directory
 
 // With no more suspects than this, they can all be compared with a reply by eye.
@@ -45,9 +46,24 @@ pub fn next_step(game: Courtship, is_tracing: Bool = false) -> Str {
   }
 }
 
-pub fn gossip(game: Courtship) -> Text {
+pub fn gossip(game: Courtship, crosses: Set<Spot> = Set()) -> Text {
   if game.revealed() is some(admirer) { return "It was {directory.listing(game.floor, admirer)}." }
   if game.exchanges.is_empty() { return "40,000 fax machines. One is in love with yours." }
-  if game.suspects.size == 1 { return "Only one machine is still blushing." }
-  "{game.suspects.size.with_commas()} machines are still blushing."
+  blushing = if game.suspects.size == 1 {
+    "Only one machine is still blushing."
+  } else {
+    "{game.suspects.size.with_commas()} machines are still blushing."
+  }
+
+  left = left_to_try(game.suspects, crosses) else return blushing
+  "{blushing} {left.with_commas()} left to try."
+}
+
+// Returns none unless the pencil has made a difference.
+fn left_to_try(suspects: [Spot], crosses: Set<Spot>) -> Int? {
+  claim (result is none) == every spot in suspects { not crosses.has(spot) }
+  claim if result is some(left) { left == suspects.count(spot => not crosses.has(spot)) }
+
+  left = suspects.count(spot => not crosses.has(spot))
+  if left < suspects.size { left } else { none }
 }

@@ -50,3 +50,17 @@ test "the display speaks of a tracing after any page, until there's too little p
   _ = game.send(Drawing.of(helpers.fine_dabs(game.paper - 600)))
   expect next_step(game, is_tracing: true) == "Too little paper to draw. You have one last call."
 }
+
+test "the count of what's left to try goes by the crosses on blushing machines alone" {
+  var game = Courtship(7)
+  (admirer, stranger) = (Spot { x: 266, y: 46 }, Spot { x: 60, y: 100 })
+  (one, both) = (Set.of([stranger]), Set.of([stranger, admirer]))
+  expect gossip(game, crosses: both) == "40,000 fax machines. One is in love with yours."
+  _ = game.dial(Spot { x: 61, y: 100 })
+  expect gossip(game, crosses: both) == "39,998 machines are still blushing. 39,996 left to try."
+
+  _ = game.send(dot(admirer.x - 3, admirer.y - 3, :fine))
+  _ = game.send(dot(admirer.x + 3, admirer.y + 3, :fine))
+  expect gossip(game, crosses: one) == "Only one machine is still blushing."
+  expect gossip(game, crosses: both) == "Only one machine is still blushing. 0 left to try."
+}
