@@ -31,6 +31,7 @@ pub fn take_floor() {
 pub fn press(event: KeyEvent) {
   match event.key {
     "Escape" => return phone.hang_up()
+    "x" | "X" => return if is_plain(event) { phone.use_pencil() }
     "Enter" => {
       cupid.give_back_pen()
       phone.tap(@crosshair)
@@ -44,6 +45,9 @@ pub fn press(event: KeyEvent) {
 
   @are_in_use = true
 }
+
+// A key that's held would rub out its own cross, and Ctrl+X belongs to the browser.
+fn is_plain(event: KeyEvent) -> Bool { not (event.repeat or event.ctrl or event.alt or event.meta) }
 
 pub fn release(event: KeyEvent) {
   if event.key == " " { lift_pen() }

@@ -1,13 +1,15 @@
 // These are on floor 42. "The line" is a broad stroke that leaves 1,155 machines blushing.
-import test_tabs { BrowserTab, css, open_tab, wait }
+import test_tabs { BrowserTab, TestColor, css, in_row, open_tab, wait }
+import ./camera { Shot, middle_of }
 import ./rules/drawing { Dab }
 import ./rules/grid { Spot }
 import ./rules/journal { Journal, Move }
-import ./visits { canvas, press_arrows, restore }
+import ./visits { Visit, canvas, open_office, press_arrows, restore }
 
 with test_tabs
 
 const home = Spot { x: 144, y: 167 }
+const admirer = Spot { x: 224, y: 133 }
 const ext_29698 = Spot { x: 225, y: 133 }
 
 fn the_line() -> Move {
@@ -78,4 +80,166 @@ test "the button keeps the focus and its place, so a second press only undoes th
   expect tab.is_focused("Rub out") and tab.bounding_box("Rub out") == place
   tab.press("enter")
   expect card(tab) == open_card
+}
+
+fn is_red(color: TestColor) -> Bool { color.r > 190 and color.g < 95 and color.b < 80 }
+
+// These points are on the two strokes, clear of any mark of a tracing.
+fn Visit.wears_cross(self, spot: Spot) -> Bool {
+  is_crossed = is_red(@color_of(spot, -0.13, -0.1))
+  expect is_red(@color_of(spot, -0.165, 0.3)) == is_crossed
+  is_crossed
+}
+
+// Which of these columns have a cross, in the admirer's row.
+fn Visit.crosses_among(self, columns: [Int]) -> List<Int> {
+  columns.filter(x => @wears_cross(Spot { x, y: 133 }))
+}
+
+fn close_to_the_line() -> Visit {
+  var visit = open_office(seed: 42)
+  visit.send_line(125, 200, 249)
+  visit.move_in()
+  visit
+}
+
+fn Visit.cross_off(self, spot: Spot) {
+  @tap(spot)
+  @tab.click("Cross off")
+}
+
+test "a machine that's crossed off wears a cross and can't be dialed, until it's rubbed out" {
+  set_time_limit(16m)
+  visit = close_to_the_line()
+  tab = visit.tab
+  visit.cross_off(ext_29698)
+  visit.look()
+  expect visit.crosses_among([224, 225, 226]) == [225] and card(tab) == crossed_card
+  expect top(tab) == "1,155 machines are still blushing. 1,154 left to try."
+  wait(2s)
+  expect paper(tab) == ("29.55 m", 2)
+
+  tab.click("Rub out")
+  visit.look()
+  expect not visit.wears_cross(ext_29698) and card(tab) == open_card
+  expect top(tab) == "1,155 machines are still blushing." and paper(tab) == ("29.55 m", 2)
+}
+
+test "X crosses off the machine under a tracing, and the crosses show through each of its marks" {
+  set_time_limit(16m)
+  var visit = close_to_the_line()
+  (tab, ext_29700) = (visit.tab, Spot { x: 227, y: 133 })
+  visit.tap(ext_29698)
+  tab.click(in_row("P.02", "Trace"))
+  for key in ["x", "right", "x", "right"] { tab.press(key) }
+  visit.lens.cut_to(Shot { ..visit.lens.shot, center: middle_of(ext_29700) })
+  visit.look()
+  expect card(tab) == "Ext. 29700 | Dare to dial | Cross off"
+  expect visit.crosses_among([224, 225, 226, 227]) == [225, 226]
+  expect visit.traced(ext_29698) == "." and visit.traced(Spot { x: 226, y: 133 }) == "/"
+  expect top(tab) == "1,155 machines are still blushing. 1,153 left to try."
+
+  visit.tap(Spot { x: 223, y: 133 })
+  tab.press("x")
+  visit.look()
+  expect visit.crosses_among([223, 224, 225, 226, 227]) == [225, 226]
+  expect top(tab) == "1,155 machines are still blushing. 1,153 left to try."
+
+  // This machine is lit, and goes under the heart and a ring.
+  lit = Spot { x: 225, y: 131 }
+  visit.cross_off(lit)
+  visit.look()
+  expect visit.wears_cross(lit) and tab.is_visible("Put away")
+  visit.tap(ext_29698)
+  visit.look()
+  expect visit.wears_cross(lit) and visit.traced(lit) == "O" and visit.beneath(lit) == "O"
+  expect paper(tab) == ("29.55 m", 2)
+}
+
+test "crosses last through a drawing and a reload, and only those that blush are counted" {
+  set_time_limit(16m)
+  var visit = close_to_the_line()
+  tab = visit.tab
+  crosses = [Spot { x: 228, y: 133 }, Spot { x: 230, y: 133 }, Spot { x: 228, y: 136 }]
+  for spot in crosses { visit.cross_off(spot) }
+  expect top(tab) == "1,155 machines are still blushing. 1,153 left to try."
+  visit.zoom_out()
+  tab.click("Fine")
+  visit.stroke([Spot { x: 226, y: 120 }, Spot { x: 226, y: 149 }])
+  for is_reloaded in [false, true] {
+    if is_reloaded { tab.reload() }
+    tab.set_gpu_drawing(false)
+    wait(6s)
+    visit.move_in()
+    visit.look()
+    expect crosses.all(spot => visit.wears_cross(spot)) and not visit.wears_cross(ext_29698)
+    expect top(tab) == "112 machines are still blushing. 111 left to try."
+    expect paper(tab) == ("29.22 m", 3)
+    visit.zoom_out()
+  }
+}
+
+test "the crosses go when the game is won, and the next floor has none" {
+  set_time_limit(16m)
+  var visit = close_to_the_line()
+  tab = visit.tab
+  visit.cross_off(ext_29698)
+  visit.look()
+  expect visit.wears_cross(ext_29698)
+  visit.dial(admirer)
+  wait(11s)
+  expect tab.is_visible("Our Correspondence") and top(tab) == "It was ext. 29697, in Lost Property."
+  expect tab.texts(css(".tally")) == ["1 drawing, 0 lunch menus, 0.45 m of paper"]
+  tab.click("Roll it up")
+  for is_upstairs in [false, true] {
+    if is_upstairs { tab.click("Next floor") }
+    wait(6s)
+    visit.zoom_out()
+    visit.move_in()
+    visit.look()
+    expect visit.crosses_among([224, 225, 226]).is_empty()
+  }
+
+  expect tab.is_visible("Floor 43") and paper(tab) == ("30.00 m", 1)
+}
+
+const beside_home = Spot { x: 145, y: 167 }
+
+fn is_crossed_off(tab: BrowserTab) -> Bool {
+  expect tab.is_visible("Cross off") != tab.is_visible("Rub out")
+  tab.is_visible("Rub out")
+}
+
+test "X counts once however long it's held, in either case, and only while the floor has the keys" {
+  set_time_limit(8m)
+  tab = open_without_gpu([the_line()])
+  pick(tab, beside_home)
+  tab.key_down("x")
+  tab.key_repeat("x")
+  tab.key_up("x")
+  expect is_crossed_off(tab)
+  for key in ["ctrl+x", "meta+x", "alt+x"] {
+    tab.press(key)
+    expect is_crossed_off(tab)
+  }
+
+  tab.press_in("Sound", "x")
+  expect is_crossed_off(tab)
+  tab.press_in(canvas, "shift+X")
+  expect not is_crossed_off(tab)
+}
+
+test "X does nothing while a call rings, or on your own machine, or on one that has sent a menu" {
+  set_time_limit(8m)
+  tab = open_without_gpu([the_line()])
+  pick(tab, home)
+  tab.press("x")
+  expect card(tab) == "Ext. 37419 | That's you."
+  pick(tab, beside_home)
+  tab.click("Dare to dial")
+  tab.press_in(canvas, "x")
+  expect card(tab) == "Ext. 37420 | Ringing… | Cross off"
+  wait(3s)
+  for key in ["enter", "x"] { tab.press(key) }
+  expect card(tab) == "Ext. 37420 | You have their menu." and paper(tab) == ("28.05 m", 3)
 }

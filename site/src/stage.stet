@@ -64,6 +64,7 @@ task play {
       seconds,
     )
     scene.show(game.lit_drawing)
+    scene.cross_off(game.crosses)
     scene.follow(game.current)
     scene.step(seconds)
     scene.draw(canvas, viewpoint.lens, guides())

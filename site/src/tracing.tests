@@ -1,12 +1,12 @@
 // These are on floor 42. "The line" is a broad stroke whose lower edge the admirer can see.
 import shading
-import test_tabs { BrowserTab, TestColor, becomes_true, css, in_row, open_tab, wait }
+import test_tabs { BrowserTab, becomes_true, css, in_row, open_tab, wait }
 import ./camera { Shot, middle_of, whole_floor }
 import ./rules/drawing { Dab }
 import ./rules/grid { Spot }
 import ./rules/helpers { fine_dabs }
 import ./rules/journal { Journal }
-import ./visits { Visit, brightness, canvas, is_green, is_pink, open_office, restore }
+import ./visits { Visit, brightness, canvas, is_blue, is_green, is_pink, is_white, is_yellow, open_office, restore }
 
 with test_tabs
 
@@ -33,26 +33,6 @@ fn tally(tab: BrowserTab) -> (Text, Text, Int) {
   (tab.texts(css(".paper-left"))[0], blushing.cut(' ').0, tab.count(css("#pages li")))
 }
 
-fn is_yellow(color: TestColor) -> Bool { color.r > 200 and color.g > 180 and color.b < 130 }
-
-fn is_blue(color: TestColor) -> Bool { color.b > 200 and color.r < 130 }
-
-fn is_white(color: TestColor) -> Bool { brightness(color) > 215 }
-
-// What's traced on a square. A ring and a box both pass through the middle of its left side.
-fn Visit.traced(self, spot: Spot) -> Text {
-  side = @color_of(spot, x: -0.41)
-  if is_yellow(side) { return "O" }
-  if is_blue(side) { return "." }
-  if is_white(@color_of(spot)) { "/" } else { "?" }
-}
-
-// What's really on a square. The sheet in a waking machine's feeder glows too.
-fn Visit.beneath(self, spot: Spot) -> Text {
-  if not @game.floor.has_machine(spot) { return "/" }
-  if is_green(@color_of(spot, 0.03, -0.28)) { "O" } else { "." }
-}
-
 fn seven_by_seven(middle: Spot, seen: fn(Spot) -> Text) -> Text {
   List
     .filled_by(7, row => {
@@ -68,19 +48,6 @@ fn Visit.tracing_around(self, middle: Spot) -> Text {
 }
 
 fn Visit.floor_around(self, middle: Spot) -> Text { seven_by_seven(middle, spot => @beneath(spot)) }
-
-// Gives the machines time to wake or nod off first.
-fn Visit.look_again(self) {
-  wait(1s)
-  @look()
-}
-
-// The view then has columns 218 to 232.
-fn Visit.move_in(edit self) {
-  middle = Spot { x: 225, y: 133 }
-  @zoom_in_on(middle, width: 40)
-  @pan((@lens.window / 2 - @lens.to_window(middle_of(middle))).map(shading.round) + 9)
-}
 
 fn line_traced_on(spot: Spot) -> Visit {
   var visit = open_office(seed: 42)

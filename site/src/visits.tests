@@ -152,3 +152,36 @@ pub fn Visit.dial(edit self, spot: Spot) {
   @tab.click("Dare to dial")
   wait(2300ms)
 }
+
+pub fn is_yellow(color: TestColor) -> Bool { color.r > 200 and color.g > 180 and color.b < 130 }
+
+pub fn is_blue(color: TestColor) -> Bool { color.b > 200 and color.r < 130 }
+
+pub fn is_white(color: TestColor) -> Bool { brightness(color) > 215 }
+
+// What's traced on a square. A ring and a box both pass through the middle of its left side.
+pub fn Visit.traced(self, spot: Spot) -> Text {
+  side = @color_of(spot, x: -0.41)
+  if is_yellow(side) { return "O" }
+  if is_blue(side) { return "." }
+  if is_white(@color_of(spot)) { "/" } else { "?" }
+}
+
+// What's really on a square. The sheet in a waking machine's feeder glows too.
+pub fn Visit.beneath(self, spot: Spot) -> Text {
+  if not @game.floor.has_machine(spot) { return "/" }
+  if is_green(@color_of(spot, 0.03, -0.28)) { "O" } else { "." }
+}
+
+// Gives the machines time to wake or nod off first.
+pub fn Visit.look_again(self) {
+  wait(1s)
+  @look()
+}
+
+// The view then has columns 218 to 232.
+pub fn Visit.move_in(edit self) {
+  middle = Spot { x: 225, y: 133 }
+  @zoom_in_on(middle, width: 40)
+  @pan((@lens.window / 2 - @lens.to_window(middle_of(middle))).map(shading.round) + 9)
+}

@@ -1,6 +1,6 @@
 // A fax machine on its desk, seen from the front and a little above. Places run from -0.5 to 0.5
 // across its square.
-import shading { Rgb, Vec2, abs, fract, gray, modulo, rgb, sin, smoothstep, vec2 }
+import shading { Rgb, Vec2, abs, fract, gray, modulo, noise, rgb, sin, smoothstep, vec2 }
 import ./face
 import ./shapes { Paint, disc, line, outline, slab }
 import ./squares { Square }
@@ -10,6 +10,7 @@ pub const slot = vec2(0.03, 0.09)
 
 const paper = rgb(0.95, 0.93, 0.82)
 const charcoal = gray(0.03)
+const red_pencil = rgb(1, 0.035, 0.015)
 
 pub fn draw(edit paint: Paint, at: Vec2, square: Square, time: F32) {
   draw_desk(edit paint, at, square.quirk)
@@ -29,6 +30,8 @@ pub fn draw(edit paint: Paint, at: Vec2, square: Square, time: F32) {
   if square.wakefulness == 0 and not square.is_home and square.mood is not :cross | :smitten {
     draw_snore(edit paint, at, time * 0.12 + square.quirk * 31)
   }
+
+  if square.is_crossed_off { draw_cross(edit paint, at) }
 }
 
 fn draw_desk(edit paint: Paint, at: Vec2, quirk: F32) {
@@ -90,4 +93,17 @@ fn draw_snore(edit paint: Paint, at: Vec2, cycles: F32) {
   bars = line(vec2(place.x, abs(place.y)), vec2(-size, size), vec2(size, size), 0.008)
   slash = line(place, vec2(size, -size), vec2(-size, size), 0.008)
   paint.tint(min(bars, slash), rgb(0.3, 0.4, 0.7) * (4 * age * (1 - age)))
+}
+
+// No mark of a tracing is red, and the cross is tilted, so that a slash can't hide either stroke.
+// Its dark edges set it off from a glowing machine.
+fn draw_cross(edit paint: Paint, at: Vec2) {
+  radius = max(0.035, paint.blur * 0.8)
+  strokes = min(
+    line(at, vec2(-0.3, -0.23), vec2(0.3, 0.23), radius),
+    line(at, vec2(0.18, -0.33), vec2(-0.18, 0.33), radius),
+  )
+
+  paint.fill(strokes - 0.02, gray(0))
+  paint.shine(strokes, red_pencil * (0.6 + noise(at * 60) * 0.4))
 }

@@ -22,6 +22,7 @@ pub type Scene {
   squares: Grid<Square>,
   rooms: List<Room>,
   dabs: List<Dab> = [],
+  crosses: Set<Spot> = Set(),
   exchanges_seen: Int = 0,
   fluster: F32 = 0,
   time: F32 = 0,
@@ -39,6 +40,13 @@ pub fn Scene.show(edit self, drawing: Drawing) {
   @dabs = drawing.dabs
   inked = gpu.Buffer.of(drawing.inked)
   @squares.cells.each((index, edit square) => { square.is_inked = inked.items()[index] })
+}
+
+pub fn Scene.cross_off(edit self, crosses: Set<Spot>) {
+  if crosses == @crosses { return }
+  @crosses = crosses
+  crossed = gpu.Buffer.of(squares.crossed_off(crosses))
+  @squares.cells.each((index, edit square) => { square.is_crossed_off = crossed.items()[index] })
 }
 
 // Brings the machines' moods up to date with the correspondence.

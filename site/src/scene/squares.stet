@@ -20,6 +20,7 @@ pub data Square {
   is_home: Bool = false,
   mood: Mood = :calm,
   is_inked: Bool = false,
+  is_crossed_off: Bool = false,
   wakefulness: F32 = 0,
   blush: F32 = 0,
 }
@@ -99,6 +100,14 @@ fn final_moods(courtship: Courtship, admirer: Spot) -> List<Mood> {
   all[admirer.index()] = :smitten
   if courtship.stage == :united { all[courtship.home.index()] = :smitten }
   all
+}
+
+// Whether each square wears a pencil cross.
+pub fn crossed_off(crosses: Set<Spot>) -> List<Bool> {
+  claim result.size == grid.squares
+  claim every spot: Spot { result[spot.index()] == crosses.has(spot) }
+
+  List.filled_by(grid.squares, index => crosses.has(Spot.at(index)))
 }
 
 // Machines wake with a start, and nod off slowly, each at its own pace. `fluster` is how deeply
