@@ -2,6 +2,7 @@
 import widgets/tooltips
 import ./controls
 import ./game
+import ./keys
 import ./phone
 import ./rules/courtship { Courtship }
 import ./rules/session { Session }
@@ -26,6 +27,10 @@ claim never uses Session.take_back_stroke except [controls.press, controls.cance
 
 // Nothing gets around the rule that a tracing stays on a number that's ringing.
 claim never uses Session.slide_tracing except [phone.slide_tracing]
+
+// Only the player holds the pencil, and only through the phone, which knows what's picked.
+claim never uses Session.use_pencil except [phone.use_pencil, game.first_session]
+claim never uses phone.use_pencil except [keys.press, Dialer]
 
 view Page() {
   <main class="dark">

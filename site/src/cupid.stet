@@ -59,8 +59,11 @@ fn doodle() {
 }
 
 fn call() {
-  spot = doodles.best_match(game.current)
+  crosses = game.crosses
+  spot = doodles.best_match(game.current, crosses: crosses)
   viewpoint.move_in_on(middle_of(spot))
   await sleep(1200ms)
-  phone.dial(spot)
+
+  // If the player has used the pencil meanwhile, Cupid thinks again.
+  if game.crosses == crosses { phone.dial(spot) }
 }

@@ -1,4 +1,4 @@
-// How Cupid plays. It knows only what the player does: the gossip and the replies.
+// How Cupid plays. It knows only what the player does: the gossip, the replies and the crosses.
 import random { Rng }
 import shading { Vec2, clamp }
 import ./camera { floor_size, middle_of }
@@ -55,18 +55,34 @@ pub fn is_time_to_dial(game: Courtship) -> Bool {
   game.suspects.size <= few_suspects or game.paper <= paper_for_calls
 }
 
-// A suspect that would have sent every one of the replies.
-pub fn best_match(game: Courtship) -> Spot {
+// A suspect that would have sent every one of the replies. If they've all been crossed off, the
+// pencil must be wrong about one of them.
+pub fn best_match(game: Courtship, crosses: Set<Spot> = Set()) -> Spot {
   claim game.suspects.has(result) and not game.has_menu_from(result)
   claim never panics
+  claim could_have_sent_all(result, game)
+  claim if crosses.has(result) {
+    every spot in game.suspects { crosses.has(spot) or not could_have_sent_all(spot, game) }
+  }
+
+  // A player whose crosses are all right never pays for a call to one of them.
+  claim crosses.has(game.secret()) or not crosses.has(result)
 
   // The admirer itself fits, so the search can't come up empty.
   prove every exchange in game.exchanges {
     if exchange is :letter(sent, reply) { Glimpse.from(game.secret(), game.floor, sent) == reply }
   }
 
+  trusting = game.suspects.first_where(spot => not crosses.has(spot) and fits_replies(spot, game))
+  if trusting is some(spot) { return spot }
   game.suspects.first_where(spot => fits_replies(spot, game))
     else panic("the admirer is a suspect, and its replies are true")
+}
+
+spec fn could_have_sent_all(spot: Spot, game: Courtship) -> Bool {
+  every exchange in game.exchanges {
+    if exchange is :letter(sent, reply) { Glimpse.from(spot, game.floor, sent) == reply }
+  }
 }
 
 fn fits_replies(spot: Spot, game: Courtship) -> Bool {

@@ -1,7 +1,9 @@
 // These are on floor 42. "The line" is a broad stroke that leaves 1,155 machines blushing.
-import test_tabs { BrowserTab, TestColor, css, in_row, open_tab, wait }
+import test_tabs { BrowserTab, TestColor, becomes_true, css, in_row, open_tab, wait }
 import ./camera { Shot, middle_of }
 import ./rules/drawing { Dab }
+import ./rules/session { Session }
+import ./rules/strokes { Point }
 import ./rules/grid { Spot }
 import ./rules/journal { Journal, Move }
 import ./visits { Visit, canvas, open_office, press_arrows, restore }
@@ -242,4 +244,77 @@ test "X does nothing while a call rings, or on your own machine, or on one that 
   wait(3s)
   for key in ["enter", "x"] { tab.press(key) }
   expect card(tab) == "Ext. 37420 | You have their menu." and paper(tab) == ("28.05 m", 3)
+}
+
+const ext_01492 = Spot { x: 258, y: 7 }
+const connected = "Connected. Neither of you is going to hang up."
+
+// This leaves too little paper for Cupid to doodle.
+fn to_and_fro() -> Move {
+  var game = Session(42)
+  ends = [Point { x: 2, y: 60 }, Point { x: 279, y: 60 }]
+  for length in 0..31 {
+    game.draw(ends[length % 2], ends[1 - length % 2], :broad, 0s)
+  }
+
+  :drawing(game.draft.dabs)
+}
+
+test "Cupid gets a menu from ext. 01492 before it wins, unless that machine is crossed off" {
+  set_time_limit(8m)
+  is_crossed = each(false, true)
+  tab = open_without_gpu([to_and_fro()], crosses: if is_crossed { [ext_01492] } else { [] })
+  expect paper(tab) == ("3.94 m", 2)
+  tab.click("Watch Cupid")
+  expect becomes_true(1m, () => tab.is_visible(connected))
+  expect paper(tab) == (if is_crossed { ("3.94 m", 2) } else { ("2.44 m", 3) })
+  expect tab.is_visible("From: ext. 01492") != is_crossed
+}
+
+test "Cupid trusts a cross on the admirer while other machines fit, even if it loses by that" {
+  set_time_limit(8m)
+  tab = open_without_gpu([to_and_fro()], crosses: [admirer])
+  tab.click("Watch Cupid")
+  expect becomes_true(1m, () => tab.is_visible("Out of paper. They were here all along."))
+  expect paper(tab) == ("0.00 m", 5)
+}
+
+test "Cupid still wins if the only machine that fits its doodles is crossed off" {
+  set_time_limit(8m)
+  tab = open_without_gpu([the_line()], crosses: [admirer])
+  tab.click("Watch Cupid")
+  expect becomes_true(3m, () => tab.is_visible(connected))
+  expect tab.count(css(".dish")) == 0
+}
+
+test "with every machine crossed off, Cupid dials one anyway, which keeps its cross" {
+  set_time_limit(16m)
+  tab = open_without_gpu([to_and_fro()], crosses: Session(42).courtship.suspects)
+  tab.click("Watch Cupid")
+  wait(2s)
+  expect card(tab) == "Ext. 01492 | Ringing… | Rub out" and tab.is_disabled("Rub out")
+  wait(1800ms)
+  tab.reload()
+  pick(tab, ext_01492)
+  expect top(tab) == "35,163 machines are still blushing. 0 left to try."
+  expect card(tab) == "Ext. 01492 | You have their menu. | Rub out"
+  tab.click("Rub out")
+  expect card(tab) == "Ext. 01492 | You have their menu."
+}
+
+test "Cupid doesn't call a machine that's crossed off while it's on its way there" {
+  set_time_limit(8m)
+  tab = open_without_gpu([to_and_fro()])
+  press_arrows(tab, ext_01492.x - home.x, ext_01492.y - home.y)
+
+  // A tap that began before Cupid did picks a machine without stopping it.
+  mark = tab.bounding_box(css(".crosshair"))
+  tab.point_at(canvas, mark.x + mark.width / 2.0, mark.y + mark.height / 2.0)
+  tab.pointer_down()
+  tab.press_in("Watch Cupid", "enter")
+  tab.pointer_up()
+  tab.click("Cross off")
+  expect card(tab) == "Ext. 01492 | Crossed off. | Rub out"
+  expect becomes_true(1m, () => tab.is_visible(connected))
+  expect paper(tab) == ("3.94 m", 2)
 }
