@@ -14,3 +14,8 @@ button:disabled { opacity: 1; color: #fff6; }
   .topbar { justify-content: center; }
   .gossip { font-size: 0.9rem; }
 }
+
+/* Both counts fit on one line, since a second would hide more of the floor. */
+@media (max-width: 359px) {
+  .gossip { padding-inline: 0.5rem; font-size: 0.8rem; }
+}
