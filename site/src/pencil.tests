@@ -318,3 +318,15 @@ test "Cupid doesn't call a machine that's crossed off while it's on its way ther
   expect becomes_true(1m, () => tab.is_visible(connected))
   expect paper(tab) == ("3.94 m", 2)
 }
+
+test "a cross is never printed" {
+  set_time_limit(8m)
+  tab = open_without_gpu([the_line()])
+  pick(tab, beside_home)
+  tab.click("Cross off")
+  for is_printing in [false, true] {
+    tab.set_printing(is_printing)
+    expect tab.is_visible(css(".scrap"))
+    expect tab.is_visible(css("canvas, .dialer, .gossip")) != is_printing
+  }
+}
