@@ -41,7 +41,7 @@ While the game is on, "Cross off" on a machine's card puts a pencil cross on it,
 - **Its card** has "Rub out", which undoes that, and no "Dare to dial".
 - **With a keyboard,** X crosses off or rubs out the picked machine, while the floor has the keys. Holding it down counts once. While a call rings, neither X nor the button does anything.
 - **The count** at the top says how many are left to try, while a blushing machine is crossed off. The gossip can't see your pencil, so that machine still blushes.
-- **Cupid** passes over the machines that you've crossed off, for as long as any other fits every reply.
+- **Cupid** passes over the machines that you've crossed off, for as long as any other fits every reply. So a cross on your admirer can lose it the game.
 - **Crosses last** through drawings, menus and a reload, and so count as a move on their floor. They go when the game ends, and are never printed.
 
 **A question for the owner:** what should Cupid do if you've crossed off every machine that fits the replies? Your admirer is then one of them, and Cupid has always had a number to call and played to the end. So for now it dials those after all, and rubs nothing out. If several fit, that can bring a menu from one, which keeps its cross until you rub it out.
@@ -65,13 +65,16 @@ These hold for every seed and every way of playing.
 - A tracing has exactly its page's 49 squares, the right way up, and the drawing that's lit is the one that its page answered. On the admirer, every square agrees with the floor.
 - Laying a tracing sends a drawing that's waiting. Apart from that, laying, sliding, swapping or putting it away changes no paper, page or gossip, and nor does putting a drawing to sleep. There's no new ink while it's out, and no tracing once the game is over.
 - Only a slide moves a tracing. That takes its middle to the square asked for, or the nearest one on the floor, whoever is there. A menu that doesn't end the game leaves it as it was.
+- The pencil changes nothing but the cross on the one machine that it's used on: no paper, ink, page, gossip or tracing. It can always rub a cross out. It makes one just when the game is on and the machine isn't yours and hasn't sent a menu, so it treats the admirer like anyone else.
+- A new game has no crosses, and nor has one that's over. In between, no move but the pencil's adds or removes one.
+- The number left to try is that of the blushing machines with no cross, and there's such a number just when one of them has a cross. Putting it into words is only tested.
 - The paper on the roll and in the correspondence always adds up to one roll.
 - The gossip suspects exactly the machines that aren't yours, haven't sent a menu, and would have seen light in just the drawings in which the admirer did. So it never rules out the admirer. While the game is on, those machines and no others are given the blushing mood.
 - The roll is long enough. From a full roll, the player in [thoughtful.stet](site/src/rules/thoughtful.stet) pays for every reply, always wins with its one call, and has more than two menus' worth of paper left.
-- Cupid's search for a number always finds a suspect that hasn't been dialed.
+- Cupid's search for a number always finds a suspect that hasn't been dialed, and that fits every reply. It's a crossed-off one only if all that fit are crossed off, and so never unless the admirer is.
 - The crop of each drawing in the keepsake holds all of its ink, and the admirer.
 
-The compiler also checks that no handler or task sends or dials except through a [Session](site/src/rules/session.stet), makes one except by `first_session` or by going upstairs, takes ink back except on a press or an interrupted touch, or slides a tracing except through the phone, which knows if a call is ringing. Those claims are in [app.stet](site/src/app.stet).
+The compiler also checks that no handler or task sends or dials except through a [Session](site/src/rules/session.stet), makes one except by `first_session` or by going upstairs, takes ink back except on a press or an interrupted touch, or slides a tracing except through the phone, which knows if a call is ringing. The pencil is used only through the phone too, by the card and the keys, apart from reading back a saved game. Those claims are in [app.stet](site/src/app.stet).
 
 ### Where the proofs stop
 
@@ -89,11 +92,14 @@ The compiler also checks that no handler or task sends or dials except through a
 - A stroke is in one piece even if the view moves under it, and the keys alone can draw and win.
 - A stroke that a touch has ended is answered, and Escape hangs up a call wherever the focus is.
 - A tracing lands, slides and is put away as described above, by the mouse, a finger and the keys, and stays on a number that's ringing. Tests read all 49 squares back from the GPU's picture, with what's beneath them, over the admirer and over strangers. No test drags with the right button.
+- The card's button and X use the pencil on the picked machine, and not while a call rings. A crossed-off machine can't be dialed from its card, and a second press of the button lands on the same one.
+- Tests find both strokes of a cross in the GPU's picture, on lit and dark machines and under each mark of a tracing, and find none after a win or on the next floor. Crosses last through a reload, as does rubbing out the last one, and aren't printed.
+- Cupid dials what its search finds, and thinks again if you use the pencil while it's on its way.
 - A finger's tap never presses the card that it brings up.
 - The card shows its warning on a last call, as an alert for a screen reader. "Next floor" waits for the keepsake, whose reminder isn't printed.
 - A reload keeps the game, after any kind of turn. If the browser can't save it, the page says so.
 - Cupid's hearts and squiggles win too, on forty floors. Once it's stopped, it spends nothing more.
-- The floor, the controls, the warning and a reply fit screens from 320 pixels across, upright or on their side. On a short one, you may have to scroll the tray to a page's buttons.
+- The floor, the controls, the warning and a reply fit screens from 320 pixels across, upright or on their side. So do all five digits and the card's buttons, with a mouse or a touch screen. On a short one, you may have to scroll the tray to a page's buttons.
 - Printing gives every page: the keepsake's if it's open, and otherwise the tray's.
 - The floor looks as the rules say. Tests on a software GPU look in the picture for sleeping, waking, blushing and sulking machines, the furniture, the polishers, the guides, the streamer and the confetti.
 - So do the pages. Tests read back the replies, the menus, the gauge and the gossip's count, and measure where the keepsake puts the ring, the drawing and the rooms.
@@ -108,7 +114,7 @@ It's all in site/src.
 
 | | |
 |-|-|
-| rules/ | The game, in whole numbers, with most of the claims. Start with courtship.stet, and then session.stet, which also keeps the tracing. |
+| rules/ | The game, in whole numbers, with most of the claims. Start with courtship.stet, and then session.stet, which also keeps the tracing and the crosses. |
 | scene/ | What the GPU draws. There are no images, since shaders cut out every shape. Start with scene.stet. |
 | views/, words/ | The fax pages and the controls, and what's written on them. The replies are SVG, so that they can be printed. |
 | The rest | The page's state and its input, Cupid, the camera and the sound. stage.stet runs each frame. |
