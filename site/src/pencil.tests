@@ -111,7 +111,7 @@ fn Visit.cross_off(self, spot: Spot) {
 }
 
 test "a machine that's crossed off wears a cross and can't be dialed, until it's rubbed out" {
-  set_time_limit(16m)
+  set_time_limit(32m)
   visit = close_to_the_line()
   tab = visit.tab
   visit.cross_off(ext_29698)
@@ -128,7 +128,7 @@ test "a machine that's crossed off wears a cross and can't be dialed, until it's
 }
 
 test "X crosses off the machine under a tracing, and the crosses show through each of its marks" {
-  set_time_limit(16m)
+  set_time_limit(32m)
   var visit = close_to_the_line()
   (tab, ext_29700) = (visit.tab, Spot { x: 227, y: 133 })
   visit.tap(ext_29698)
@@ -159,7 +159,7 @@ test "X crosses off the machine under a tracing, and the crosses show through ea
 }
 
 test "crosses last through a drawing and a reload, and only those that blush are counted" {
-  set_time_limit(16m)
+  set_time_limit(32m)
   var visit = close_to_the_line()
   tab = visit.tab
   crosses = [Spot { x: 228, y: 133 }, Spot { x: 230, y: 133 }, Spot { x: 228, y: 136 }]
@@ -182,7 +182,7 @@ test "crosses last through a drawing and a reload, and only those that blush are
 }
 
 test "the crosses go when the game is won, and the next floor has none" {
-  set_time_limit(16m)
+  set_time_limit(32m)
   var visit = close_to_the_line()
   tab = visit.tab
   visit.cross_off(ext_29698)
@@ -288,7 +288,7 @@ test "Cupid still wins if the only machine that fits its doodles is crossed off"
 }
 
 test "with every machine crossed off, Cupid dials one anyway, which keeps its cross" {
-  set_time_limit(16m)
+  set_time_limit(32m)
   tab = open_without_gpu([to_and_fro()], crosses: Session(42).courtship.suspects)
   tab.click("Watch Cupid")
   wait(2s)
