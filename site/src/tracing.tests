@@ -6,7 +6,9 @@ import ./rules/drawing { Dab }
 import ./rules/grid { Spot }
 import ./rules/helpers { fine_dabs }
 import ./rules/journal { Journal }
-import ./visits { Visit, brightness, canvas, is_blue, is_green, is_pink, is_white, is_yellow, open_office, restore }
+import ./visits {
+  Visit, brightness, canvas, is_blue, is_green, is_pink, is_white, is_yellow, open_office, restore,
+}
 
 with test_tabs
 
