@@ -50,39 +50,46 @@ While the game is on, "Cross off" on a machine's card puts a pencil cross on it,
 
 ### Proved
 
-These hold for every seed and every way of playing.
+These hold for every seed and every order of moves. They're about the game's rules, and [stop short](#where-the-proofs-stop) of the controls, the picture and saving.
 
 - The floor has exactly 40,000 machines, and no two share a number. The admirer is one of them, isn't yours, and sees at least three dozen desks, counting its own.
 - Until the next floor, no move changes the admirer or the floor, puts paper back on the roll, or alters an earlier page. The next floor opens only once the game is over, and has a full roll.
-- While the game is on, the admirer's number wins, and no other does. A stranger's adds one menu, under the number dialed, and no other call costs anything. Nobody loses with paper left.
+- While the game is on, the admirer's number wins, and no other does. A stranger's number adds one menu, under the number dialed, and no other call costs anything. Nobody loses with paper left.
 - Every reply shows the same seven by seven squares, the right way up, with the admirer in the middle. It has a desk just where the floor does, which is lit just when a dab of that drawing covers it. A dab is a disc that's 15, 5 or 1 squares wide.
-- A cover note is chosen by whether nothing is lit, everything is, the admirer is, or only its neighbors are. In that last case, it names a side just when all of the light is on it.
+- A cover note is of the right kind for its picture: all dark, all lit, partly lit with the admirer lit, or lit only nearby. That last kind names a side just when all of the light is on that side.
 - While no tracing is out, each move of the pen leaves no gaps until it runs dry, puts no ink off its line, and never costs more than the roll has left. Ink stays until it's answered, except that an unfinished stroke can be taken back. Sending or dialing always gets it answered.
-- A stroke can be taken back just while its first ink is less than half a second old, even if part of it has been sent.
-- A call counts as the last just when the game is on, 1.5 m or less is left after any unsent drawing, and the machine isn't yours and hasn't sent a menu. A new stranger's number ends the game just then.
+- A stroke can be taken back just while its first ink is less than half a second old. Any part of it that has already been sent stays, and is paid for.
+- A call counts as the last just when the game is on, 1.5 m or less is left after any unsent drawing, and the machine isn't yours and hasn't sent a menu. A new wrong number ends the game on a last call, and on no other.
 - Playing a tune while Sound is off starts no tone.
-- The display's advice says that there's too little paper to draw just when the game is on and no nib would work. With more paper, it says to slide the tracing just while one is out, and otherwise points out an edge just when the newest page is a reply with lit and dark desks.
+- While the game is on, the display's advice is "Too little paper to draw" just when no nib would work. With more paper, it says to slide the tracing just while one is out. Failing that, it points out an edge just when the newest page is a reply with lit and dark desks. The display shows no advice while you're drawing or Cupid has the pen.
 - A tracing has exactly its page's 49 squares, the right way up, and the drawing that's lit is the one that its page answered. On the admirer, every square agrees with the floor.
 - Laying a tracing sends a drawing that's waiting. Apart from that, laying, sliding, swapping or putting it away changes no paper, page or gossip, and nor does putting a drawing to sleep. There's no new ink while it's out, and no tracing once the game is over.
 - Only a slide moves a tracing. That takes its middle to the square asked for, or the nearest one on the floor, whoever is there. A menu that doesn't end the game leaves it as it was.
-- The pencil changes nothing but the cross on the one machine that it's used on: no paper, ink, page, gossip or tracing. It can always rub a cross out. It makes one just when the game is on and the machine isn't yours and hasn't sent a menu, so it treats the admirer like anyone else.
+- The pencil changes nothing but the cross on the one machine that it's used on: no paper, ink, page, gossip or tracing. If that machine has a cross, the pencil rubs it out. If not, it makes one just when the game is on and the machine isn't yours and hasn't sent a menu, so it treats the admirer like anyone else.
 - A new game has no crosses, and nor has one that's over. In between, no move but the pencil's adds or removes one.
-- The number left to try is that of the blushing machines with no cross, and there's such a number just when one of them has a cross. Putting it into words is only tested.
+- The number left to try counts the blushing machines that have no cross. It's given just when a blushing machine is crossed off.
 - The paper on the roll and in the correspondence always adds up to one roll.
-- The gossip suspects exactly the machines that aren't yours, haven't sent a menu, and would have seen light in just the drawings in which the admirer did. So it never rules out the admirer. While the game is on, those machines and no others are given the blushing mood.
+- The gossip suspects exactly the machines that aren't yours, haven't sent a menu, and would have seen light in the same drawings as the admirer. So it never rules out the admirer. While the game is on, the suspects and no others are chosen to blush. The floor shows that only from your first drawing or menu.
 - The roll is long enough. From a full roll, the player in [thoughtful.stet](site/src/rules/thoughtful.stet) pays for every reply, always wins with its one call, and has more than two menus' worth of paper left.
-- Cupid's search for a number always finds a suspect that hasn't been dialed, and that fits every reply. It's a crossed-off one only if all that fit are crossed off, and so never unless the admirer is.
-- The crop of each drawing in the keepsake holds all of its ink, and the admirer.
+- Cupid always finds a suspect to dial that hasn't sent a menu, and that fits the reply to every drawing. It chooses a crossed-off one only if all that fit are crossed off, the admirer among them. It doesn't compare the first page, and it can lose.
+- The keepsake's copy of a drawing has room for all of its ink, and for the admirer.
 
-The compiler also checks that no handler or task sends or dials except through a [Session](site/src/rules/session.stet), makes one except by `first_session` or by going upstairs, takes ink back except on a press or an interrupted touch, or slides a tracing except through the phone, which knows if a call is ringing. The pencil is used only through the phone too, by the card and the keys, apart from reading back a saved game. Those claims are in [app.stet](site/src/app.stet).
+The compiler also checks which code can make each move, by the claims in [app.stet](site/src/app.stet):
+
+- Every drawing and call goes through a [Session](site/src/rules/session.stet), which keeps the rules above.
+- Only opening the page or going upstairs starts a game.
+- Only a press on the floor or an interrupted touch takes ink back.
+- Only the card, the keys and reading back a saved game use the pencil.
+- In play, the pencil and every slide of a tracing go through [the phone](site/src/phone.stet), which knows if a call is ringing.
 
 ### Where the proofs stop
 
 - They're about calls that return. Only the thoughtful player is proved to finish, and only it and Cupid's search are proved not to panic. Other indexes and sums are checked at run time wherever the compiler can't show that they're safe. No rule above rests on such a check.
 - They start from moves in whole squares. Turning a pointer or the keys into those, joining them into a stroke, giving each its time, and the timers that send a drawing and end a call, are only tested.
+- They know nothing of picking or ringing. That dialing and the pencil act on the machine that you picked, and that you can't use the pencil or slide the tracing while a call rings, are only tested.
 - They cover each method of the session, and not the var that holds it. That's private to [game.stet](site/src/game.stet), which never assigns to it, but no claim would stop it from doing so.
-- They end at values, and say nothing of what a view or a shader draws, or of what a note's jokes say.
-- A saved game is read back by playing its moves, so it keeps every rule above. That it's the same game is only tested.
+- They say nothing of how an answer is drawn or worded: the floor, the pages, the count at the top or a note's jokes.
+- They cover one open page. A saved game is read back by playing its moves, so it's a game by the rules, but that it's the same game is only tested. The browser's Back button can bring back an earlier state, with its paper, and the next move then replaces the later one. That's a bug, and is in [REVIEWS.md](REVIEWS.md).
 
 ### Only tested
 
