@@ -39,6 +39,7 @@ FIND_BUTTON = """label => {
 class Tab:
     def __init__(self, browser):
         self.browser, self.unread, self.last_id, self.session = browser, b"", 0, {}
+        self.arrivals = []
         target = self.call("Target.createTarget", url="about:blank")
         self.session = self.call("Target.attachToTarget", flatten=True, **target)
 
@@ -59,7 +60,19 @@ class Tab:
             assert more, "Chromium has stopped"
             self.unread += more
         message, self.unread = self.unread.split(b"\0", 1)
-        return json.loads(message)
+        message = json.loads(message)
+        if message.get("method") == "Page.frameNavigated":
+            self.arrivals.append(message["params"]["type"])
+        return message
+
+    def go(self, method, **params):
+        """Sends a command that brings up a page. Returns whether that page had been kept alive."""
+        self.call("Page.enable")
+        self.arrivals.clear()
+        self.call(method, **params)
+        while not self.arrivals:
+            self.receive()
+        return self.arrivals[0] == "BackForwardCacheRestore"
 
     def run(self, function, *arguments):
         """Calls a JavaScript function in the page."""

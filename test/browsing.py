@@ -1,0 +1,117 @@
+"""Plays floor 42 by the keys in Chromium, and goes from page to page in one tab."""
+import contextlib
+import os
+import time
+
+import chromium
+
+HOME, ADMIRER, EXT_29698 = (144, 167), (224, 133), (225, 133)
+
+READ_GAME = """() => document.querySelector(".scrap") && [
+  document.querySelector(".paper-left").textContent, document.querySelectorAll("#pages li").length,
+]"""
+
+
+class Player:
+    def __init__(self, tab):
+        self.tab = tab
+        self.arrive()
+        self.origin = tab.run("() => location.origin")
+
+    def arrive(self):
+        self.aim = HOME
+        self.wait_until(lambda: self.game())
+
+    def wait_until(self, is_ready):
+        deadline = time.monotonic() + 60
+        while True:
+            # A question fails if its page is replaced meanwhile.
+            with contextlib.suppress(AssertionError):
+                if is_ready():
+                    return
+            assert time.monotonic() < deadline, f"the page still shows {self.game()}"
+            time.sleep(0.05)
+
+    def visit(self, address):
+        self.tab.go("Page.navigate", url=self.origin + address)
+        self.arrive()
+
+    def reload(self):
+        self.tab.go("Page.reload")
+        self.arrive()
+
+    def travel(self, steps):
+        """Returns whether the page had been kept alive. At either end of the history, this reloads."""
+        history = self.tab.call("Page.getNavigationHistory")
+        place = history["currentIndex"] + steps
+        # The first page is blank.
+        if not 1 <= place < len(history["entries"]):
+            return self.reload()
+        was_alive = self.tab.go("Page.navigateToHistoryEntry", entryId=history["entries"][place]["id"])
+        self.arrive()
+        return was_alive
+
+    def back(self):
+        assert self.travel(-1), "Chromium didn't keep the page alive"
+
+    def forward(self):
+        assert self.travel(1), "Chromium didn't keep the page alive"
+
+    def game(self):
+        """The roll, and how many pages there are."""
+        return self.tab.run(READ_GAME)
+
+    def expect(self, paper, pages):
+        assert self.game() == [paper, pages], f"the page shows {self.game()}, and not {[paper, pages]}"
+
+    def is_busy(self):
+        return any(words in self.tab.text("main") for words in ["Ringing…", "Stop Cupid"])
+
+    def walk_to(self, spot):
+        """With no GPU the camera stays close, so each arrow goes one desk."""
+        across, down = spot[0] - self.aim[0], spot[1] - self.aim[1]
+        self.tab.run("() => document.querySelector('canvas').focus()")
+        self.tab.press_keys(*["ArrowRight"] * across, *["ArrowLeft"] * -across,
+                            *["ArrowDown"] * down, *["ArrowUp"] * -down)
+        self.aim = spot
+
+    def begin_stroke(self, start, end):
+        self.walk_to(start)
+        self.tab.call("Input.dispatchKeyEvent", type="keyDown", key=" ")
+        self.walk_to(end)
+
+    def lift_pen(self):
+        self.tab.call("Input.dispatchKeyEvent", type="keyUp", key=" ")
+
+    def draw(self, nib, start, end):
+        with self.waiting_for_page():
+            self.tab.click(nib)
+            self.begin_stroke(start, end)
+            self.lift_pen()
+
+    def draw_the_line(self):
+        self.draw("Broad", (200, 125), (249, 125))
+
+    def draw_the_column(self):
+        self.draw("Fine", (226, 120), (226, 149))
+
+    def pick(self, spot):
+        self.walk_to(spot)
+        self.tab.press_keys("Enter")
+        self.tab.wait_for(".dialer")
+
+    def dial(self, spot):
+        self.pick(spot)
+        self.tab.click("Dare to dial")
+
+    @contextlib.contextmanager
+    def waiting_for_page(self):
+        _, pages = self.game()
+        yield
+        self.wait_until(lambda: self.game()[1] > pages)
+
+
+@contextlib.contextmanager
+def open_player():
+    with chromium.open_site(os.environ["SITE"], "/?seed=42") as tab:
+        yield Player(tab)
