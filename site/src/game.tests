@@ -69,6 +69,30 @@ test "a stroke that was about to be sent is answered after a reload" {
   expect tab.count(css(".scrap")) == 2 and tab.texts(css(".paper-left")) == ["29.67 m"]
 }
 
+test "a reload gives no paper back in the middle of a stroke, whoever has the pen" {
+  set_time_limit(8m)
+  tab = open_tab("/?seed=7")
+  match each("keys", "finger", "Cupid") {
+    "keys" => {
+      tab.key_down("space")
+      tab.press("right")
+    }
+    "finger" => {
+      tab.finger_down(canvas, 100.0, 400.0)
+      tab.finger_move(canvas, 500.0, 400.0)
+    }
+    else => {
+      tab.click("Doodle for me")
+      wait(2s)
+    }
+  }
+
+  paper = tab.texts(css(".paper-left"))
+  expect paper != ["30.00 m"]
+  tab.reload()
+  expect tab.texts(css(".paper-left")) == paper and tab.count(css(".scrap")) == 2
+}
+
 test "another floor or another tab starts afresh, and leaves the saved game alone" {
   set_time_limit(8m)
   tab = open_tab("/?seed=7")
