@@ -23,6 +23,8 @@ After either ending, "Next floor" is offered once the keepsake has unrolled, and
 
 `/?seed=7` chooses the floor plan and the sweetheart. A tab keeps its game through a reload, until it's closed or you make a move on another floor. To play a floor afresh, open it in a new tab.
 
+Back and Forward show just the game that a reload would. On one floor in one tab, none of the three gives paper back, loses a page or undoes an ending. Leaving the page hangs up a call and stops Cupid, and a stroke that's under way is paid for and answered.
+
 ### Tracing
 
 While the game is on, "Trace" lays a see-through copy of a reply, or of the first page, on the floor. A yellow ring is a lit desk, a blue box is a dark one, a white slash is no desk, and the heart is your admirer. The floor shows the drawing that the page answered, so on your admirer every square agrees. Judging that is up to you. Tracing is free, and the display suggests it when the newest page is a reply with both lit and dark desks.
@@ -89,7 +91,7 @@ The compiler also checks which code can make each move, by the claims in [app.st
 - They know nothing of picking or ringing. That dialing and the pencil act on the machine that you picked, and that you can't use the pencil or slide the tracing while a call rings, are only tested.
 - They cover each method of the session, and not the var that holds it. That's private to [game.stet](site/src/game.stet), which never assigns to it, but no claim would stop it from doing so.
 - They say nothing of how an answer is drawn or worded: the floor, the pages, the count at the top or a note's jokes.
-- They cover one open page. A saved game is read back by playing its moves, so it's a game by the rules, but that it's the same game is only tested. The browser's Back button can bring back an earlier state, with its paper, and the next move then replaces the later one. That's a bug, and is in [REVIEWS.md](REVIEWS.md).
+- They cover one open page. A saved game is read back by playing its moves, so it's a game by the rules, but that it's the same game is only tested. So are Back and Forward.
 
 ### Only tested
 
@@ -104,7 +106,8 @@ The compiler also checks which code can make each move, by the claims in [app.st
 - Cupid dials what its search finds, and thinks again if you use the pencil while it's on its way.
 - A finger's tap never presses the card that it brings up.
 - The card shows its warning on a last call, as an alert for a screen reader. "Next floor" waits for the keepsake, whose reminder isn't printed.
-- A reload keeps the game, after any kind of turn. If the browser can't save it, the page says so.
+- A reload keeps the game, after any kind of turn or during a stroke. If the browser can't save it, the page says so.
+- So do Back and Forward, and nothing carries on. [One script](test/going_back.py) checks that on pages that Chromium has kept alive, and [another](test/wandering.py) leaves at random, during every kind of move.
 - Cupid's hearts and squiggles win too, on forty floors. Once it's stopped, it spends nothing more.
 - The floor, the controls, the warning and a reply fit screens from 320 pixels across, upright or on their side. So do all five digits and the card's buttons, with a mouse or a touch screen. On a short one, you may have to scroll the tray to a page's buttons.
 - Printing gives every page: the keepsake's if it's open, and otherwise the tray's.

@@ -58,7 +58,21 @@ def a_call_that_was_ringing_is_over():
         player.expect("29.22 m", pages=3)
 
 
+def an_earlier_page_saves_nothing_however_slow_the_network_is():
+    with open_player() as player:
+        player.begin_stroke((200, 125), (249, 125))
+        player.lift_pen()
+        player.visit("/")
+        player.draw_the_column()
+        player.tab.call("Network.enable")
+        player.tab.call("Network.emulateNetworkConditions",
+                        offline=False, latency=1500, downloadThroughput=-1, uploadThroughput=-1)
+        player.back()
+        player.expect("29.22 m", pages=3)
+
+
 back_shows_the_later_game_and_the_next_move_adds_to_it()
 back_keeps_a_win()
 a_look_at_another_floor_leaves_the_game_alone()
 a_call_that_was_ringing_is_over()
+an_earlier_page_saves_nothing_however_slow_the_network_is()

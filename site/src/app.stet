@@ -3,6 +3,7 @@ import widgets/tooltips
 import ./controls
 import ./game
 import ./keys
+import ./leaving
 import ./phone
 import ./rules/courtship { Courtship }
 import ./rules/session { Session }
@@ -33,6 +34,8 @@ claim never uses Session.use_pencil except [phone.use_pencil, game.first_session
 claim never uses phone.use_pencil except [keys.press, Dialer]
 
 view Page() {
+  if game.is_stale { return }
+
   <main class="dark">
     <section class="office">
       <Stage/>

@@ -23,9 +23,15 @@ fn first_session() -> Session {
   Session(named else (Random.below(9999) + 1))
 }
 
+// Whether another page may have saved a later game. This one then has to be loaded again.
+pub var is_stale = false
+
+pub fn mark_stale() { @is_stale = true }
+
 // The last floor's game is kept until there's a move or a cross on this one. Rubbing out the only
 // cross leaves an empty journal, which has to be saved too.
 task save {
+  run while not @is_stale
   restart on @current.exchanges.size, @current.stage, @state.finished_dabs, @crosses
 
   journal = Journal.of(@state)
