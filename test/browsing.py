@@ -36,6 +36,11 @@ class Player:
         self.tab.go("Page.navigate", url=self.origin + address)
         self.arrive()
 
+    def visit_another_site(self):
+        """It's the same server, under another name."""
+        self.tab.go("Page.navigate", url=self.origin.replace("127.0.0.1", "localhost"))
+        self.arrive()
+
     def reload(self):
         self.tab.go("Page.reload")
         self.arrive()

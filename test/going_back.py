@@ -71,8 +71,22 @@ def an_earlier_page_saves_nothing_however_slow_the_network_is():
         player.expect("29.22 m", pages=3)
 
 
+def another_site_in_between_makes_no_difference():
+    with open_player() as player:
+        player.draw_the_line()
+        player.visit_another_site()
+        player.visit("/")
+        player.draw_the_column()
+        player.travel(-2)
+        player.expect("29.22 m", pages=3)
+        player.draw("Broad", (20, 20), (30, 20))
+        player.travel(2)
+        player.expect("28.89 m", pages=4)
+
+
 back_shows_the_later_game_and_the_next_move_adds_to_it()
 back_keeps_a_win()
 a_look_at_another_floor_leaves_the_game_alone()
 a_call_that_was_ringing_is_over()
 an_earlier_page_saves_nothing_however_slow_the_network_is()
+another_site_in_between_makes_no_difference()
