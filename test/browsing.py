@@ -11,6 +11,13 @@ READ_GAME = """() => document.querySelector(".scrap") && [
   document.querySelector(".paper-left").textContent, document.querySelectorAll("#pages li").length,
 ]"""
 
+NOTE_RETURN = """() => {
+  const was_alive = "was_alive" in sessionStorage;
+  delete sessionStorage.was_alive;
+  addEventListener("pageshow", event => { if (event.persisted) sessionStorage.was_alive = "" }, true);
+  return was_alive;
+}"""
+
 
 class Player:
     def __init__(self, tab):
@@ -20,7 +27,8 @@ class Player:
 
     def arrive(self):
         self.aim = HOME
-        self.wait_until(lambda: self.game())
+        self.wait_until(self.game)
+        self.was_kept_alive = self.tab.run(NOTE_RETURN)
 
     def wait_until(self, is_ready):
         deadline = time.monotonic() + 60
@@ -36,31 +44,32 @@ class Player:
         self.tab.go("Page.navigate", url=self.origin + address)
         self.arrive()
 
-    def visit_another_site(self):
-        """It's the same server, under another name."""
+    def visit_by_way_of_another_site(self):
+        # It's the same server, under another name.
         self.tab.go("Page.navigate", url=self.origin.replace("127.0.0.1", "localhost"))
-        self.arrive()
+        self.visit("/")
 
     def reload(self):
         self.tab.go("Page.reload")
         self.arrive()
 
-    def travel(self, steps):
-        """Returns whether the page had been kept alive. At either end of the history, this reloads."""
+    def travel(self, step):
+        """Goes to the game's page before or after this one, or reloads if there's none."""
         history = self.tab.call("Page.getNavigationHistory")
-        place = history["currentIndex"] + steps
-        # The first page is blank.
-        if not 1 <= place < len(history["entries"]):
+        beyond = history["entries"][history["currentIndex"]::step][1:]
+        ours = [entry["id"] for entry in beyond if entry["url"].startswith(self.origin)]
+        if not ours:
             return self.reload()
-        was_alive = self.tab.go("Page.navigateToHistoryEntry", entryId=history["entries"][place]["id"])
+        self.tab.go("Page.navigateToHistoryEntry", entryId=ours[0])
         self.arrive()
-        return was_alive
 
     def back(self):
-        assert self.travel(-1), "Chromium didn't keep the page alive"
+        self.travel(-1)
+        assert self.was_kept_alive, "Chromium didn't keep the page alive"
 
     def forward(self):
-        assert self.travel(1), "Chromium didn't keep the page alive"
+        self.travel(1)
+        assert self.was_kept_alive, "Chromium didn't keep the page alive"
 
     def game(self):
         """The roll, and how many pages there are."""

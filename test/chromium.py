@@ -39,7 +39,7 @@ FIND_BUTTON = """label => {
 class Tab:
     def __init__(self, browser):
         self.browser, self.unread, self.last_id, self.session = browser, b"", 0, {}
-        self.arrivals = []
+        self.has_arrived = False
         target = self.call("Target.createTarget", url="about:blank")
         self.session = self.call("Target.attachToTarget", flatten=True, **target)
 
@@ -61,18 +61,16 @@ class Tab:
             self.unread += more
         message, self.unread = self.unread.split(b"\0", 1)
         message = json.loads(message)
-        if message.get("method") == "Page.frameNavigated":
-            self.arrivals.append(message["params"]["type"])
+        self.has_arrived |= message.get("method") == "Page.frameNavigated"
         return message
 
     def go(self, method, **params):
-        """Sends a command that brings up a page. Returns whether that page had been kept alive."""
+        """Sends a command that brings up a page, and waits for that."""
         self.call("Page.enable")
-        self.arrivals.clear()
+        self.has_arrived = False
         self.call(method, **params)
-        while not self.arrivals:
+        while not self.has_arrived:
             self.receive()
-        return self.arrivals[0] == "BackForwardCacheRestore"
 
     def run(self, function, *arguments):
         """Calls a JavaScript function in the page."""

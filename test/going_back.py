@@ -74,13 +74,12 @@ def an_earlier_page_saves_nothing_however_slow_the_network_is():
 def another_site_in_between_makes_no_difference():
     with open_player() as player:
         player.draw_the_line()
-        player.visit_another_site()
-        player.visit("/")
+        player.visit_by_way_of_another_site()
         player.draw_the_column()
-        player.travel(-2)
+        player.travel(-1)
         player.expect("29.22 m", pages=3)
         player.draw("Broad", (20, 20), (30, 20))
-        player.travel(2)
+        player.travel(1)
         player.expect("28.89 m", pages=4)
 
 

@@ -76,7 +76,7 @@ with open_player() as player:
     dice.shuffle(moves)
     story = []
     for move in moves + [win] + [rest] * 4:
-        trip = dice.choice([visit, back, back, forward, forward, player.reload])
+        trip = dice.choice([visit, player.visit_by_way_of_another_site, player.reload] + [back, forward] * 2)
         story.append(f"{move.__name__} and {trip.__name__}")
         move(player)
         before = progress(player)
