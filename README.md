@@ -107,7 +107,7 @@ The compiler also checks which code can make each move, by the claims in [app.st
 - A finger's tap never presses the card that it brings up.
 - The card shows its warning on a last call, as an alert for a screen reader. "Next floor" waits for the keepsake, whose reminder isn't printed.
 - A reload keeps the game, after any kind of turn or during a stroke. If the browser can't save it, the page says so.
-- So do Back and Forward, and nothing carries on. [One script](test/going_back.py) checks that on pages that Chromium has kept alive, and [another](test/wandering.py) leaves at random, during every kind of move.
+- So do Back and Forward, and nothing carries on. [One script](test/going_back.py) checks that on pages that Chromium has kept alive, or with another site in between, and [another](test/wandering.py) leaves at random, during every kind of move.
 - Cupid's hearts and squiggles win too, on forty floors. Once it's stopped, it spends nothing more.
 - The floor, the controls, the warning and a reply fit screens from 320 pixels across, upright or on their side. So do all five digits and the card's buttons, with a mouse or a touch screen. On a short one, you may have to scroll the tray to a page's buttons.
 - Printing gives every page: the keepsake's if it's open, and otherwise the tray's.

@@ -12,6 +12,19 @@ task hear_comings_and_goings {
   await until false
 }
 
+// After a visit to another site, Chromium opens this page in a new process. The earlier pages'
+// process keeps its old copy of the tab's storage, even through a reload. A message to those pages
+// has Chromium discard them, and that copy too.
+task discard_earlier_pages {
+  channel = BroadcastChannel("opened")
+  channel.on_message(_ => {})
+  if window.supports("navigation") and window.navigation.activation?.from is none {
+    channel.post_message(none)
+  }
+
+  await until false
+}
+
 // The roll has already paid for a stroke that's under way, and it's saved once the pen is lifted.
 fn leave() {
   cupid.give_back_pen()
