@@ -16,10 +16,16 @@ pub data Visit { tab: BrowserTab, lens: Camera, game: Courtship }
 pub const canvas = css("canvas")
 
 // Returns once the camera has pulled back to show the whole floor.
-pub fn open_office(seed: Int = 7) -> Visit {
+pub fn open_office(
+  seed: Int = 7,
+  width: Int = 1000,
+  height: Int = 640,
+  has_touch_screen: Bool = false,
+) -> Visit {
   tab = open_blank_tab()
   tab.add_gpu()
-  tab.resize(1000, 640)
+  if has_touch_screen { tab.add_touch_screen() }
+  tab.resize(width, height)
   tab.set_frame_rate(5)
   tab.visit("/?seed={seed}")
   tab.set_gpu_drawing(false)
@@ -44,6 +50,12 @@ pub fn press_arrows(tab: BrowserTab, across: Int, down: Int) {
   for _ in 0..down.abs() {
     tab.press(if down < 0 { "up" } else { "down" })
   }
+}
+
+// A finger's tap on whatever is at this pixel of the window.
+pub fn tap_pixel(tab: BrowserTab, x: F64, y: F64) {
+  tab.finger_down(css("main"), x, y)
+  tab.finger_up()
 }
 
 // Drawing in software is slow, so it's off except for this one frame.

@@ -1,7 +1,7 @@
 import test_tabs { BrowserTab, css, open_tab, role, wait }
 import ../rules/helpers { fine_dabs }
 import ../rules/journal { Journal, Move }
-import ../visits { canvas, press_arrows, restore }
+import ../visits { canvas, open_office, press_arrows, restore, tap_pixel }
 
 with test_tabs
 
@@ -92,4 +92,22 @@ test "1,501 mm is enough for a menu, and then only machines that haven't been tr
   expect tab.is_visible("Ext. 29697")
   player.dial()
   expect tab.is_visible("Connected. Neither of you is going to hang up.")
+}
+
+test "a double tap only brings up the card, and a later tap dials" {
+  set_time_limit(8m)
+  tab = open_office(seed: 42, width: 390, height: 664, has_touch_screen: true).tab
+  tap_pixel(tab, 188.0, 200.0)
+  wait(2s)
+  tap_pixel(tab, 188.0, 300.0)
+  wait(120ms)
+  tap_pixel(tab, 188.0, 300.0)
+  wait(1s)
+  expect tab.texts(css(".dialer strong, .choices > *"))
+    == ["Ext. 21625", "Dare to dial", "Cross off"]
+  expect tab.texts(css(".paper-left")) == ["30.00 m"]
+
+  tap_pixel(tab, 188.0, 300.0)
+  wait(3s)
+  expect tab.is_visible("From: ext. 21625") and tab.texts(css(".paper-left")) == ["28.50 m"]
 }
