@@ -111,3 +111,70 @@ test "a double tap only brings up the card, and a later tap dials" {
   wait(3s)
   expect tab.is_visible("From: ext. 21625") and tab.texts(css(".paper-left")) == ["28.50 m"]
 }
+
+// A tap or a click at this pixel of the window, which is held down for a while.
+fn press_pixel(tab: BrowserTab, x: F64, y: F64, is_finger: Bool, held: Duration) {
+  if is_finger {
+    tab.finger_down(css("main"), x, y)
+  } else {
+    tab.point_at(css("main"), x, y)
+    tab.pointer_down()
+  }
+
+  wait(held)
+  if is_finger { tab.finger_up() } else { tab.pointer_up() }
+}
+
+fn middle_pixel(tab: BrowserTab, target: Str) -> (F64, F64) {
+  box = tab.bounding_box(target)
+  ((box.x + box.width / 2.0).round(), (box.y + box.height / 2.0).round())
+}
+
+// Where this button will be, once a tap there has brought up its card.
+fn find_button(tab: BrowserTab, button: Str) -> (F64, F64) {
+  for key in ["up", "enter"] { tab.press(key) }
+  (x, y) = middle_pixel(tab, button)
+  tab.press("escape")
+  tap_pixel(tab, x, y)
+  middle_pixel(tab, button)
+}
+
+test "no button takes a press that begins under half a second and within 30 pixels of a tap on the floor" {
+  set_time_limit(16m)
+  tab = open_tab("/?seed=42")
+  (x, y) = find_button(tab, css(".dialer button:is({each(".call", ".pencil", ".icon")})"))
+  is_finger = each(true, false)
+  for (pause, across, down, is_pressed) in [
+    (0ms, 0.0, 0.0, false),
+    (499ms, 0.0, 0.0, false),
+    (500ms, 0.0, 0.0, true),
+    (120ms, 0.0, -30.0, false),
+    (120ms, 0.0, -31.0, true),
+    (120ms, 18.0, -24.0, false),
+    (120ms, -22.0, -22.0, true),
+  ] {
+    for held in [0ms, 600ms] {
+      tab.press_in(canvas, "escape")
+      wait(1s)
+      press_pixel(tab, x + across, y + down, is_finger, held)
+      card = tab.texts(css(".dialer"))
+      expect card.size == 1
+      wait(pause)
+      press_pixel(tab, x, y, is_finger, held)
+      expect (tab.texts(css(".dialer")) != card) == is_pressed
+      expect is_pressed or tab.is_focused(canvas)
+    }
+  }
+}
+
+test "a double tap is still one after a tap elsewhere, and never holds up the keys" {
+  set_time_limit(8m)
+  tab = open_tab("/?seed=42")
+  (x, y) = find_button(tab, "Dare to dial")
+  tab.press("escape")
+  wait(1s)
+  for across in [0.0, -300.0, 0.0] { tap_pixel(tab, x + across, y) }
+  expect tab.is_visible("Dare to dial")
+  tab.press_in("Dare to dial", each("enter", "space"))
+  expect tab.is_visible("Ringing…")
+}
