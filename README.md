@@ -12,6 +12,7 @@ Forty thousand fax machines sleep on a dark office floor, and one is in love wit
 - **Scroll or pinch** to zoom. To move, drag with Shift, the right button, two fingers or the hand.
 - **A second finger,** or an interrupted touch, takes a stroke back only if its first ink is less than half a second old, as when a pinch begins. An older stroke ends there, and is paid for and sent as if you had lifted the pen. Earlier strokes stay.
 - **Tap** to zoom in, and again to pick a machine. A frame shows what it can see, to compare with a reply.
+- **A double tap** never presses the card. It takes no tap or click that begins less than half a second after one on the floor has ended, and within 30 pixels of it. The keys aren't held up.
 - **With a keyboard,** the arrows move a crosshair, and draw while Space is held. Enter taps there, Escape hangs up, and `+`, `-` and `0` zoom.
 - **Machines blush,** from your first drawing or call, while they could still be the one. That gossip knows only your wrong numbers and whether each reply had any light in it, so reading the pictures is up to you.
 - **Cupid** will draw one doodle for you, or play the whole game while you watch. Stopping it sends what it has drawn, and hangs up its call.
@@ -104,7 +105,7 @@ The compiler also checks which code can make each move, by the claims in [app.st
 - The card's button and X use the pencil on the picked machine, and not while a call rings. A crossed-off machine can't be dialed from its card, and a second press of the button lands on the same one.
 - Tests find both strokes of a cross in the GPU's picture, on lit and dark machines and under each mark of a tracing, and find none after a win or on the next floor. Crosses last through a reload, as does rubbing out the last one, and aren't printed.
 - Cupid dials what its search finds, and thinks again if you use the pencil while it's on its way.
-- A finger's tap never presses the card that it brings up.
+- A finger's tap never presses the card that it brings up, and nor does the second half of a double tap or a double click.
 - The card shows its warning on a last call, as an alert for a screen reader. "Next floor" waits for the keepsake, whose reminder isn't printed.
 - A reload keeps the game, after any kind of turn or during a stroke. If the browser can't save it, the page says so.
 - So do Back and Forward, and nothing carries on. [One script](test/going_back.py) checks that on pages that Chromium has kept alive, or with another site in between, and [another](test/wandering.py) leaves at random, during every kind of move.

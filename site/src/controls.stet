@@ -3,6 +3,7 @@ import shading { Vec2, floor, vec2 }
 import extra/gestures
 import ./camera { middle_of, point_at }
 import ./cupid
+import ./double_taps
 import ./game
 import ./pen
 import ./phone
@@ -74,7 +75,11 @@ pub fn move(event: PointerEvent) {
 }
 
 pub fn lift(event: PointerEvent) {
-  if @pointers.lift(event) and event.button == 0 { phone.tap(place_under(event.x, event.y)) }
+  if @pointers.lift(event) and event.button == 0 {
+    double_taps.note_tap(event)
+    phone.tap(place_under(event.x, event.y))
+  }
+
   let_go()
 }
 

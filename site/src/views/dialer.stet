@@ -1,5 +1,7 @@
 // The card for the machine that's been picked.
+import browser
 import icons { Icon }
+import ../double_taps
 import ../game
 import ../phone
 import ../rules/courtship { menu_length }
@@ -9,8 +11,21 @@ import ./tray { meters }
 
 pub view Dialer(spot: Spot) {
   live is_crossed_off = game.crosses.has(spot)
+  var is_second_tap = false
 
-  <div class="dialer">
+  // This hears each click before its button does. One that comes from a key has a `detail` of 0.
+  fn screen_click(click: browser.PointerEvent) {
+    if replace(edit @is_second_tap, false) and click.detail > 0 {
+      click.stop_propagation()
+      Window.focus("floor")
+    }
+  }
+
+  <div
+    class="dialer"
+    on.mount={element.on_click(click => screen_click(click), capture: true)}
+    on.pointerdown={@is_second_tap = double_taps.is_second_tap(event)}
+  >
     // This goes on top, where the tooltip can't cover it.
     if game.is_last_call(spot) {
       <p id="last-call" role="alert">"Last call: a wrong number ends the game."</p>
