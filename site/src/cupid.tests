@@ -1,4 +1,6 @@
-import test_tabs { becomes_true, css, open_tab, wait }
+import test_tabs { BrowserTab, becomes_true, css, open_tab, wait }
+import ./rules/journal { Journal }
+import ./visits { restore, to_and_fro }
 
 with test_tabs
 
@@ -50,4 +52,39 @@ test "whenever and however Cupid is stopped, it spends no more paper and makes n
     expect tab.texts(css(".paper-left")) == paper and tab.is_visible("Watch Cupid")
     turn += 1
   }
+}
+
+// Cupid's first move here is to dial ext. 01492, which is a wrong number.
+fn open_short_of_paper() -> BrowserTab {
+  tab = open_tab("/?seed=42")
+  restore(tab, Journal { seed: 42, moves: [to_and_fro()] })
+  tab
+}
+
+fn wait_for_cupids_call(tab: BrowserTab) {
+  tab.click("Watch Cupid")
+  expect becomes_true(10s, () => tab.is_visible("Ringing…"))
+  expect tab.is_visible("Ext. 01492")
+}
+
+fn expect_nothing_spent(tab: BrowserTab) {
+  wait(10s)
+  expect tab.texts(css(".paper-left")) == ["3.94 m"] and tab.count(css("#pages li")) == 2
+  expect tab.is_visible("Watch Cupid")
+}
+
+test "Escape or closing the card hangs up on Cupid, which only pays for a call that's left to ring" {
+  set_time_limit(8m)
+  tab = open_short_of_paper()
+  wait_for_cupids_call(tab)
+  tab.press("escape")
+  expect_nothing_spent(tab)
+
+  wait_for_cupids_call(tab)
+  tab.click("Hang up")
+  expect_nothing_spent(tab)
+
+  wait_for_cupids_call(tab)
+  expect becomes_true(1m, () => tab.is_visible("Connected. Neither of you is going to hang up."))
+  expect tab.is_visible("From: ext. 01492") and tab.texts(css(".paper-left")) == ["2.44 m"]
 }

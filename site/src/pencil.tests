@@ -3,10 +3,9 @@ import test_tabs { BrowserTab, TestColor, becomes_true, css, in_row, open_tab, w
 import ./camera { Shot, middle_of }
 import ./rules/drawing { Dab }
 import ./rules/session { Session }
-import ./rules/strokes { Point }
 import ./rules/grid { Spot }
 import ./rules/journal { Journal, Move }
-import ./visits { Visit, canvas, open_office, press_arrows, restore }
+import ./visits { Visit, canvas, open_office, press_arrows, restore, to_and_fro }
 
 with test_tabs
 
@@ -248,17 +247,6 @@ test "X does nothing while a call rings, or on your own machine, or on one that 
 
 const ext_01492 = Spot { x: 258, y: 7 }
 const connected = "Connected. Neither of you is going to hang up."
-
-// This leaves too little paper for Cupid to doodle.
-fn to_and_fro() -> Move {
-  var game = Session(42)
-  ends = [Point { x: 2, y: 60 }, Point { x: 279, y: 60 }]
-  for length in 0..31 {
-    game.draw(ends[length % 2], ends[1 - length % 2], :broad, 0s)
-  }
-
-  :drawing(game.draft.dabs)
-}
 
 test "Cupid gets a menu from ext. 01492 before it wins, unless that machine is crossed off" {
   set_time_limit(8m)

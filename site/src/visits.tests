@@ -6,8 +6,10 @@ import extra/gestures
 import ./camera { Camera, middle_of }
 import ./rules/courtship { Courtship }
 import ./rules/grid { Spot }
-import ./rules/journal { Journal }
+import ./rules/journal { Journal, Move }
 import ./rules/layout { Fixture }
+import ./rules/session { Session }
+import ./rules/strokes { Point }
 import ./rules/thoughtful
 
 // `lens` and `game` are the test's own copies, which say where things ought to be.
@@ -40,6 +42,17 @@ pub fn open_office(
 pub fn restore(tab: BrowserTab, journal: Journal) {
   tab.store(:session, "game", json.encode(journal))
   tab.reload()
+}
+
+// On floor 42, this leaves too little paper for Cupid to doodle.
+pub fn to_and_fro() -> Move {
+  var game = Session(42)
+  ends = [Point { x: 2, y: 60 }, Point { x: 279, y: 60 }]
+  for length in 0..31 {
+    game.draw(ends[length % 2], ends[1 - length % 2], :broad, 0s)
+  }
+
+  :drawing(game.draft.dabs)
 }
 
 pub fn press_arrows(tab: BrowserTab, across: Int, down: Int) {
