@@ -29,6 +29,9 @@ claim never uses Session.take_back_stroke except [controls.press, controls.cance
 // Nothing gets around the rule that a tracing stays on a number that's ringing.
 claim never uses Session.slide_tracing except [phone.slide_tracing]
 
+// A call always rings before it's paid for, so that it can be hung up.
+claim never uses Session.dial except [phone.dial, game.first_session]
+
 // Only the player holds the pencil, and only through the phone, which knows what's picked.
 claim never uses Session.use_pencil except [phone.use_pencil, game.first_session]
 claim never uses phone.use_pencil except [keys.press, Dialer]

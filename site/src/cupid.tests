@@ -1,6 +1,6 @@
 import test_tabs { BrowserTab, becomes_true, css, open_tab, wait }
 import ./rules/journal { Journal }
-import ./visits { restore, to_and_fro }
+import ./visits { canvas, restore, tap_pixel, to_and_fro }
 
 with test_tabs
 
@@ -87,4 +87,46 @@ test "Escape or closing the card hangs up on Cupid, which only pays for a call t
   wait_for_cupids_call(tab)
   expect becomes_true(1m, () => tab.is_visible("Connected. Neither of you is going to hang up."))
   expect tab.is_visible("From: ext. 01492") and tab.texts(css(".paper-left")) == ["2.44 m"]
+}
+
+// Returns whether `step` hung up. If it didn't, this does.
+fn interrupt_call(tab: BrowserTab, after: Duration, step: fn()) -> Bool {
+  wait_for_cupids_call(tab)
+  wait(after)
+  step()
+  has_hung_up = not tab.is_visible("Ringing…")
+  expect tab.is_visible("Stop Cupid") != has_hung_up
+  if not has_hung_up { tab.click("Stop Cupid") }
+  expect_nothing_spent(tab)
+  has_hung_up
+}
+
+test "any button or key that ends Cupid's call stops Cupid, and no other does" {
+  set_time_limit(16m)
+  tab = open_short_of_paper()
+  tab.resize(1280, 1400)
+  after = each(0s, 2s)
+  var hang_ups = 0, buttons = 1, tried = 0
+  while tried < buttons {
+    has_hung_up = interrupt_call(tab, after, () => {
+      boxes = tab.bounding_boxes(css("button"))
+      buttons = boxes.size
+      box = boxes[tried]
+      tap_pixel(tab, box.x + box.width / 2.0, box.y + box.height / 2.0)
+    })
+
+    if has_hung_up { hang_ups += 1 }
+    tried += 1
+  }
+
+  // These are "Stop Cupid", the button that closes the card, and each page's "Trace".
+  expect hang_ups == 4
+
+  for target in [canvas, "Sound", "Hang up"] {
+    expect interrupt_call(tab, after, () => tab.press_in(target, "escape"))
+  }
+
+  for key in ["enter", "space", "x", "left", "+", "tab"] {
+    expect interrupt_call(tab, after, () => tab.press_in(canvas, key)) == (key is "enter" | "space")
+  }
 }
