@@ -15,7 +15,7 @@ Forty thousand fax machines sleep on a dark office floor, and one is in love wit
 - **A double tap** never presses the card. It takes no tap or click that begins less than half a second after one on the floor has ended, and within 30 pixels of it. The keys aren't held up.
 - **With a keyboard,** the arrows move a crosshair, and draw while Space is held. Enter taps there, Escape hangs up, and `+`, `-` and `0` zoom.
 - **Machines blush,** from your first drawing or call, while they could still be the one. That gossip knows only your wrong numbers and whether each reply had any light in it, so reading the pictures is up to you.
-- **Cupid** will draw one doodle for you, or play the whole game while you watch. Stopping it sends what it has drawn, and hangs up its call.
+- **Cupid** will draw one doodle for you, or play the whole game while you watch. Stopping it sends what it has drawn, and hangs up its call. Hanging up that call, by Escape or by closing the card, stops it too, and costs nothing.
 - **Sound** stops within a tenth of a second when you turn it off, and so does a call's when you hang up. While it's on, any press or key starts it, or resumes it if the browser has suspended it. A tune that was cut short or missed is never played later.
 
 The roll is 30 m long. A drawing takes 30 cm, and 1 to 3 mm for each square that the nib travels. A menu takes 1.5 m, or all that's left, and you lose when one uses up the roll. So there's always a last call. With 1.5 m or less left, counting a drawing that hasn't been sent, a machine's card warns of it, unless that machine is yours or you have its menu.
@@ -82,6 +82,7 @@ The compiler also checks which code can make each move, by the claims in [app.st
 - Every drawing and call goes through a [Session](site/src/rules/session.stet), which keeps the rules above.
 - Only opening the page or going upstairs starts a game.
 - Only a press on the floor or an interrupted touch takes ink back.
+- In play, every call goes through the phone's ringing, when it can still be hung up.
 - Only the card, the keys and reading back a saved game use the pencil.
 - In play, the pencil and every slide of a tracing go through [the phone](site/src/phone.stet), which knows if a call is ringing.
 
@@ -109,7 +110,7 @@ The compiler also checks which code can make each move, by the claims in [app.st
 - The card shows its warning on a last call, as an alert for a screen reader. "Next floor" waits for the keepsake, whose reminder isn't printed.
 - A reload keeps the game, after any kind of turn or during a stroke. If the browser can't save it, the page says so.
 - So do Back and Forward, and nothing carries on. [One script](test/going_back.py) checks that on pages that Chromium has kept alive, or with another site in between, and [another](test/wandering.py) leaves at random, during every kind of move.
-- Cupid's hearts and squiggles win too, on forty floors. Once it's stopped, it spends nothing more.
+- Cupid's hearts and squiggles win too, on forty floors. Once it's stopped, it spends nothing more, and any button or key that ends its call stops it.
 - The floor, the controls, the warning and a reply fit screens from 320 pixels across, upright or on their side. So do all five digits and the card's buttons, with a mouse or a touch screen. On a short one, you may have to scroll the tray to a page's buttons.
 - Printing gives every page: the keepsake's if it's open, and otherwise the tray's.
 - The floor looks as the rules say. Tests on a software GPU look in the picture for sleeping, waking, blushing and sulking machines, the furniture, the polishers, the guides, the streamer and the confetti.

@@ -4,10 +4,14 @@ import ./doodles
 import ./game
 import ./pen
 import ./phone
+import ./rules/grid { Spot }
 import ./viewpoint
 
 const doodle_steps = 100
 const step_time = 22ms
+
+// The machine that Cupid has dialed, while that rings.
+var calling: Spot? = none
 
 pub live is_busy = take_over.running
 
@@ -27,6 +31,13 @@ task bow_out {
   run while game.current.stage != :courting
 
   take_over.stop()
+}
+
+// If its call ends with no answer, the player has hung up, and Cupid mustn't dial again.
+task take_the_hint {
+  run while not phone.is_ringing
+
+  if @calling.take() is some(spot) and game.is_untried(spot) { give_back_pen() }
 }
 
 action take_over(plays_to_end: Bool) {
@@ -65,5 +76,7 @@ fn call() {
   await sleep(1200ms)
 
   // If the player has used the pencil meanwhile, Cupid thinks again.
-  if game.crosses == crosses { phone.dial(spot) }
+  if game.crosses != crosses { return }
+  phone.dial(spot)
+  @calling = spot
 }
