@@ -3,7 +3,7 @@ import ./rules/drawing { Dab }
 import ./rules/grid { Spot }
 import ./rules/helpers { fine_dabs }
 import ./rules/journal { Journal }
-import ./visits { press_arrows, restore }
+import ./visits { canvas, open_office, press_arrows, restore, tap_pixel }
 
 with test_tabs
 
@@ -169,4 +169,66 @@ test "every screen has room for a page's buttons, and for a whole reply under th
   }
 
   expect faults.join(", ") == ""
+}
+
+// What lies over the floor.
+const controls = css(".gossip, .dialer, .office button:not(.dialer *)")
+
+// The squares around the middle of the view, once a tap has zoomed in. Wherever that falls on a
+// machine, all of the machine is in here.
+fn middle_of_view(tab: BrowserTab) -> BoundingBox {
+  floor = tab.bounding_box(canvas)
+  square = min(floor.width, floor.height) / 15.0
+  (x, y) = (floor.width / 2.0 - square, floor.height / 2.0 - square)
+  BoundingBox { x, y, width: 2.0 * square, height: 2.0 * square }
+}
+
+fn shows_middle(tab: BrowserTab) -> Bool {
+  middle = middle_of_view(tab)
+  not tab.bounding_boxes(controls).any(part => part.overlaps(middle))
+}
+
+test "at 320 by 480, the tap after the zoom picks a machine, which can still be seen" {
+  set_time_limit(8m)
+  tab = open_office(seed: 42, width: 320, height: 480, has_touch_screen: true).tab
+  floor = tab.bounding_box(canvas)
+  for is_picked in [false, true] {
+    tap_pixel(tab, floor.width / 2.0, floor.height / 2.0)
+    wait(2s)
+    expect tab.is_visible("Dare to dial") == is_picked
+  }
+
+  expect shows_middle(tab)
+}
+
+test "at 320 by 256, the Enter after the zoom picks a machine" {
+  set_time_limit(8m)
+  tab = open_office(seed: 42, width: 320, height: 256).tab
+  for is_picked in [false, true] {
+    tab.press_in(canvas, "enter")
+    wait(2s)
+    expect tab.is_visible("Dare to dial") == is_picked
+  }
+}
+
+test "at 480 by 320, Zoom in is in sight, and zooms" {
+  set_time_limit(8m)
+  tab = open_office(seed: 42, width: 480, height: 320, has_touch_screen: true).tab
+  buttons = ["Zoom in", "Zoom out", "Move"].map(label => tab.bounding_box(label))
+  expect fit_side_by_side(buttons, tab.bounding_box(canvas))
+  tab.tap("Zoom in")
+  wait(1s)
+  expect tab.is_enabled("Zoom out") and tab.attribute("Broad", "aria-pressed") == "true"
+}
+
+test "at 320 by 454, the card and its warning are clear of the other controls" {
+  set_time_limit(8m)
+  tab = open_blank_tab()
+  tab.add_touch_screen()
+  tab.resize(320, 454)
+  tab.visit("/?seed=42")
+  restore(tab, Journal { seed: 42, moves: [:drawing(fine_dabs(29_000))] })
+  for key in ["right", "enter"] { tab.press(key) }
+  expect tab.is_visible(css("#last-call"))
+  expect fit_side_by_side(tab.bounding_boxes(controls), tab.bounding_box(canvas))
 }
