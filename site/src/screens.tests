@@ -7,8 +7,24 @@ import ./visits { canvas, open_office, press_arrows, restore, tap_pixel }
 
 with test_tabs
 
-const widths = [320, 360, 390, 568, 667, 700, 701, 844, 900, 901, 1280]
-const heights = [320, 400, 568, 800]
+const widths = [320, 360, 390, 480, 533, 568, 667, 700, 701, 844, 900, 901, 1280]
+const heights = [320, 400, 450, 530, 568, 800]
+
+// These are the sizes in README.md.
+fn is_supported(width: Int, height: Int) -> Bool {
+  if height >= width { height >= 450 } else { width >= 480 }
+}
+
+// On a smaller screen, you may have to scroll to a reply.
+fn is_roomy(width: Int, height: Int) -> Bool { max(width, height) >= 568 }
+
+// A touch screen has larger buttons.
+fn open_screen(has_touch: Bool) -> BrowserTab {
+  tab = open_blank_tab()
+  if has_touch { tab.add_touch_screen() }
+  tab.visit("/?seed=42")
+  tab
+}
 
 test "a phone on its side has room for the floor" {
   set_time_limit(8m)
@@ -26,6 +42,23 @@ fn fit_side_by_side(parts: [BoundingBox], outer: BoundingBox) -> Bool {
   parts.all(part => is_inside(part, outer) and parts.count(it => it.overlaps(part)) <= 1)
 }
 
+// What lies over the floor.
+const controls = css(".gossip, .dialer, .office button:not(.dialer *)")
+
+// The squares around the middle of the view, once a tap has zoomed in. Wherever that falls on a
+// machine, all of the machine is in here.
+fn middle_of_view(tab: BrowserTab) -> BoundingBox {
+  floor = tab.bounding_box(canvas)
+  square = min(floor.width, floor.height) / 15.0
+  (x, y) = (floor.width / 2.0 - square, floor.height / 2.0 - square)
+  BoundingBox { x, y, width: 2.0 * square, height: 2.0 * square }
+}
+
+fn shows_middle(tab: BrowserTab) -> Bool {
+  middle = middle_of_view(tab)
+  not tab.bounding_boxes(controls).any(part => part.overlaps(middle))
+}
+
 test "every screen has room for the floor, for all that lies over it, and for a whole reply" {
   set_time_limit(8m)
   is_last_call = each(false, true)
@@ -41,13 +74,14 @@ test "every screen has room for the floor, for all that lies over it, and for a 
   var faults = List<Text>()
   for width in widths {
     for height in heights {
-      if max(width, height) < 568 { continue }
+      if not is_supported(width, height) { continue }
       tab.resize(width, height)
       (size, floor) = ("{width}x{height}", tab.bounding_box(css("canvas")))
       if min(floor.width, floor.height) < 250.0 { faults.push("{size}: a small floor") }
 
-      parts = tab.bounding_boxes(css(".gossip, .dialer, .office button:not(.dialer *)"))
+      parts = tab.bounding_boxes(controls)
       if not fit_side_by_side(parts, floor) { faults.push("{size}: a hidden control") }
+      if not is_last_call and not shows_middle(tab) { faults.push("{size}: a hidden machine") }
 
       if tab.overflows_horizontally(css(".dialer"))
           or not fit_side_by_side(
@@ -58,10 +92,11 @@ test "every screen has room for the floor, for all that lies over it, and for a 
       }
 
       if tab.overflows_horizontally(css("header"))
-          or not is_inside(
-            tab.bounding_box(css("li:first-child .scrap")),
-            tab.bounding_box(css("#pages")),
-          ) {
+          or is_roomy(width, height)
+            and not is_inside(
+              tab.bounding_box(css("li:first-child .scrap")),
+              tab.bounding_box(css("#pages")),
+            ) {
         faults.push("{size}: a cramped tray")
       }
     }
@@ -70,12 +105,9 @@ test "every screen has room for the floor, for all that lies over it, and for a 
   expect faults.join(", ") == ""
 }
 
-// A touch screen has larger buttons.
 test "every screen has room for all five digits and the card's buttons, crossed off or not" {
   set_time_limit(16m)
-  tab = open_blank_tab()
-  if each(false, true) { tab.add_touch_screen() }
-  tab.visit("/?seed=42")
+  tab = open_screen(has_touch: each(false, true))
   restore(tab, Journal { seed: 42, moves: [:drawing(fine_dabs(29_000))] })
   press_arrows(tab, 81, -34)
   tab.press("enter")
@@ -85,7 +117,7 @@ test "every screen has room for all five digits and the card's buttons, crossed 
   for label in ["Cross off", "Rub out"] {
     for width in widths {
       for height in heights {
-        if max(width, height) < 568 { continue }
+        if not is_supported(width, height) { continue }
         tab.resize(width, height)
         (size, card) = ("{width}x{height} with {label}", tab.bounding_box(css(".dialer")))
         contents = tab.bounding_boxes(css(".dialer :is(p, strong, small, em, button)"))
@@ -97,6 +129,10 @@ test "every screen has room for all five digits and the card's buttons, crossed 
         if not fit_side_by_side([card] + others, tab.bounding_box(css("canvas"))) {
           faults.push("{size}: a hidden control")
         }
+
+        if card.overlaps(tab.bounding_box(css(".toolbar"))) {
+          faults.push("{size}: a card on the toolbar")
+        }
       }
     }
 
@@ -107,8 +143,8 @@ test "every screen has room for all five digits and the card's buttons, crossed 
   expect faults.join(", ") == ""
 }
 
-fn open_with_keepsake_rolled_up() -> BrowserTab {
-  tab = open_tab("/?seed=42")
+fn open_with_keepsake_rolled_up(has_touch: Bool = false) -> BrowserTab {
+  tab = open_screen(has_touch)
   restore(tab, Journal { seed: 42, moves: [:call(Spot { x: 224, y: 133 })] })
   tab.click("Keepsake")
   tab.click("Roll it up")
@@ -124,11 +160,11 @@ test "Next floor leaves room for Zoom in on a phone" {
 
 test "every screen has room for the controls once the game is over" {
   set_time_limit(8m)
-  tab = open_with_keepsake_rolled_up()
+  tab = open_with_keepsake_rolled_up(has_touch: each(false, true))
   var faults = List<Text>()
   for width in widths {
     for height in heights {
-      if max(width, height) < 568 { continue }
+      if not is_supported(width, height) { continue }
       tab.resize(width, height)
       parts = tab.bounding_boxes(css(".gossip, .office button"))
       if not fit_side_by_side(parts, tab.bounding_box(css("canvas"))) {
@@ -150,7 +186,7 @@ test "every screen has room for a page's buttons, and for a whole reply under th
   var faults = List<Text>()
   for width in widths {
     for height in heights {
-      if max(width, height) < 568 { continue }
+      if not is_roomy(width, height) { continue }
       tab.resize(width, height)
       for page in ["#pages li:first-child", "#pages li:last-child"] {
         parts = tab.bounding_boxes(css("{page} :is(.scrap, button)"))
@@ -171,21 +207,79 @@ test "every screen has room for a page's buttons, and for a whole reply under th
   expect faults.join(", ") == ""
 }
 
-// What lies over the floor.
-const controls = css(".gossip, .dialer, .office button:not(.dialer *)")
+test "on every touch screen, any card with no warning leaves the middle of the view in sight" {
+  set_time_limit(16m)
+  tab = open_screen(has_touch: true)
+  (called, crossed) = (Spot { x: 145, y: 167 }, Spot { x: 146, y: 167 })
+  restore(tab, Journal { seed: 42, moves: [:call(called)], crosses: [called, crossed] })
+  var faults = List<Text>()
+  for offer in ["You have their menu.", "Crossed off.", "Dare to dial"] {
+    for key in ["right", "enter"] { tab.press(key) }
+    expect tab.is_visible(offer)
+    for width in widths {
+      for height in heights {
+        if not is_supported(width, height) { continue }
+        tab.resize(width, height)
+        if not shows_middle(tab) or tab.overflows_horizontally(css(".dialer")) {
+          faults.push("{width}x{height} with {offer}")
+        }
+      }
+    }
+  }
 
-// The squares around the middle of the view, once a tap has zoomed in. Wherever that falls on a
-// machine, all of the machine is in here.
-fn middle_of_view(tab: BrowserTab) -> BoundingBox {
-  floor = tab.bounding_box(canvas)
-  square = min(floor.width, floor.height) / 15.0
-  (x, y) = (floor.width / 2.0 - square, floor.height / 2.0 - square)
-  BoundingBox { x, y, width: 2.0 * square, height: 2.0 * square }
+  expect faults.join(", ") == ""
 }
 
-fn shows_middle(tab: BrowserTab) -> Bool {
-  middle = middle_of_view(tab)
-  not tab.bounding_boxes(controls).any(part => part.overlaps(middle))
+// Turns the wheel to bring part of the newest page to the top of the tray. Returns whether all of
+// that part is then in sight.
+fn can_scroll_to(tab: BrowserTab, selector: Str) -> Bool {
+  (part, pages) = (css("li:first-child {selector}"), tab.bounding_box(css("#pages")))
+  tab.scroll_by(css("#pages"), 0.0, (tab.bounding_box(part).y - pages.y).floor())
+  wait(500ms)
+  buttons = tab.bounding_box(css("li:first-child .uses"))
+  is_inside(tab.bounding_box(part), pages)
+    and is_inside(pages, tab.bounding_box(css("main")))
+    and (selector == ".uses" or not tab.bounding_box(part).overlaps(buttons))
+}
+
+test "on every small screen, you can scroll to all of a page" {
+  set_time_limit(16m)
+  tab = open_screen(has_touch: each(false, true))
+  edge = Dab { at: Spot { x: 224, y: 125 }, nib: :broad }
+  restore(tab, Journal { seed: 42, moves: [:drawing([edge])] })
+  wait(2s)
+  var faults = List<Text>()
+  for width in widths {
+    for height in heights {
+      if is_roomy(width, height) or not is_supported(width, height) { continue }
+      tab.resize(width, height)
+      if tab.overflows_horizontally(css("#pages li")) { faults.push("{width}x{height}: cut off") }
+      for part in [".uses", ".scrap", ".sender"] {
+        if not can_scroll_to(tab, part) { faults.push("{width}x{height}: {part}") }
+      }
+    }
+  }
+
+  expect faults.join(", ") == ""
+}
+
+test "on a screen of any size, the Enter after the zoom picks a machine" {
+  set_time_limit(16m)
+  tab = open_office(seed: 42).tab
+  var faults = List<Text>()
+  for width in [100, 210, 320, 1280] {
+    for height in [60, 209, 210, 256, 420, 800] {
+      tab.resize(width, height)
+      wait(400ms)
+      for key in ["escape", "0", "enter"] { tab.press_in(canvas, key) }
+      wait(1200ms)
+      expect tab.count(css(".dialer")) == 0
+      tab.press("enter")
+      if tab.count(css(".dialer")) == 0 { faults.push("{width}x{height}") }
+    }
+  }
+
+  expect faults.join(", ") == ""
 }
 
 test "at 320 by 480, the tap after the zoom picks a machine, which can still be seen" {
@@ -223,10 +317,8 @@ test "at 480 by 320, Zoom in is in sight, and zooms" {
 
 test "at 320 by 454, the card and its warning are clear of the other controls" {
   set_time_limit(8m)
-  tab = open_blank_tab()
-  tab.add_touch_screen()
+  tab = open_screen(has_touch: true)
   tab.resize(320, 454)
-  tab.visit("/?seed=42")
   restore(tab, Journal { seed: 42, moves: [:drawing(fine_dabs(29_000))] })
   for key in ["right", "enter"] { tab.press(key) }
   expect tab.is_visible(css("#last-call"))
