@@ -11,7 +11,7 @@ Forty thousand fax machines sleep on a dark office floor, and one is in love wit
 - **Drag** to draw, with a broad, felt or fine nib. The drawing is sent when you lift the pen for a moment. Any earlier one can be shown again for free. Putting it to sleep is free too, and darkens the floor, so that the blushes show, until you show, trace or begin a drawing. A reload lights the newest.
 - **Scroll or pinch** to zoom. To move, drag with Shift, the right button, two fingers or the hand.
 - **A second finger,** or an interrupted touch, takes a stroke back only if its first ink is less than half a second old, as when a pinch begins. An older stroke ends there, and is paid for and sent as if you had lifted the pen. Earlier strokes stay.
-- **Tap** to zoom in, and again to pick a machine. A frame shows what it can see, to compare with a reply.
+- **Tap** to zoom in, and again to pick a machine. A frame shows what it can see, to compare with a reply. On any screen, one zoom is enough.
 - **A double tap** never presses the card. It takes no tap or click that begins less than half a second after one on the floor has ended, and within 30 pixels of it. The keys aren't held up.
 - **With a keyboard,** the arrows move a crosshair, and draw while Space is held. Enter taps there, Escape hangs up, and `+`, `-` and `0` zoom.
 - **Machines blush,** from your first drawing or call, while they could still be the one. That gossip knows only your wrong numbers and whether each reply had any light in it, so reading the pictures is up to you.
@@ -100,6 +100,7 @@ The compiler also checks which code can make each move, by the claims in [app.st
 - A new floor is ready in finite time, and the same seed gives the same game.
 - The prices are those above, and a slanting stroke is straight.
 - A drawing is sent once the pen has been lifted, even over the tray. The tools, the keys and a lost GPU leave the roll and the admirer alone.
+- Once a tap or Enter has zoomed in, the next can pick, on screens down to 100 by 60 pixels.
 - A stroke is in one piece even if the view moves under it, and the keys alone can draw and win.
 - A stroke that a touch has ended is answered, and Escape hangs up a call wherever the focus is.
 - A tracing lands, slides and is put away as described above, by the mouse, a finger and the keys, and stays on a number that's ringing. Tests read all 49 squares back from the GPU's picture, with what's beneath them, over the admirer and over strangers. No test drags with the right button.

@@ -27,9 +27,15 @@ pub fn is_far_off() -> Bool { viewpoint.lens.square() < smallest_target }
 pub fn tap(place: Vec2) {
   spot = spot_at(place) else return
   slide_tracing(place)
-  if is_far_off() { return viewpoint.move_in_on(middle_of(spot)) }
+  if is_far_off() { return move_in_to_pick(spot) }
   if @is_ringing or game.is_tracing or game.current.stage != :courting { return }
   @chosen = if game.current.floor.has_machine(spot) and @chosen != spot { spot } else { none }
+}
+
+// A small window shows fewer squares, so that each is wide enough, with a little over for rounding.
+fn move_in_to_pick(spot: Spot) {
+  room = min(viewpoint.lens.window.x, viewpoint.lens.window.y) / (smallest_target + 0.01)
+  viewpoint.move_in_on(middle_of(spot), squares: min(viewpoint.close_view, room))
 }
 
 // The tracing does the picking from now on. A call keeps its machine, in case it's put away.

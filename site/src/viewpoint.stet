@@ -4,6 +4,9 @@ import extra/gestures { Motion }
 import ./camera { Camera, Shot, middle_of, whole_floor }
 import ./rules/grid { Spot }
 
+// How many squares a close view has across its shorter side.
+pub const close_view: F32 = 15
+
 pub var lens = Camera()
 
 pub fn step(window: Vec2, seconds: F32) {
@@ -41,7 +44,7 @@ pub fn zoom_by(growth: F32) {
 
 pub fn hold_still() { @lens.cut_to(@lens.shot) }
 
-pub fn move_in_on(place: Vec2, squares: F32 = 15) { glide(@lens.close_up(place, squares), 0.9) }
+pub fn move_in_on(place: Vec2, squares: F32 = close_view) { glide(@lens.close_up(place, squares), 0.9) }
 
 fn glide(shot: Shot, seconds: F32) {
   @lens.glide_to(
