@@ -26,6 +26,8 @@ After either ending, "Next floor" is offered once the keepsake has unrolled, and
 
 Back and Forward show just the game that a reload would. On one floor in one tab, none of the three gives paper back, loses a page or undoes an ending. Leaving the page hangs up a call and stops Cupid, and a stroke that's under way is paid for and answered.
 
+The game fits screens from 320 by 450 pixels upright, and from 480 by 320 on their side. On those, no control covers another, even with a last call's warning, and a card with no warning leaves the machine in the middle of the view in sight. The tray gives up room for that, so on a short screen you have to scroll to see all of a page.
+
 ### Tracing
 
 While the game is on, "Trace" lays a see-through copy of a reply, or of the first page, on the floor. A yellow ring is a lit desk, a blue box is a dark one, a white slash is no desk, and the heart is your admirer. The floor shows the drawing that the page answered, so on your admirer every square agrees. Judging that is up to you. Tracing is free, and the display suggests it when the newest page is a reply with both lit and dark desks.
@@ -112,7 +114,7 @@ The compiler also checks which code can make each move, by the claims in [app.st
 - A reload keeps the game, after any kind of turn or during a stroke. If the browser can't save it, the page says so.
 - So do Back and Forward, and nothing carries on. [One script](test/going_back.py) checks that on pages that Chromium has kept alive, or with another site in between, and [another](test/wandering.py) leaves at random, during every kind of move.
 - Cupid's hearts and squiggles win too, on forty floors. Once it's stopped, it spends nothing more, and any button or key that ends its call stops it.
-- The floor, the controls, the warning and a reply fit screens from 320 pixels across, upright or on their side. So do all five digits and the card's buttons, with a mouse or a touch screen. On a short one, you may have to scroll the tray to a page's buttons.
+- The floor, the controls, the warning, all five digits and the card's buttons fit the screens given above, with a mouse or a touch screen, and the middle of the view stays in sight. A whole reply shows if the longer side is 568 pixels or more. On a smaller screen, you can scroll to all of a page.
 - Printing gives every page: the keepsake's if it's open, and otherwise the tray's.
 - The floor looks as the rules say. Tests on a software GPU look in the picture for sleeping, waking, blushing and sulking machines, the furniture, the polishers, the guides, the streamer and the confetti.
 - So do the pages. Tests read back the replies, the menus, the gauge and the gossip's count, and measure where the keepsake puts the ring, the drawing and the rooms.

@@ -13,7 +13,7 @@
 html, body { height: 100%; overflow: hidden; background: #0b0c18; }
 main { position: fixed; inset: 0; display: flex; }
 
-.office { position: relative; flex: 1; min-width: 0; min-height: 0; overflow: hidden; }
+.office { position: relative; flex: 1; min-width: 0; min-height: 0; overflow: hidden; container: office / inline-size; }
 .office canvas { position: absolute; inset: 0; width: 100%; height: 100%; touch-action: none; cursor: crosshair; }
 .office canvas.moving { cursor: grab; }
 .name-tag {
@@ -32,6 +32,9 @@ main { position: fixed; inset: 0; display: flex; }
 
 @media (max-width: 700px) and (orientation: portrait) {
   main { flex-direction: column; }
+
+  /* In any less, a card would hide the machine in the middle of the view. */
+  .office { min-height: min(17.5rem, 65%); }
 }
 
 /* The keepsake is printed if it's open, and otherwise the tray. */

@@ -2,7 +2,7 @@ import test_tabs { BoundingBox, BrowserTab, css, open_blank_tab, open_tab, wait 
 import ./rules/drawing { Dab }
 import ./rules/grid { Spot }
 import ./rules/helpers { fine_dabs }
-import ./rules/journal { Journal }
+import ./rules/journal { Journal, Move }
 import ./visits { canvas, open_office, press_arrows, restore, tap_pixel }
 
 with test_tabs
@@ -234,7 +234,7 @@ test "on every touch screen, any card with no warning leaves the middle of the v
 // that part is then in sight.
 fn can_scroll_to(tab: BrowserTab, selector: Str) -> Bool {
   (part, pages) = (css("li:first-child {selector}"), tab.bounding_box(css("#pages")))
-  tab.scroll_by(css("#pages"), 0.0, (tab.bounding_box(part).y - pages.y).floor())
+  tab.scroll_by(css("#pages li:first-child"), 0.0, (tab.bounding_box(part).y - pages.y).floor())
   wait(500ms)
   buttons = tab.bounding_box(css("li:first-child .uses"))
   is_inside(tab.bounding_box(part), pages)
@@ -246,8 +246,12 @@ test "on every small screen, you can scroll to all of a page" {
   set_time_limit(16m)
   tab = open_screen(has_touch: each(false, true))
   edge = Dab { at: Spot { x: 224, y: 125 }, nib: :broad }
-  restore(tab, Journal { seed: 42, moves: [:drawing([edge])] })
+  menus = List.filled_by(17, k => Move.call(Spot { x: 146 + k, y: 167 }))
+  restore(tab, Journal { seed: 42, moves: menus + [:drawing([edge])] })
   wait(2s)
+
+  // No menu has a longer word.
+  expect tab.has_text(css(".lunch h2"), "Memorandum")
   var faults = List<Text>()
   for width in widths {
     for height in heights {

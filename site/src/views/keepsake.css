@@ -5,6 +5,11 @@
   .ending { left: 0.5rem; translate: none; }
 }
 
+@container office (width < 360px) {
+  .ending { gap: 0.3rem; }
+  .ending > button { padding-inline: 0.45rem; }
+}
+
 .keepsake {
   display: flex; flex-direction: column; gap: 0; width: min(19.5rem, 100vw); max-width: none;
   padding: 0 0.7rem; border: 0; overflow: hidden; background: #12132a;

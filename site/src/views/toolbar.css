@@ -15,6 +15,7 @@ button[aria-pressed="true"] { color: var(--glow); background: #5dff9a22; }
   button { gap: 0.25rem; padding-inline: 0.4rem; font-size: 0.8rem; }
 }
 
-@media (max-width: 359px) {
+@container office (width < 360px) {
+  .toolbar { left: 0.25rem; }
   button { gap: 0.15rem; padding-inline: 0.15rem; font-size: 0.75rem; }
 }

@@ -16,6 +16,7 @@ button:disabled { opacity: 1; color: #fff6; }
 }
 
 /* Both counts fit on one line, since a second would hide more of the floor. */
-@media (max-width: 359px) {
+@container office (width < 360px) {
   .gossip { padding-inline: 0.5rem; font-size: 0.8rem; }
+  .helpers > .small { padding-inline: 0.5rem; }
 }

@@ -33,7 +33,7 @@ li:first-child { animation: print 1.1s steps(22); }
 .uses .shown { color: #1b6b3c; }
 
 @media (max-width: 700px), (max-height: 480px) {
-  aside { width: min(19.5rem, 36vw); --picture-width: 9rem; }
+  aside { width: min(19.5rem, 36vw); --picture-width: min(9rem, 100%); }
   header { gap: 0.35rem 0.7rem; padding: 0.45rem 0.7rem; border-bottom-width: 4px; }
   h1 { font-size: 1rem; }
   .display { min-height: 2.5rem; padding: 0.25rem 0.5rem; font-size: 0.7rem; }
@@ -42,12 +42,18 @@ li:first-child { animation: print 1.1s steps(22); }
   li { padding: 0.5rem 0.7rem; }
 }
 
+/* On a small phone on its side, a page is narrower than its longest words. */
+@media screen and (max-width: 600px) and (orientation: landscape) {
+  .uses button { max-width: 100%; }
+  li :global(.lunch h2) { font-size: 0.85rem; }
+}
+
 /* An upright phone has the tray below the floor. */
 @media screen and (max-width: 700px) and (orientation: portrait) {
-  aside { width: auto; border: 0; }
+  aside { width: auto; min-height: 0; border: 0; }
   header { grid-template-columns: auto 1fr; }
   .display { order: 1; grid-column: 1 / -1; }
-  ol { flex: none; display: flex; gap: 0.5rem; height: 12rem; padding: 0 0.7rem 0.4rem; }
+  ol { flex: 0 1 12rem; display: flex; gap: 0.5rem; padding: 0 0.7rem 0.4rem; }
   li { flex: 0 0 88%; overflow: auto; }
   li :global(.love-note) { --picture-width: 7.5rem; grid-template-columns: auto 1fr; gap: 0.3rem 0.7rem; }
   li :global(.love-note .note) { font-size: 0.85rem; }
@@ -55,6 +61,12 @@ li:first-child { animation: print 1.1s steps(22); }
   /* The buttons stay in sight, in one row, while a long note scrolls behind them. */
   .uses { position: sticky; bottom: -0.5rem; margin: 0 0 -0.5rem; padding-block: 0.3rem; background: var(--paper); }
   @keyframes print { from { margin-left: -88%; } }
+}
+
+/* A short one has less room for a page, so its buttons scroll too, and a whole picture still fits. */
+@media screen and (max-height: 553px) and (orientation: portrait) {
+  li :global(.love-note) { --picture-width: clamp(4rem, 100dvh - 24rem, 7.5rem); }
+  .uses { position: static; }
 }
 
 @media screen and (max-width: 359px) {
