@@ -157,6 +157,25 @@ test "X crosses off the machine under a tracing, and the crosses show through ea
   expect paper(tab) == ("29.55 m", 2)
 }
 
+test "the arrows and X go on working after a click on Cross off, and after a menu" {
+  set_time_limit(32m)
+  visit = close_to_the_line()
+  tab = visit.tab
+  visit.tap(ext_29698)
+  tab.click(in_row("P.02", "Trace"))
+  tab.click("Cross off")
+  for key in ["right", "x", "right"] { tab.press(key) }
+  expect card(tab) == "Ext. 29700 | Dare to dial | Cross off"
+  expect top(tab) == "1,155 machines are still blushing. 1,153 left to try."
+
+  tab.click("Dare to dial")
+  wait(3s)
+  tab.press("left")
+  expect paper(tab) == ("28.05 m", 3) and card(tab) == "Ext. 29699 | Crossed off. | Rub out"
+  tab.press("left")
+  expect card(tab) == crossed_card
+}
+
 test "crosses last through a drawing and a reload, and only those that blush are counted" {
   set_time_limit(32m)
   var visit = close_to_the_line()
