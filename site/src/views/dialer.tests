@@ -178,3 +178,55 @@ test "a double tap is still one after a tap elsewhere, and never holds up the ke
   tab.press_in("Dare to dial", each("enter", "space"))
   expect tab.is_visible("Ringing…")
 }
+
+type Way = click | tap | enter | space
+
+// Brings up the card of a machine that hasn't been tried, and presses these buttons.
+fn use_card(tab: BrowserTab, buttons: [Text], way: Way, is_tracing: Bool) {
+  for _ in 0..2 { tab.press_in(canvas, "escape") }
+  while not tab.is_visible("Dare to dial") {
+    for key in ["up", "enter"] { tab.press(key) }
+  }
+
+  if is_tracing { tab.click(css("li:last-child .trace")) }
+  for button in buttons {
+    match way {
+      :click => tab.click(button)
+      :tap => tab.tap(button)
+      :enter | :space => tab.press_in(button, way.name)
+    }
+  }
+}
+
+// The name tag moves with the view.
+fn office_shown(tab: BrowserTab) -> (List<Text>, Text?) {
+  (tab.texts(css(".office")), tab.attribute(css(".name-tag"), "style"))
+}
+
+test "after any press of the card, the arrows and X do what they do in a tab whose floor has the keys" {
+  set_time_limit(32m)
+  (tab, model) = (open_tab("/?seed=42"), open_tab("/?seed=42"))
+  (way, is_tracing) = (each(Way.all), each(false, true))
+  cases: List<(List<Text>, Duration, List<Text>)> = [
+    (["Cross off"], 0s, ["x", "up"]),
+    (["Cross off"], 0s, ["up", "x"]),
+    (["Cross off"], 0s, ["escape", "up"]),
+    (["Cross off", "Rub out"], 0s, ["x", "left"]),
+    (["Dare to dial"], 0s, ["x", "right"]),
+    (["Dare to dial"], 3s, ["up", "x"]),
+    (["Dare to dial", "Hang up"], 0s, ["x", "down"]),
+    (["Hang up"], 0s, ["up", "x"]),
+  ]
+
+  for (buttons, pause, keys) in cases {
+    for one in [tab, model] { use_card(one, buttons, way, is_tracing) }
+    wait(pause)
+    for key in keys {
+      tab.press(key)
+      if key == "escape" { model.press(key) } else { model.press_in(canvas, key) }
+      expect office_shown(tab) == office_shown(model)
+    }
+
+    expect tab.is_visible(css(".crosshair"))
+  }
+}
