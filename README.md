@@ -13,7 +13,7 @@ Forty thousand fax machines sleep on a dark office floor, and one is in love wit
 - **A second finger,** or an interrupted touch, takes a stroke back only if its first ink is less than half a second old, as when a pinch begins. An older stroke ends there, and is paid for and sent as if you had lifted the pen. Earlier strokes stay.
 - **Tap** to zoom in, and again to pick a machine. A frame shows what it can see, to compare with a reply. On any screen, one zoom is enough.
 - **A double tap** never presses the card. It takes no tap or click that begins less than half a second after one on the floor has ended, and within 30 pixels of it. The keys aren't held up.
-- **With a keyboard,** the arrows move a crosshair, and draw while Space is held. Enter taps there, Escape hangs up, and `+`, `-` and `0` zoom.
+- **With a keyboard,** the arrows move a crosshair, and draw while Space is held. Enter taps there, Escape hangs up, and `+`, `-` and `0` zoom. After you press any of the card's buttons, the arrows and X act as they do on the floor. The pencil's button keeps Enter and Space until you use one of those.
 - **Machines blush,** from your first drawing or call, while they could still be the one. That gossip knows only your wrong numbers and whether each reply had any light in it, so reading the pictures is up to you.
 - **Cupid** will draw one doodle for you, or play the whole game while you watch. Stopping it sends what it has drawn, and hangs up its call. Hanging up that call, by Escape or by closing the card, stops it too, and costs nothing.
 - **Sound** stops within a tenth of a second when you turn it off, and so does a call's when you hang up. While it's on, any press or key starts it, or resumes it if the browser has suspended it. A tune that was cut short or missed is never played later.
@@ -44,7 +44,7 @@ While the game is on, "Cross off" on a machine's card puts a pencil cross on it,
 
 - **The cross** is red, and shows up close, on a lit machine or a dark one, and through a tracing.
 - **Its card** has "Rub out", which undoes that, and no "Dare to dial".
-- **With a keyboard,** X crosses off or rubs out the picked machine, while the floor has the keys. Holding it down counts once. While a call rings, neither X nor the button does anything.
+- **With a keyboard,** X crosses off or rubs out the picked machine, while the floor or the card has the keys. Holding it down counts once. While a call rings, neither X nor the button does anything.
 - **The count** at the top says how many are left to try, while a blushing machine is crossed off. The gossip can't see your pencil, so that machine still blushes.
 - **Cupid** passes over the machines that you've crossed off, for as long as any other fits every reply. So a cross on your admirer can lose it the game.
 - **Crosses last** through drawings, menus and a reload, and so count as a move on their floor. They go when the game ends, and are never printed.
@@ -108,6 +108,7 @@ The compiler also checks which code can make each move, by the claims in [app.st
 - A tracing lands, slides and is put away as described above, by the mouse, a finger and the keys, and stays on a number that's ringing. Tests read all 49 squares back from the GPU's picture, with what's beneath them, over the admirer and over strangers. No test drags with the right button.
 - The card's button and X use the pencil on the picked machine, and not while a call rings. A crossed-off machine can't be dialed from its card, and a second press of the button lands on the same one.
 - Tests find both strokes of a cross in the GPU's picture, on lit and dark machines and under each mark of a tracing, and find none after a win or on the next floor. Crosses last through a reload, as does rubbing out the last one, and aren't printed.
+- The arrows and X work after each of the card's buttons, whether a mouse, a finger or a key pressed it.
 - Cupid dials what its search finds, and thinks again if you use the pencil while it's on its way.
 - A finger's tap never presses the card that it brings up, and nor does the second half of a double tap or a double click.
 - The card shows its warning on a last call, as an alert for a screen reader. "Next floor" waits for the keepsake, whose reminder isn't printed.
@@ -134,4 +135,4 @@ It's all in site/src.
 | views/, words/ | The fax pages and the controls, and what's written on them. The replies are SVG, so that they can be printed. |
 | The rest | The page's state and its input, Cupid, the camera and the sound. stage.stet runs each frame. |
 
-The page uses Stet's look, icons, dialog, tooltips, extra/gestures and extra/zoomable's buttons. It leaves out `Zoomable` itself, which enlarges a finished picture and takes every drag, where this one is redrawn at each zoom and a drag is a stroke. It leaves out shortcuts, since Space is held and the keys belong to the floor alone, apart from Escape during a call or with a tracing out, and toasts, since news comes by fax.
+The page uses Stet's look, icons, dialog, tooltips, extra/gestures and extra/zoomable's buttons. It leaves out `Zoomable` itself, which enlarges a finished picture and takes every drag, where this one is redrawn at each zoom and a drag is a stroke. It leaves out shortcuts, since Space is held and the keys belong to the floor and its card, apart from Escape during a call or with a tracing out, and toasts, since news comes by fax.

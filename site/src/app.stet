@@ -48,7 +48,7 @@ view Page() {
       } else {
         <Toolbar/>
       }
-      if phone.picked is some(spot) { <Dialer spot={spot}/> }
+      <Dialer/>
     </section>
     <Tray/>
     <tooltips.Tooltips/>

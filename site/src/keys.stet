@@ -46,6 +46,14 @@ pub fn press(event: KeyEvent) {
   @are_in_use = true
 }
 
+// A button on the card keeps Enter and Space. An arrow or X goes back to the floor.
+pub fn press_on_card(event: KeyEvent) {
+  if event.key.starts_with("Arrow") or event.key is "x" | "X" {
+    Window.focus("floor")
+    press(KeyEvent { ..event, target_is_self: true })
+  }
+}
+
 // A key that's held would rub out its own cross, and Ctrl+X belongs to the browser.
 fn is_plain(event: KeyEvent) -> Bool { not (event.repeat or event.ctrl or event.alt or event.meta) }
 

@@ -3,13 +3,21 @@ import browser
 import icons { Icon }
 import ../double_taps
 import ../game
+import ../keys
 import ../phone
 import ../rules/courtship { menu_length }
 import ../rules/grid { Spot }
 import ../words/directory
 import ./tray { meters }
 
-pub view Dialer(spot: Spot) {
+// When a button or the whole card goes, its focus falls to this box, which passes it to the floor.
+pub view Dialer() {
+  <div tabindex="-1" on.focus={Window.focus("floor")} on.keydown={keys.press_on_card(event)}>
+    if phone.picked is some(spot) { <Card spot={spot}/> }
+  </div>
+}
+
+view Card(spot: Spot) {
   live is_crossed_off = game.crosses.has(spot)
   var is_second_tap = false
 
@@ -47,7 +55,12 @@ pub view Dialer(spot: Spot) {
           disabled={phone.is_ringing}
           aria-describedby={if game.is_last_call(spot) { "last-call" } else { none }}
           data-tip="A wrong number uses {meters(menu_length)} of paper."
-          on.click={phone.dial(spot)}
+          on.click={
+            phone.dial(spot)
+
+            // This button is now disabled, and so hears no keys.
+            Window.focus("floor")
+          }
         >
           <Icon name={icons.phone}/>
           if phone.is_ringing { "Ringing…" } else { "Dare to dial" }

@@ -230,3 +230,16 @@ test "after any press of the card, the arrows and X do what they do in a tab who
     expect tab.is_visible(css(".crosshair"))
   }
 }
+
+test "the floor keeps the keys through a press on a button that's disabled, or beside one" {
+  set_time_limit(8m)
+  tab = open_tab("/?seed=42")
+  use_card(tab, ["Dare to dial"], :click, is_tracing: false)
+  for target in ["Ringing…", "Cross off", css(".dialer strong")] {
+    (x, y) = middle_pixel(tab, target)
+    for is_finger in [false, true] {
+      press_pixel(tab, x, y, is_finger, held: 0s)
+      expect tab.is_focused(canvas)
+    }
+  }
+}
