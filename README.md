@@ -15,18 +15,18 @@ Forty thousand fax machines sleep on a dark office floor, and one is in love wit
 - **A double tap** never presses the card. It takes no tap or click that begins less than half a second after one on the floor has ended, and within 30 pixels of it. The keys aren't held up.
 - **With a keyboard,** the arrows move a crosshair, and draw while Space is held. Enter taps there, Escape hangs up, and `+`, `-` and `0` zoom. After you press any of the card's buttons, the arrows and X act as they do on the floor. The pencil's button keeps Enter and Space until you use one of those.
 - **Machines blush,** from your first drawing or call, while they could still be the one. That gossip knows only your wrong numbers and whether each reply had any light in it, so reading the pictures is up to you.
-- **Cupid** will draw one doodle for you, or play the whole game while you watch. Stopping it sends what it has drawn, and hangs up its call. Hanging up that call, by Escape or by closing the card, stops it too, and costs nothing.
-- **Sound** stops within a tenth of a second when you turn it off, and so does a call's when you hang up. While it's on, any press or key starts it, or resumes it if the browser has suspended it. A tune that was cut short or missed is never played later.
+- **Cupid** will draw one doodle for you, or play the whole game while you watch. "Doodle for me" and "Watch Cupid" hang up a call that's ringing, and a doodle can spend the last of the paper. Stopping Cupid sends what it has drawn, and hangs up its call. Hanging up that call, by Escape or by closing the card, stops it too, and costs nothing.
+- **Sound** stops within a tenth of a second when you turn it off, and so does a call's when you hang up. While it's on, any press or key starts it, or resumes it if the browser has suspended it. A tune that was cut short or missed is never played later. A reload turns Sound on.
 
 The roll is 30 m long. A drawing takes 30 cm, and 1 to 3 mm for each square that the nib travels. A menu takes 1.5 m, or all that's left, and you lose when one uses up the roll. So there's always a last call. With 1.5 m or less left, counting a drawing that hasn't been sent, a machine's card warns of it, unless that machine is yours or you have its menu.
 
 After either ending, "Next floor" is offered once the keepsake has unrolled, and a reload starts that wait again. The keepsake doesn't follow you upstairs, and says so. Print it to keep it.
 
-`/?seed=7` chooses the floor plan and the sweetheart. A tab keeps its game through a reload, until it's closed or you make a move on another floor. To play a floor afresh, open it in a new tab.
+`/?seed=7` chooses the floor plan and the sweetheart. With no seed, the floor is random, and is kept only from its first move. A tab keeps its game through a reload, until it's closed or you make a move on another floor. To play a floor afresh, open it in a new tab.
 
-Back and Forward show just the game that a reload would. On one floor in one tab, none of the three gives paper back, loses a page or undoes an ending. Leaving the page hangs up a call and stops Cupid, and a stroke that's under way is paid for and answered.
+Back and Forward show just the game that a reload would. On one floor in one tab, none of the three gives paper back, loses a page or undoes an ending, unless the page has said that it can't save. Leaving the page hangs up a call and stops Cupid, and a stroke that's under way is paid for and answered. Coming back loads the page again.
 
-The game fits screens from 320 by 450 pixels upright, and from 480 by 320 on their side. On those, no control covers another, even with a last call's warning, and a card with no warning leaves the machine in the middle of the view in sight. The tray gives up room for that, so on a short screen you have to scroll to see all of a page.
+The game fits screens from 320 by 450 pixels upright, and from 480 by 320 on their side. On those, no control covers another, even with a last call's warning, and a card with no warning leaves the machine in the middle of the view in sight. The tray gives up room for that, so on a short screen you have to scroll to see all of a page. Forced colors, as in Windows' contrast themes, aren't supported.
 
 ### Tracing
 
@@ -46,10 +46,8 @@ While the game is on, "Cross off" on a machine's card puts a pencil cross on it,
 - **Its card** has "Rub out", which undoes that, and no "Dare to dial".
 - **With a keyboard,** X crosses off or rubs out the picked machine, while the floor or the card has the keys. Holding it down counts once. While a call rings, neither X nor the button does anything.
 - **The count** at the top says how many are left to try, while a blushing machine is crossed off. The gossip can't see your pencil, so that machine still blushes.
-- **Cupid** passes over the machines that you've crossed off, for as long as any other fits every reply. So a cross on your admirer can lose it the game.
+- **Cupid** passes over the machines that you've crossed off, for as long as any other fits every reply. So a cross on your admirer can lose it the game. If every machine that fits is crossed off, it goes on dialing those, and rubs nothing out. One that sends a menu keeps its cross.
 - **Crosses last** through drawings, menus and a reload, and so count as a move on their floor. They go when the game ends, and are never printed.
-
-**A question for the owner:** what should Cupid do if you've crossed off every machine that fits the replies? Your admirer is then one of them, and Cupid has always had a number to call and played to the end. So for now it dials those after all, and rubs nothing out. If several fit, that can bring a menu from one, which keeps its cross until you rub it out.
 
 ## The rules that it keeps
 
@@ -133,6 +131,6 @@ It's all in site/src.
 | rules/ | The game, in whole numbers, with most of the claims. Start with courtship.stet, and then session.stet, which also keeps the tracing and the crosses. |
 | scene/ | What the GPU draws. There are no images, since shaders cut out every shape. Start with scene.stet. |
 | views/, words/ | The fax pages and the controls, and what's written on them. The replies are SVG, so that they can be printed. |
-| The rest | The page's state and its input, Cupid, the camera and the sound. stage.stet runs each frame. |
+| The rest | The page's state and its input, Cupid, the camera and the sound. stage.stet runs each frame, and leaving.stet deals with Back and Forward. |
 
 The page uses Stet's look, icons, dialog, tooltips, extra/gestures and extra/zoomable's buttons. It leaves out `Zoomable` itself, which enlarges a finished picture and takes every drag, where this one is redrawn at each zoom and a drag is a stroke. It leaves out shortcuts, since Space is held and the keys belong to the floor and its card, apart from Escape during a call or with a tracing out, and toasts, since news comes by fax.

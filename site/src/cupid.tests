@@ -1,4 +1,5 @@
 import test_tabs { BrowserTab, becomes_true, css, open_tab, wait }
+import ./rules/helpers { fine_dabs }
 import ./rules/journal { Journal }
 import ./visits { canvas, restore, tap_pixel, to_and_fro }
 
@@ -129,4 +130,15 @@ test "any button or key that ends Cupid's call stops Cupid, and no other does" {
   for key in ["enter", "space", "x", "left", "+", "tab"] {
     expect interrupt_call(tab, after, () => tab.press_in(canvas, key)) == (key is "enter" | "space")
   }
+}
+
+test "Doodle for me hangs up the player's call, and can spend the last of the paper" {
+  set_time_limit(8m)
+  tab = open_tab("/?seed=42")
+  restore(tab, Journal { seed: 42, moves: [:drawing(fine_dabs(29_300))] })
+  for key in ["right", "enter"] { tab.press(key) }
+  tab.click("Dare to dial")
+  tab.click("Doodle for me")
+  wait(10s)
+  expect tab.count(css(".dish")) == 0 and tab.texts(css(".paper-left")) == ["0.00 m"]
 }

@@ -93,6 +93,19 @@ test "a reload gives no paper back in the middle of a stroke, whoever has the pe
   expect tab.texts(css(".paper-left")) == paper and tab.count(css(".scrap")) == 2
 }
 
+test "a reload turns Sound on, and keeps a random floor only from its first move" {
+  set_time_limit(8m)
+  tab = open_tab("/")
+  for has_moved in [false, true] {
+    if has_moved { play(tab, :stroke) }
+    tab.click("Sound")
+    floor = tab.texts(css(".roll span:first-child"))
+    tab.reload()
+    expect (tab.texts(css(".roll span:first-child")) == floor) == has_moved
+    expect tab.attribute("Sound", "aria-pressed") == "true"
+  }
+}
+
 test "another floor or another tab starts afresh, and leaves the saved game alone" {
   set_time_limit(8m)
   tab = open_tab("/?seed=7")
