@@ -44,7 +44,9 @@ pub fn zoom_by(growth: F32) {
 
 pub fn hold_still() { @lens.cut_to(@lens.shot) }
 
-pub fn move_in_on(place: Vec2, squares: F32 = close_view) { glide(@lens.close_up(place, squares), 0.9) }
+pub fn move_in_on(place: Vec2, squares: F32 = close_view) {
+  glide(@lens.close_up(place, squares), 0.9)
+}
 
 fn glide(shot: Shot, seconds: F32) {
   @lens.glide_to(
