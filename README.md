@@ -82,15 +82,14 @@ The compiler also checks which code can make each move, by the claims in [app.st
 - Every drawing and call goes through a [Session](site/src/rules/session.stet), which keeps the rules above.
 - Only opening the page or going upstairs starts a game.
 - Only a press on the floor or an interrupted touch takes ink back.
-- In play, every call goes through the phone's ringing, when it can still be hung up.
 - Only the card, the keys and reading back a saved game use the pencil.
-- In play, the pencil and every slide of a tracing go through [the phone](site/src/phone.stet), which knows if a call is ringing.
+- In play, the pencil, every call and every slide of a tracing go through [the phone](site/src/phone.stet), which knows if a call is ringing.
 
 ### Where the proofs stop
 
 - They're about calls that return. Only the thoughtful player is proved to finish, and only it and Cupid's search are proved not to panic. Other indexes and sums are checked at run time wherever the compiler can't show that they're safe. No rule above rests on such a check.
 - They start from moves in whole squares. Turning a pointer or the keys into those, joining them into a stroke, giving each its time, and the timers that send a drawing and end a call, are only tested.
-- They know nothing of picking or ringing. That dialing and the pencil act on the machine that you picked, and that you can't use the pencil or slide the tracing while a call rings, are only tested.
+- They know nothing of picking or ringing. That dialing and the pencil act on the machine that you picked, that you pay only for a call that you or Cupid dialed and left to ring, and that you can't use the pencil or slide the tracing while a call rings, are only tested.
 - They cover each method of the session, and not the var that holds it. That's private to [game.stet](site/src/game.stet), which never assigns to it, but no claim would stop it from doing so.
 - They say nothing of how an answer is drawn or worded: the floor, the pages, the count at the top or a note's jokes.
 - They cover one open page. A saved game is read back by playing its moves, so it's a game by the rules, but that it's the same game is only tested. So are Back and Forward.
