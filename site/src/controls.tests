@@ -1,7 +1,8 @@
 import test_tabs { BrowserTab, css, open_tab, role, wait }
 import ./camera { middle_of }
-import ./visits { canvas, open_office }
 import ./rules/grid { Spot }
+import ./tabs { canvas }
+import ./visits { open_office }
 
 with test_tabs
 

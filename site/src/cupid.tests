@@ -1,7 +1,9 @@
 import test_tabs { BrowserTab, becomes_true, css, open_tab, wait }
+import ./floor_42 { beside_home, to_and_fro }
 import ./rules/helpers { fine_dabs }
-import ./rules/journal { Journal }
-import ./visits { canvas, restore, tap_pixel, to_and_fro }
+import ./tabs {
+  canvas, dish_count, open_game, pick, picture_count, roll, roll_and_pages, tap_pixel,
+}
 
 with test_tabs
 
@@ -17,13 +19,13 @@ test "Cupid can draw just one doodle, or be stopped partway through another" {
   tab = open_tab("/?seed=7")
   tab.click("Doodle for me")
   wait(20s)
-  expect tab.count(css(".scrap")) == 2
+  expect picture_count(tab) == 2
 
   tab.click("Watch Cupid")
   wait(2s)
   tab.click("Stop Cupid")
   wait(20s)
-  expect tab.count(css(".scrap")) == 3
+  expect picture_count(tab) == 3
 }
 
 test "stopping Cupid while its call rings leaves the game to the player" {
@@ -39,7 +41,7 @@ test "stopping Cupid while its call rings leaves the game to the player" {
 test "whenever and however Cupid is stopped, it spends no more paper and makes no call" {
   set_time_limit(8m)
   tab = open_tab("/?seed=7")
-  target = each("Stop Cupid", css("canvas"))
+  target = each("Stop Cupid", canvas)
 
   // Each turn is a little longer, so the stops fall in every part of a doodle and of a call.
   var calls_stopped = 0, turn = 0
@@ -48,20 +50,14 @@ test "whenever and however Cupid is stopped, it spends no more paper and makes n
     wait(500ms + 700ms * (turn % 5))
     if tab.is_visible("Ringing…") { calls_stopped += 1 }
     tab.click(target)
-    paper = tab.texts(css(".paper-left"))
+    paper = roll(tab)
     wait(5s)
-    expect tab.texts(css(".paper-left")) == paper and tab.is_visible("Watch Cupid")
+    expect roll(tab) == paper and tab.is_visible("Watch Cupid")
     turn += 1
   }
 }
 
-// Cupid's first move here is to dial ext. 01492, which is a wrong number.
-fn open_short_of_paper() -> BrowserTab {
-  tab = open_tab("/?seed=42")
-  restore(tab, Journal { seed: 42, moves: [to_and_fro()] })
-  tab
-}
-
+// After `to_and_fro`, Cupid's first move is to dial this wrong number.
 fn wait_for_cupids_call(tab: BrowserTab) {
   tab.click("Watch Cupid")
   expect becomes_true(10s, () => tab.is_visible("Ringing…"))
@@ -70,13 +66,13 @@ fn wait_for_cupids_call(tab: BrowserTab) {
 
 fn expect_nothing_spent(tab: BrowserTab) {
   wait(10s)
-  expect tab.texts(css(".paper-left")) == ["3.94 m"] and tab.count(css("#pages li")) == 2
+  expect roll_and_pages(tab) == ("3.94 m", 2)
   expect tab.is_visible("Watch Cupid")
 }
 
 test "Escape or closing the card hangs up on Cupid, which only pays for a call that's left to ring" {
   set_time_limit(8m)
-  tab = open_short_of_paper()
+  tab = open_game([to_and_fro()])
   wait_for_cupids_call(tab)
   tab.press("escape")
   expect_nothing_spent(tab)
@@ -87,7 +83,7 @@ test "Escape or closing the card hangs up on Cupid, which only pays for a call t
 
   wait_for_cupids_call(tab)
   expect becomes_true(1m, () => tab.is_visible("Connected. Neither of you is going to hang up."))
-  expect tab.is_visible("From: ext. 01492") and tab.texts(css(".paper-left")) == ["2.44 m"]
+  expect tab.is_visible("From: ext. 01492") and roll(tab) == "2.44 m"
 }
 
 // Returns whether `step` hung up. If it didn't, this does.
@@ -104,7 +100,7 @@ fn interrupt_call(tab: BrowserTab, after: Duration, step: fn()) -> Bool {
 
 test "any button or key that ends Cupid's call stops Cupid, and no other does" {
   set_time_limit(16m)
-  tab = open_short_of_paper()
+  tab = open_game([to_and_fro()])
   tab.resize(1280, 1400)
   after = each(0s, 2s)
   var hang_ups = 0, buttons = 1, tried = 0
@@ -134,11 +130,10 @@ test "any button or key that ends Cupid's call stops Cupid, and no other does" {
 
 test "Doodle for me hangs up the player's call, and can spend the last of the paper" {
   set_time_limit(8m)
-  tab = open_tab("/?seed=42")
-  restore(tab, Journal { seed: 42, moves: [:drawing(fine_dabs(29_300))] })
-  for key in ["right", "enter"] { tab.press(key) }
+  tab = open_game([:drawing(fine_dabs(29_300))])
+  pick(tab, beside_home)
   tab.click("Dare to dial")
   tab.click("Doodle for me")
   wait(10s)
-  expect tab.count(css(".dish")) == 0 and tab.texts(css(".paper-left")) == ["0.00 m"]
+  expect dish_count(tab) == 0 and roll(tab) == "0.00 m"
 }

@@ -1,5 +1,5 @@
 import test_tabs { BrowserTab, css, open_tab, wait }
-import ./visits { canvas }
+import ./tabs { canvas, picture_count, roll }
 
 with test_tabs
 
@@ -8,9 +8,9 @@ test "a reload keeps the correspondence, and doesn't refill the roll" {
   tab = open_tab("/?seed=7")
   tab.click("Doodle for me")
   wait(5s)
-  paper = tab.texts(css(".paper-left"))
+  paper = roll(tab)
   tab.reload()
-  expect tab.count(css(".scrap")) == 2 and tab.texts(css(".paper-left")) == paper
+  expect picture_count(tab) == 2 and roll(tab) == paper
 }
 
 type Turn = stroke | doodle | call | cupid_wins | go_upstairs
@@ -66,7 +66,7 @@ test "a stroke that was about to be sent is answered after a reload" {
   tab = open_tab("/?seed=7")
   draw_line(tab)
   tab.reload()
-  expect tab.count(css(".scrap")) == 2 and tab.texts(css(".paper-left")) == ["29.67 m"]
+  expect picture_count(tab) == 2 and roll(tab) == "29.67 m"
 }
 
 test "a reload gives no paper back in the middle of a stroke, whoever has the pen" {
@@ -87,10 +87,10 @@ test "a reload gives no paper back in the middle of a stroke, whoever has the pe
     }
   }
 
-  paper = tab.texts(css(".paper-left"))
-  expect paper != ["30.00 m"]
+  paper = roll(tab)
+  expect paper != "30.00 m"
   tab.reload()
-  expect tab.texts(css(".paper-left")) == paper and tab.count(css(".scrap")) == 2
+  expect roll(tab) == paper and picture_count(tab) == 2
 }
 
 test "a reload turns Sound on, and keeps a random floor only from its first move" {
@@ -112,12 +112,12 @@ test "another floor or another tab starts afresh, and leaves the saved game alon
   play(tab, :stroke)
   other = open_tab("/?seed=7")
   play(other, :call)
-  expect other.texts(css(".paper-left")) == ["28.50 m"]
+  expect roll(other) == "28.50 m"
 
   tab.visit("/?seed=9")
-  expect tab.is_visible("Floor 9") and tab.texts(css(".paper-left")) == ["30.00 m"]
+  expect tab.is_visible("Floor 9") and roll(tab) == "30.00 m"
   tab.visit("/?seed=7")
-  expect tab.texts(css(".paper-left")) == ["29.67 m"]
+  expect roll(tab) == "29.67 m"
 }
 
 test "the game goes on if what's saved can't be read, or nothing more can be saved" {
@@ -128,5 +128,5 @@ test "the game goes on if what's saved can't be read, or nothing more can be sav
   tab.set_storage_full(true)
   play(tab, :stroke)
   expect tab.screen().contains("Your changes couldn't be saved on this device.")
-  expect tab.count(css(".scrap")) == 2 and tab.texts(css(".paper-left")) == ["29.67 m"]
+  expect picture_count(tab) == 2 and roll(tab) == "29.67 m"
 }

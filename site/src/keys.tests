@@ -1,6 +1,7 @@
 import test_tabs { css, open_tab, wait }
 import ./rules/grid { Spot }
-import ./visits { Visit, canvas, open_office, press_arrows }
+import ./tabs { canvas, press_arrows }
+import ./visits { Visit, open_office }
 import ./words/directory
 
 with test_tabs

@@ -1,11 +1,13 @@
 // These are on floor 42. "The line" is a broad stroke that leaves 1,155 machines blushing.
 import test_tabs { BrowserTab, TestColor, becomes_true, css, in_row, open_tab, wait }
 import ./camera { Shot, middle_of }
+import ./floor_42 { to_and_fro }
 import ./rules/drawing { Dab }
 import ./rules/session { Session }
 import ./rules/grid { Spot }
 import ./rules/journal { Journal, Move }
-import ./visits { Visit, canvas, open_office, press_arrows, restore, to_and_fro }
+import ./tabs { canvas, press_arrows }
+import ./visits { Visit, open_office, restore }
 
 with test_tabs
 

@@ -1,4 +1,5 @@
 import test_tabs { css, open_tab, wait }
+import ./tabs { canvas }
 import ./visits { is_pink, open_office }
 
 with test_tabs
@@ -26,7 +27,7 @@ test "a tap from afar zooms in, and the next one picks" {
   visit.tap(visit.game.home)
   wait(2s)
   expect not visit.tab.is_visible("That's you.")
-  visit.tab.press_in(visits.canvas, "enter")
+  visit.tab.press_in(canvas, "enter")
   expect visit.tab.is_visible("That's you.")
 }
 
@@ -64,7 +65,7 @@ test "Escape hangs up, wherever Tab has taken the focus" {
   tab = open_tab("/?seed=42")
   tab.press("right")
   for tabs in 0..10 {
-    tab.press_in(visits.canvas, "enter")
+    tab.press_in(canvas, "enter")
     tab.press_in("Dare to dial", "enter")
     for _ in 0..tabs { tab.press("shift+tab") }
     expect tab.is_visible("Ringing…")

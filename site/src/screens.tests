@@ -3,7 +3,8 @@ import ./rules/drawing { Dab }
 import ./rules/grid { Spot }
 import ./rules/helpers { fine_dabs }
 import ./rules/journal { Journal, Move }
-import ./visits { canvas, open_office, press_arrows, restore, tap_pixel }
+import ./tabs { canvas, press_arrows, tap_pixel }
+import ./visits { open_office, restore }
 
 with test_tabs
 

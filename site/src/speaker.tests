@@ -1,4 +1,6 @@
-import test_tabs { css, open_tab, wait }
+import test_tabs { open_tab, wait }
+import ./floor_42 { beside_home }
+import ./tabs { dish_count, pick, picture_count }
 
 with test_tabs
 
@@ -6,12 +8,12 @@ with test_tabs
 test "a game can be played with Sound off from the middle of a call" {
   set_time_limit(8m)
   tab = open_tab("/?seed=42")
-  for key in ["right", "enter"] { tab.press(key) }
+  pick(tab, beside_home)
   tab.click("Dare to dial")
   wait(1s)
   tab.click("Sound")
   wait(2s)
   tab.click("Doodle for me")
   wait(5s)
-  expect tab.count(css(".dish")) == 4 and tab.count(css(".scrap")) == 2
+  expect dish_count(tab) == 4 and picture_count(tab) == 2
 }

@@ -6,8 +6,9 @@ import ./rules/drawing { Dab }
 import ./rules/grid { Spot }
 import ./rules/helpers { fine_dabs }
 import ./rules/journal { Journal }
+import ./tabs { canvas, press_arrows }
 import ./visits {
-  Visit, brightness, canvas, is_blue, is_green, is_pink, is_white, is_yellow, open_office, restore,
+  Visit, brightness, is_blue, is_green, is_pink, is_white, is_yellow, open_office, restore,
 }
 
 with test_tabs
@@ -136,12 +137,12 @@ test "a tracing lands in the middle of the view, if the picked machine is out of
 
   // The view is ten squares wide.
   for (steps, landing) in [(4, beside_home), (6, "Ext. 37426")] {
-    visits.press_arrows(tab, steps, 0)
+    press_arrows(tab, steps, 0)
     tab.click(on_page(2, "Trace"))
     expect card(tab) == landing
     tab.click("Put away")
     tab.focus(canvas)
-    visits.press_arrows(tab, -steps, 0)
+    press_arrows(tab, -steps, 0)
     tab.press("enter")
   }
 }
@@ -371,7 +372,7 @@ test "a tracing laid during a call lands on its number, and the call outlasts it
   set_time_limit(8m)
   tab = line_without_gpu()
   tab.press("enter")
-  visits.press_arrows(tab, 8, 0)
+  press_arrows(tab, 8, 0)
   tab.click("Dare to dial")
   tab.click(on_page(2, "Trace"))
   expect card(tab) == beside_home
@@ -445,9 +446,9 @@ test "the arrows leave a tracing on the number that's ringing, and stop it at th
   expect card(tab) == beside_home
 
   // The wall is twelve rows down.
-  visits.press_arrows(tab, 0, 20)
+  press_arrows(tab, 0, 20)
   expect tab.is_visible("The arrows slide the tracing. Escape puts it away.")
-  visits.press_arrows(tab, 0, -12)
+  press_arrows(tab, 0, -12)
   expect card(tab) == beside_home
 }
 
@@ -499,7 +500,7 @@ test "a finger's tap doesn't go on to press the card that it brings up" {
   if is_out {
     // There's no card in the aisle by the wall.
     tab.click(on_page(2, "Trace"))
-    visits.press_arrows(tab, 0, 12)
+    press_arrows(tab, 0, 12)
     tab.point_at(canvas, 100.0, 100.0)
     tab.pointer_down()
     tab.point_at(canvas, 100.0, 790.0)

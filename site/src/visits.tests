@@ -6,16 +6,13 @@ import extra/gestures
 import ./camera { Camera, middle_of }
 import ./rules/courtship { Courtship }
 import ./rules/grid { Spot }
-import ./rules/journal { Journal, Move }
+import ./rules/journal { Journal }
 import ./rules/layout { Fixture }
-import ./rules/session { Session }
-import ./rules/strokes { Point }
 import ./rules/thoughtful
+import ./tabs { canvas }
 
 // `lens` and `game` are the test's own copies, which say where things ought to be.
 pub data Visit { tab: BrowserTab, lens: Camera, game: Courtship }
-
-pub const canvas = css("canvas")
 
 // Returns once the camera has pulled back to show the whole floor.
 pub fn open_office(
@@ -42,33 +39,6 @@ pub fn open_office(
 pub fn restore(tab: BrowserTab, journal: Journal) {
   tab.store(:session, "game", json.encode(journal))
   tab.reload()
-}
-
-// On floor 42, this leaves too little paper for Cupid to doodle.
-pub fn to_and_fro() -> Move {
-  var game = Session(42)
-  ends = [Point { x: 2, y: 60 }, Point { x: 279, y: 60 }]
-  for length in 0..31 {
-    game.draw(ends[length % 2], ends[1 - length % 2], :broad, 0s)
-  }
-
-  :drawing(game.draft.dabs)
-}
-
-pub fn press_arrows(tab: BrowserTab, across: Int, down: Int) {
-  for _ in 0..across.abs() {
-    tab.press(if across < 0 { "left" } else { "right" })
-  }
-
-  for _ in 0..down.abs() {
-    tab.press(if down < 0 { "up" } else { "down" })
-  }
-}
-
-// A finger's tap on whatever is at this pixel of the window.
-pub fn tap_pixel(tab: BrowserTab, x: F64, y: F64) {
-  tab.finger_down(css("main"), x, y)
-  tab.finger_up()
 }
 
 // Drawing in software is slow, so it's off except for this one frame.

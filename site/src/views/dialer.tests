@@ -1,96 +1,69 @@
 import test_tabs { BrowserTab, css, open_tab, role, wait }
+import ../floor_42 { admirer, home }
 import ../rules/helpers { fine_dabs }
-import ../rules/journal { Journal, Move }
-import ../visits { canvas, open_office, press_arrows, restore, tap_pixel }
+import ../rules/journal { Move }
+import ../tabs {
+  canvas, card, dial_picked, name_tag, open_game, pick, picture_count, roll, tap_pixel,
+}
+import ../visits { open_office }
 
 with test_tabs
 
 const warning = "Last call: a wrong number ends the game."
 
-// These are on floor 42, where the desks from column 138 to 162 are side by side.
-const home = Spot { x: 144, y: 167 }
-const admirer = Spot { x: 224, y: 133 }
-
+// The machines in home's row, counted from the left.
 fn stranger(number: Int) -> Spot {
   Spot { ..home, x: if number <= 6 { 137 + number } else { 138 + number } }
 }
 
-// With no GPU the camera stays close, so each arrow goes one desk. The aim starts at home.
-data Player { tab: BrowserTab, aim: Spot = home }
+fn eighteen_menus() -> List<Move> { List.filled_by(18, k => Move.call(stranger(k + 1))) }
 
-fn after_18_menus(more: List<Move> = []) -> Player {
-  tab = open_tab("/?seed=42")
-  restore(tab, Journal {
-    seed: 42,
-    moves: List.filled_by(18, k => Move.call(stranger(k + 1))) + more,
-  })
-
-  Player { tab }
-}
-
-fn Player.walk_to(edit self, spot: Spot) {
-  @tab.focus(canvas)
-  press_arrows(@tab, spot.x - @aim.x, spot.y - @aim.y)
-  @aim = spot
-}
-
-fn Player.pick(edit self, spot: Spot) {
-  @walk_to(spot)
-  @tab.press("enter")
-}
-
-fn Player.dial(self) {
-  @tab.click("Dare to dial")
-  wait(2300ms)
-}
-
-fn Player.is_warned(self) -> Bool { @tab.has_text(css(".dialer"), warning) }
+fn is_warned(tab: BrowserTab) -> Bool { tab.has_text(css(".dialer"), warning) }
 
 test "a drawing that leaves 1.5 m brings the warning before it's sent" {
   set_time_limit(8m)
-  var player = after_18_menus()
-  tab = player.tab
-  player.pick(stranger(19))
-  expect tab.texts(css(".paper-left")) == ["3.00 m"] and not player.is_warned()
+  tab = open_game(eighteen_menus())
+  pick(tab, stranger(19))
+  expect roll(tab) == "3.00 m" and not is_warned(tab)
 
   // The first square has a dab too.
   tab.key_down("space")
   for step in 0..399 {
-    if step == 398 { expect not player.is_warned() }
+    if step == 398 { expect not is_warned(tab) }
     tab.press(if step % 2 == 0 { "up" } else { "down" })
   }
 
-  expect tab.texts(css(".paper-left")) == ["1.50 m"] and tab.count(css(".scrap")) == 1
+  expect roll(tab) == "1.50 m" and picture_count(tab) == 1
   expect tab.texts(role(:alert)).has(warning)
   expect tab.attribute("Dare to dial", "aria-describedby") == "last-call"
 
   tab.key_up("space")
-  player.dial()
+  dial_picked(tab)
   expect tab.is_visible("Out of paper. They were here all along.")
 }
 
 test "1,501 mm is enough for a menu, and then only machines that haven't been tried have the warning" {
   set_time_limit(8m)
-  var player = after_18_menus(more: [:drawing(fine_dabs(1_199))])
-  tab = player.tab
-  player.pick(stranger(19))
-  expect tab.texts(css(".paper-left")) == ["1.50 m"] and not player.is_warned()
-  player.dial()
+  tab = open_game(eighteen_menus() + [:drawing(fine_dabs(1_199))])
+  pick(tab, stranger(19))
+  expect roll(tab) == "1.50 m" and not is_warned(tab)
+  dial_picked(tab)
   expect tab.is_visible("Too little paper to draw. You have one last call.")
 
+  var aim = stranger(19)
   for spot in [home] + List.filled_by(19, k => stranger(k + 1)) {
-    player.pick(spot)
+    pick(tab, spot, from: replace(edit aim, spot))
     expect tab.is_visible(if spot == home { "That's you." } else { "You have their menu." })
-    expect not player.is_warned()
+    expect not is_warned(tab)
   }
 
   for spot in [stranger(20), admirer] {
-    player.pick(spot)
-    expect player.is_warned()
+    pick(tab, spot, from: replace(edit aim, spot))
+    expect is_warned(tab)
   }
 
   expect tab.is_visible("Ext. 29697")
-  player.dial()
+  dial_picked(tab)
   expect tab.is_visible("Connected. Neither of you is going to hang up.")
 }
 
@@ -103,26 +76,11 @@ test "a double tap only brings up the card, and a later tap dials" {
   wait(120ms)
   tap_pixel(tab, 188.0, 300.0)
   wait(1s)
-  expect tab.texts(css(".dialer strong, .choices > *"))
-    == ["Ext. 21625", "Dare to dial", "Cross off"]
-  expect tab.texts(css(".paper-left")) == ["30.00 m"]
+  expect card(tab) == "Ext. 21625 | Dare to dial | Cross off" and roll(tab) == "30.00 m"
 
   tap_pixel(tab, 188.0, 300.0)
   wait(3s)
-  expect tab.is_visible("From: ext. 21625") and tab.texts(css(".paper-left")) == ["28.50 m"]
-}
-
-// A tap or a click at this pixel of the window, which is held down for a while.
-fn press_pixel(tab: BrowserTab, x: F64, y: F64, is_finger: Bool, held: Duration) {
-  if is_finger {
-    tab.finger_down(css("main"), x, y)
-  } else {
-    tab.point_at(css("main"), x, y)
-    tab.pointer_down()
-  }
-
-  wait(held)
-  if is_finger { tab.finger_up() } else { tab.pointer_up() }
+  expect tab.is_visible("From: ext. 21625") and roll(tab) == "28.50 m"
 }
 
 fn middle_pixel(tab: BrowserTab, target: Str) -> (F64, F64) {
@@ -156,12 +114,12 @@ test "no button takes a press that begins under half a second and within 30 pixe
     for held in [0ms, 600ms] {
       tab.press_in(canvas, "escape")
       wait(1s)
-      press_pixel(tab, x + across, y + down, is_finger, held)
-      card = tab.texts(css(".dialer"))
-      expect card.size == 1
+      tap_pixel(tab, x + across, y + down, is_finger: is_finger, held: held)
+      before = tab.texts(css(".dialer"))
+      expect before.size == 1
       wait(pause)
-      press_pixel(tab, x, y, is_finger, held)
-      expect (tab.texts(css(".dialer")) != card) == is_pressed
+      tap_pixel(tab, x, y, is_finger: is_finger, held: held)
+      expect (tab.texts(css(".dialer")) != before) == is_pressed
       expect is_pressed or tab.is_focused(canvas)
     }
   }
@@ -198,9 +156,8 @@ fn use_card(tab: BrowserTab, buttons: [Text], way: Way, is_tracing: Bool) {
   }
 }
 
-// The name tag moves with the view.
 fn office_shown(tab: BrowserTab) -> (List<Text>, Text?) {
-  (tab.texts(css(".office")), tab.attribute(css(".name-tag"), "style"))
+  (tab.texts(css(".office")), name_tag(tab))
 }
 
 test "after any press of the card, the arrows and X do what they do in a tab whose floor has the keys" {
@@ -238,7 +195,7 @@ test "the floor keeps the keys through a press on a button that's disabled, or b
   for target in ["Ringing…", "Cross off", css(".dialer strong")] {
     (x, y) = middle_pixel(tab, target)
     for is_finger in [false, true] {
-      press_pixel(tab, x, y, is_finger, held: 0s)
+      tap_pixel(tab, x, y, is_finger: is_finger)
       expect tab.is_focused(canvas)
     }
   }

@@ -1,4 +1,6 @@
 import test_tabs { BrowserTab, becomes_true, css, open_tab, wait }
+import ../rules/journal { Move }
+import ../tabs { open_game, page_count, picture_count, roll }
 import ../visits { open_office }
 
 with test_tabs
@@ -25,7 +27,7 @@ test "the keepsake has the whole correspondence, in order, and leads to a fresh 
 
   tab.click("Play again")
   expect tab.address() == "/?seed=8" and tab.is_visible("Floor 8")
-  expect tab.texts(css(".paper-left")) == ["30.00 m"] and tab.count(css(".scrap")) == 1
+  expect roll(tab) == "30.00 m" and picture_count(tab) == 1
 }
 
 // Where the browser has laid out these shapes of the carbon copy: the middle of each, in half
@@ -72,7 +74,7 @@ test "scribbling uses up the roll, and a wrong last call ends the game" {
   var visit = open_office()
   visit.stroke(List.filled_by(40, k => Spot { x: 2 + k % 2 * 280, y: 100 }))
   wait(2s)
-  expect visit.tab.texts(css(".paper-left")) == ["0.00 m"]
+  expect roll(visit.tab) == "0.00 m"
   expect visit.tab.is_visible("Too little paper to draw. You have one last call.")
 
   visit.dial(Spot { x: 60, y: 100 })
@@ -81,23 +83,15 @@ test "scribbling uses up the roll, and a wrong last call ends the game" {
   expect visit.tab.is_visible("1 drawing, 1 lunch menu, 30.00 m of paper")
 }
 
-// Returns as the game ends, by reading back one that was saved at its last call.
-fn open_ending(is_won: Bool) -> BrowserTab {
-  calls = if is_won {
-    List.filled(1, `{"call":{"x":266,"y":46}}`)
-  } else {
-    List.filled(20, `{"call":{"x":60,"y":100}}`)
-  }
-
-  tab = open_tab("/")
-  tab.store(:session, "game", `{"seed":7,"moves":[` + calls.join(",") + "]}")
-  tab.reload()
-  tab
+// A game that's saved with these moves ends as it opens, on floor 7.
+fn last_moves(is_won: Bool) -> List<Move> {
+  if is_won { return [:call(Spot { x: 266, y: 46 })] }
+  List.filled(20, Move.call(Spot { x: 60, y: 100 }))
 }
 
 test "a keepsake that's been read and rolled up stays so" {
   set_time_limit(8m)
-  tab = open_ending(is_won: true)
+  tab = open_game(last_moves(is_won: true), seed: 7)
   tab.click("Keepsake")
   tab.click("Roll it up")
   wait(11s)
@@ -106,7 +100,7 @@ test "a keepsake that's been read and rolled up stays so" {
 
 test "a keepsake unrolls just once, whoever opens it and however it's closed" {
   set_time_limit(8m)
-  tab = open_ending(is_won: each(true, false))
+  tab = open_game(last_moves(is_won: each(true, false)), seed: 7)
   if each(true, false) { tab.click("Keepsake") } else { wait(11s) }
   expect tab.is_visible("Roll it up")
   if each(true, false) { tab.click("Roll it up") } else { tab.press("escape") }
@@ -132,12 +126,12 @@ test "the way upstairs is through the keepsake, which asks to be printed" {
 
   tab.click("Roll it up")
   tab.click("Next floor")
-  expect tab.is_visible("Floor 43") and tab.texts(css(".paper-left")) == ["30.00 m"]
+  expect tab.is_visible("Floor 43") and roll(tab) == "30.00 m"
 }
 
 test "after either ending, and on each floor, Next floor waits for the keepsake to unroll" {
   set_time_limit(8m)
-  tab = open_ending(is_won: each(true, false))
+  tab = open_game(last_moves(is_won: each(true, false)), seed: 7)
   for floor in [7, 8] {
     if floor == 8 { tab.click("Watch Cupid") }
     expect becomes_true(3m, () => tab.is_visible("Keepsake"))
@@ -154,7 +148,7 @@ test "after either ending, and on each floor, Next floor waits for the keepsake 
 
 test "the reminder and the keepsake's buttons fit a phone" {
   set_time_limit(8m)
-  tab = open_ending(is_won: false)
+  tab = open_game(last_moves(is_won: false), seed: 7)
   wait(8s)
   for (width, height) in [(320, 568), (568, 320)] {
     tab.resize(width, height)
@@ -168,7 +162,7 @@ test "the reminder and the keepsake's buttons fit a phone" {
 
 test "the browser's own Print isn't blank once the keepsake is rolled up" {
   set_time_limit(8m)
-  tab = open_ending(is_won: true)
+  tab = open_game(last_moves(is_won: true), seed: 7)
   wait(11s)
   tab.click("Roll it up")
   tab.set_printing(true)
@@ -192,7 +186,7 @@ test "Print has every page once, down the sheet and with no buttons, at any time
 }
 
 fn expect_all_printed(tab: BrowserTab) {
-  page_numbers = List.filled_by(tab.count(css("#pages li")), k => "P.{(k + 1).zero_pad(2)}")
+  page_numbers = List.filled_by(page_count(tab), k => "P.{(k + 1).zero_pad(2)}")
   tab.set_printing(true)
 
   // These are about the widths of A5 and A4.
