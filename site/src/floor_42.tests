@@ -26,6 +26,9 @@ pub fn the_line() -> Move {
   :drawing(List.filled_by(50, k => Dab { at: Spot { ..line_ends[0], x: 200 + k }, nib: :broad }))
 }
 
+// With the fine nib, this passes two desks to the right of the admirer.
+pub const column_ends = [Spot { x: 226, y: 120 }, Spot { x: 226, y: 149 }]
+
 // This leaves 3.94 m, which is too little for Cupid to doodle.
 pub fn to_and_fro() -> Move {
   var game = Session(42)

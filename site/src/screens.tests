@@ -1,10 +1,10 @@
-import test_tabs { BoundingBox, BrowserTab, css, open_blank_tab, open_tab, wait }
+import test_tabs { BoundingBox, BrowserTab, css, open_tab, wait }
+import ./floor_42 { admirer, ext_29698, long_scribble }
 import ./rules/drawing { Dab }
 import ./rules/grid { Spot }
-import ./rules/helpers { fine_dabs }
-import ./rules/journal { Journal, Move }
-import ./tabs { canvas, press_arrows, tap_pixel }
-import ./visits { open_office, restore }
+import ./rules/journal { Move }
+import ./tabs { canvas, open_game, pick, tap_pixel }
+import ./visits { open_office }
 
 with test_tabs
 
@@ -18,14 +18,6 @@ fn is_supported(width: Int, height: Int) -> Bool {
 
 // On a smaller screen, you may have to scroll to a reply.
 fn is_roomy(width: Int, height: Int) -> Bool { max(width, height) >= 568 }
-
-// A touch screen has larger buttons.
-fn open_screen(has_touch: Bool) -> BrowserTab {
-  tab = open_blank_tab()
-  if has_touch { tab.add_touch_screen() }
-  tab.visit("/?seed=42")
-  tab
-}
 
 test "a phone on its side has room for the floor" {
   set_time_limit(8m)
@@ -63,11 +55,7 @@ fn shows_middle(tab: BrowserTab) -> Bool {
 test "every screen has room for the floor, for all that lies over it, and for a whole reply" {
   set_time_limit(8m)
   is_last_call = each(false, true)
-  tab = open_tab("/?seed=9999")
-  if is_last_call {
-    restore(tab, Journal { seed: 9999, moves: [:drawing(fine_dabs(29_000))] })
-  }
-
+  tab = open_game(if is_last_call { [long_scribble()] } else { [] }, seed: 9999)
   for key in ["up", "enter"] { tab.press(key) }
   expect tab.is_visible("Dare to dial") and (tab.count(css("#last-call")) == 1) == is_last_call
   wait(2s)
@@ -108,10 +96,8 @@ test "every screen has room for the floor, for all that lies over it, and for a 
 
 test "every screen has room for all five digits and the card's buttons, crossed off or not" {
   set_time_limit(16m)
-  tab = open_screen(has_touch: each(false, true))
-  restore(tab, Journal { seed: 42, moves: [:drawing(fine_dabs(29_000))] })
-  press_arrows(tab, 81, -34)
-  tab.press("enter")
+  tab = open_game([long_scribble()], has_touch_screen: each(false, true))
+  pick(tab, ext_29698)
   expect tab.is_visible("Ext. 29698") and tab.is_visible("Dare to dial")
 
   var faults = List<Text>()
@@ -145,8 +131,7 @@ test "every screen has room for all five digits and the card's buttons, crossed 
 }
 
 fn open_with_keepsake_rolled_up(has_touch: Bool = false) -> BrowserTab {
-  tab = open_screen(has_touch)
-  restore(tab, Journal { seed: 42, moves: [:call(Spot { x: 224, y: 133 })] })
+  tab = open_game([:call(admirer)], has_touch_screen: has_touch)
   tab.click("Keepsake")
   tab.click("Roll it up")
   tab
@@ -179,9 +164,8 @@ test "every screen has room for the controls once the game is over" {
 
 test "every screen has room for a page's buttons, and for a whole reply under the longer messages" {
   set_time_limit(8m)
-  tab = open_tab("/?seed=42")
   edge = Dab { at: Spot { x: 224, y: 125 }, nib: :broad }
-  restore(tab, Journal { seed: 42, moves: [:drawing([edge])] })
+  tab = open_game([:drawing([edge])])
   if each(false, true) { tab.click(css("li:first-child .trace")) }
   wait(2s)
   var faults = List<Text>()
@@ -210,9 +194,8 @@ test "every screen has room for a page's buttons, and for a whole reply under th
 
 test "on every touch screen, any card with no warning leaves the middle of the view in sight" {
   set_time_limit(16m)
-  tab = open_screen(has_touch: true)
   (called, crossed) = (Spot { x: 145, y: 167 }, Spot { x: 146, y: 167 })
-  restore(tab, Journal { seed: 42, moves: [:call(called)], crosses: [called, crossed] })
+  tab = open_game([:call(called)], crosses: [called, crossed], has_touch_screen: true)
   var faults = List<Text>()
   for offer in ["You have their menu.", "Crossed off.", "Dare to dial"] {
     for key in ["right", "enter"] { tab.press(key) }
@@ -245,10 +228,9 @@ fn can_scroll_to(tab: BrowserTab, selector: Str) -> Bool {
 
 test "on every small screen, you can scroll to all of a page" {
   set_time_limit(16m)
-  tab = open_screen(has_touch: each(false, true))
   edge = Dab { at: Spot { x: 224, y: 125 }, nib: :broad }
   menus = List.filled_by(17, k => Move.call(Spot { x: 146 + k, y: 167 }))
-  restore(tab, Journal { seed: 42, moves: menus + [:drawing([edge])] })
+  tab = open_game(menus + [:drawing([edge])], has_touch_screen: each(false, true))
   wait(2s)
 
   // No menu has a longer word.
@@ -322,9 +304,8 @@ test "at 480 by 320, Zoom in is in sight, and zooms" {
 
 test "at 320 by 454, the card and its warning are clear of the other controls" {
   set_time_limit(8m)
-  tab = open_screen(has_touch: true)
+  tab = open_game([long_scribble()], has_touch_screen: true)
   tab.resize(320, 454)
-  restore(tab, Journal { seed: 42, moves: [:drawing(fine_dabs(29_000))] })
   for key in ["right", "enter"] { tab.press(key) }
   expect tab.is_visible(css("#last-call"))
   expect fit_side_by_side(tab.bounding_boxes(controls), tab.bounding_box(canvas))

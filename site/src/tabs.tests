@@ -40,11 +40,15 @@ pub fn press_arrows(tab: BrowserTab, across: Int, down: Int) {
   }
 }
 
-// Picks by the keys, which go one desk at a time up close. They start from home on floor 42, unless
-// `from` says where their aim is.
-pub fn pick(tab: BrowserTab, spot: Spot, from: Spot = home) {
+// Up close, each arrow goes one desk. They start from home on floor 42, unless `from` says where
+// their aim is.
+pub fn aim_at(tab: BrowserTab, spot: Spot, from: Spot = home) {
   tab.focus(canvas)
   press_arrows(tab, spot.x - from.x, spot.y - from.y)
+}
+
+pub fn pick(tab: BrowserTab, spot: Spot, from: Spot = home) {
+  aim_at(tab, spot, from: from)
   tab.press("enter")
 }
 

@@ -1,39 +1,29 @@
-// These are on floor 42. "The line" is a broad stroke whose lower edge the admirer can see.
+// These are on floor 42. Those with no GPU aim beside home, so that a tracing lands on a stranger.
 import shading
-import test_tabs { BrowserTab, becomes_true, css, in_row, open_tab, wait }
+import test_tabs { BrowserTab, becomes_true, css, wait }
 import ./camera { Shot, middle_of, whole_floor }
-import ./rules/drawing { Dab }
+import ./floor_42 {
+  admirer, beside_home, column_ends, ext_29698, ext_29701, line_ends, long_scribble, the_line,
+}
 import ./rules/grid { Spot }
-import ./rules/helpers { fine_dabs }
-import ./rules/journal { Journal }
-import ./tabs { canvas, press_arrows }
+import ./tabs {
+  aim_at, blushing, canvas, card_number, dial_picked, is_tracing, name_tag, on_page, open_game,
+  page_count, pick, press_arrows, roll, roll_and_pages,
+}
 import ./visits {
-  Visit, brightness, is_blue, is_green, is_pink, is_white, is_yellow, open_office, restore,
+  Visit, brightness, is_blue, is_green, is_pink, is_white, is_yellow, open_close_to_the_line,
+  open_office,
 }
 
 with test_tabs
-
-const admirer = Spot { x: 224, y: 133 }
-const ext_29701 = Spot { x: 228, y: 133 }
 
 // Here "O" is a lit desk, "." a dark one and "/" no desk.
 const line_reply = "OOOOOOO OOOOOOO OOOOOOO ../.... ....../ ....... ......."
 const first_page = "....... ....... ....... ../.... ....../ ....... ......."
 
-fn on_page(page: Int, label: Str) -> Text { in_row("P.{page.zero_pad(2)}", label) }
-
-fn is_tracing(tab: BrowserTab) -> Bool {
-  is_out = tab.is_visible("Slide the tracing until it fits. Choose a nib to draw.")
-  expect tab.count(css("button", text: "Put away")) == (if is_out { 1 } else { 0 })
-  is_out
-}
-
-fn card(tab: BrowserTab) -> Text? { tab.texts(css(".dialer strong")).first() }
-
-// The roll, the gossip's count and the number of pages.
-fn tally(tab: BrowserTab) -> (Text, Text, Int) {
-  blushing = tab.texts(css(".gossip"))[0]
-  (tab.texts(css(".paper-left"))[0], blushing.cut(' ').0, tab.count(css("#pages li")))
+// Tracing is free, so the roll, the pages and the gossip stay as the line left them.
+fn has_only_the_line(tab: BrowserTab) -> Bool {
+  roll_and_pages(tab) == ("29.55 m", 2) and blushing(tab) == "1,155"
 }
 
 fn seven_by_seven(middle: Spot, seen: fn(Spot) -> Text) -> Text {
@@ -53,32 +43,19 @@ fn Visit.tracing_around(self, middle: Spot) -> Text {
 fn Visit.floor_around(self, middle: Spot) -> Text { seven_by_seven(middle, spot => @beneath(spot)) }
 
 fn line_traced_on(spot: Spot) -> Visit {
-  var visit = open_office(seed: 42)
-  visit.send_line(125, 200, 249)
+  visit = open_close_to_the_line()
   expect visit.tab.is_visible("They saw an edge! Trace the reply, and slide it along your drawing.")
-  visit.move_in()
   visit.tap(spot)
   visit.tab.click(on_page(2, "Trace"))
   visit
 }
-
-// With no GPU, the camera stays close to the player's own desk. The aim is on the desk beside it.
-fn line_without_gpu() -> BrowserTab {
-  tab = open_tab("/?seed=42")
-  dabs = List.filled_by(50, k => Dab { at: Spot { x: 200 + k, y: 125 }, nib: :broad })
-  restore(tab, Journal { seed: 42, moves: [:drawing(dabs)] })
-  tab.press("right")
-  tab
-}
-
-const beside_home = "Ext. 37420"
 
 test "a tracing lands on the picked machine, with its heart, and the machines show through it" {
   set_time_limit(32m)
   visit = line_traced_on(ext_29701)
   visit.look()
   expect visit.tracing_around(ext_29701) == line_reply
-  expect is_tracing(visit.tab) and card(visit.tab) == "Ext. 29701"
+  expect is_tracing(visit.tab) and card_number(visit.tab) == "Ext. 29701"
 
   // The heart's lobes are at the top.
   expect is_pink(visit.color_of(ext_29701, 0.27, -0.1))
@@ -103,13 +80,13 @@ test "another page swaps the picture and the drawing without moving it, until a 
   set_time_limit(32m)
   var visit = open_office(seed: 42)
   tab = visit.tab
-  visit.send_line(125, 200, 249)
+  visit.send(line_ends)
   tab.click("Fine")
-  visit.stroke([Spot { x: 226, y: 120 }, Spot { x: 226, y: 149 }])
-  wait(2s)
-  expect tally(tab) == ("29.22 m", "112", 3) and tab.has_text(css(".display"), "They saw an edge!")
+  visit.send(column_ends)
+  expect roll_and_pages(tab) == ("29.22 m", 3) and blushing(tab) == "112"
+  expect tab.has_text(css(".display"), "They saw an edge!")
 
-  visit.move_in()
+  visit.move_in_on(ext_29698)
   visit.tap(ext_29701)
   fine_reply = ".....O. .....O. .....O. ../..O. .....O/ .....O. .....O."
   for (page, label, picture) in [
@@ -120,26 +97,27 @@ test "another page swaps the picture and the drawing without moving it, until a 
     tab.click(on_page(page, label))
     visit.look_again()
     expect visit.tracing_around(ext_29701) == picture and visit.floor_around(admirer) == picture
-    expect card(tab) == "Ext. 29701"
+    expect card_number(tab) == "Ext. 29701"
       and tab.is_visible(on_page(page, "Put away"))
       and is_tracing(tab)
   }
 
   tab.reload()
-  expect not is_tracing(tab) and card(tab) is none and tally(tab) == ("29.22 m", "112", 3)
+  expect not is_tracing(tab) and card_number(tab) is none
+  expect roll_and_pages(tab) == ("29.22 m", 3) and blushing(tab) == "112"
 }
 
 test "a tracing lands in the middle of the view, if the picked machine is out of it" {
   set_time_limit(8m)
-  tab = line_without_gpu()
-  tab.press("enter")
-  expect card(tab) == beside_home
+  tab = open_game([the_line()])
+  pick(tab, beside_home)
+  expect card_number(tab) == "Ext. 37420"
 
   // The view is ten squares wide.
-  for (steps, landing) in [(4, beside_home), (6, "Ext. 37426")] {
+  for (steps, landing) in [(4, "Ext. 37420"), (6, "Ext. 37426")] {
     press_arrows(tab, steps, 0)
     tab.click(on_page(2, "Trace"))
-    expect card(tab) == landing
+    expect card_number(tab) == landing
     tab.click("Put away")
     tab.focus(canvas)
     press_arrows(tab, -steps, 0)
@@ -149,41 +127,47 @@ test "a tracing lands in the middle of the view, if the picked machine is out of
 
 test "its button, a nib and Cupid each put it away and leave the drawing lit, but the hand doesn't" {
   set_time_limit(8m)
-  tab = line_without_gpu()
+  tab = open_game([the_line()])
+  aim_at(tab, beside_home)
   for label in ["Put away", "Broad", "Felt", "Fine", "Doodle for me", "Watch Cupid"] {
     tab.click(on_page(2, "Trace"))
     tab.click("Move")
-    expect is_tracing(tab) and card(tab) == beside_home
+    expect is_tracing(tab) and card_number(tab) == "Ext. 37420"
     tab.click(label)
-    expect not is_tracing(tab) and card(tab) is none and tab.is_visible("Put this drawing to sleep")
+    expect not is_tracing(tab)
+      and card_number(tab) is none
+      and tab.is_visible("Put this drawing to sleep")
   }
 
-  expect tally(tab) == ("29.55 m", "1,155", 2)
+  expect has_only_the_line(tab)
 }
 
 test "tracing wakes a drawing that was put to sleep, and sleep puts the tracing away" {
   set_time_limit(8m)
-  tab = line_without_gpu()
+  tab = open_game([the_line()])
+  aim_at(tab, beside_home)
   tab.click("Put this drawing to sleep")
   tab.click(on_page(2, "Trace"))
   expect is_tracing(tab)
   tab.click("Put this drawing to sleep")
-  expect not is_tracing(tab) and card(tab) is none and tab.is_visible("Show this drawing again")
-  expect tally(tab) == ("29.55 m", "1,155", 2)
+  expect not is_tracing(tab)
+    and card_number(tab) is none
+    and tab.is_visible("Show this drawing again")
+  expect has_only_the_line(tab)
 }
 
 test "tracing stops Cupid, sends what it has drawn, and hangs up its call" {
   set_time_limit(8m)
-  tab = line_without_gpu()
+  tab = open_game([the_line()])
+  aim_at(tab, beside_home)
   for moment in ["Show this drawing again", "Ringing…"] {
     tab.click("Watch Cupid")
     expect becomes_true(3m, () => tab.is_visible(moment))
-    (paper, _, pages) = tally(tab)
+    (paper, pages) = roll_and_pages(tab)
     tab.click(on_page(2, "Trace"))
     wait(10s)
     expect is_tracing(tab) and tab.is_visible(on_page(2, "Put this drawing to sleep"))
-    expect tally(tab).0 == paper
-      and tally(tab).2 == pages + (if moment == "Ringing…" { 0 } else { 1 })
+    expect roll_and_pages(tab) == (paper, pages + (if moment == "Ringing…" { 0 } else { 1 }))
   }
 }
 
@@ -194,29 +178,25 @@ fn Visit.drag(self, from: Spot, to: Spot, is_finger: Bool = false) {
   @tab.finger_up()
 }
 
-// This moves just when the view does.
-fn name_tag(tab: BrowserTab) -> Text? { tab.attribute(css(".name-tag"), "style") }
-
 test "dragged onto the admirer by its corner, a tracing agrees with the floor, and wins" {
   set_time_limit(32m)
   visit = line_traced_on(ext_29701)
   (tab, view_before) = (visit.tab, name_tag(visit.tab))
   (corner, goal) = (Spot { x: 225, y: 130 }, Spot { x: 221, y: 130 })
   visit.drag(corner, goal, is_finger: true)
-  expect card(tab) == "Ext. 29697"
+  expect card_number(tab) == "Ext. 29697"
   visit.drag(goal, corner)
-  expect card(tab) == "Ext. 29701"
+  expect card_number(tab) == "Ext. 29701"
   visit.drag(corner, goal)
-  expect card(tab) == "Ext. 29697" and name_tag(tab) == view_before
+  expect card_number(tab) == "Ext. 29697" and name_tag(tab) == view_before
 
   visit.look_again()
   expect visit.tracing_around(admirer) == line_reply and visit.floor_around(admirer) == line_reply
-  expect tally(tab) == ("29.55 m", "1,155", 2)
+  expect has_only_the_line(tab)
 
-  tab.click("Dare to dial")
-  wait(2300ms)
+  dial_picked(tab)
   expect tab.is_visible("Connected. Neither of you is going to hang up.")
-  expect not is_tracing(tab) and not tab.is_visible("Trace") and card(tab) is none
+  expect not is_tracing(tab) and not tab.is_visible("Trace") and card_number(tab) is none
 }
 
 test "any other drag, the wheel and a pinch move the view, and a tap brings the tracing" {
@@ -230,7 +210,7 @@ test "any other drag, the wheel and a pinch move the view, and a tap brings the 
   ] {
     view_before = name_tag(tab)
     visit.drag(from, to)
-    expect name_tag(tab) != view_before and card(tab) == "Ext. 29701"
+    expect name_tag(tab) != view_before and card_number(tab) == "Ext. 29701"
   }
 
   // Those three drags have brought the view back. The first finger of this pinch is on the tracing.
@@ -239,7 +219,7 @@ test "any other drag, the wheel and a pinch move the view, and a tap brings the 
     visit.touch(Spot { x: 220, y: 131 }, finger: 2)
     view_before = name_tag(tab)
     visit.slide_to(Spot { x: 224, y: 131 })
-    expect name_tag(tab) != view_before and card(tab) == "Ext. 29701"
+    expect name_tag(tab) != view_before and card_number(tab) == "Ext. 29701"
     visit.slide_to(first_finger)
     tab.finger_up()
     tab.finger_up(finger: 2)
@@ -250,51 +230,51 @@ test "any other drag, the wheel and a pinch move the view, and a tap brings the 
   // This is a drag with Shift, which starts on the tracing.
   visit.pan(shading.vec2(50, 0))
   wait(2s)
-  expect card(tab) == "Ext. 29701" and tally(tab) == ("29.55 m", "1,155", 2)
+  expect card_number(tab) == "Ext. 29701" and has_only_the_line(tab)
 
   plant = Spot { x: 223, y: 133 }
   visit.tap(plant)
   visit.look()
-  expect visit.tracing_around(plant) == line_reply and card(tab) is none
+  expect visit.tracing_around(plant) == line_reply and card_number(tab) is none
 
   tab.click("Felt")
   visit.look_again()
   expect visit.traced(plant) == "?" and visit.beneath(Spot { x: 223, y: 131 }) == "O"
   visit.send_line(134, 221, 225)
-  expect tally(tab).0 == "29.24 m" and tally(tab).2 == 3
+  expect roll_and_pages(tab) == ("29.24 m", 3)
 }
 
 test "a tracing stays on the number that's ringing, and is still out afterward" {
   set_time_limit(8m)
-  ext_29698 = Spot { x: 225, y: 133 }
   visit = line_traced_on(ext_29698)
   tab = visit.tab
   tab.click("Dare to dial")
   wait(1s)
   tab.press("escape")
   wait(3s)
-  expect is_tracing(tab) and card(tab) == "Ext. 29698" and tally(tab) == ("29.55 m", "1,155", 2)
+  expect is_tracing(tab) and card_number(tab) == "Ext. 29698" and has_only_the_line(tab)
 
   tab.click("Dare to dial")
   visit.drag(ext_29698, admirer)
   visit.tap(admirer)
-  expect card(tab) == "Ext. 29698"
+  expect card_number(tab) == "Ext. 29698"
   wait(3s)
-  expect tab.is_visible("From: ext. 29698") and tally(tab) == ("28.05 m", "1,154", 3)
+  expect tab.is_visible("From: ext. 29698")
+  expect roll_and_pages(tab) == ("28.05 m", 3) and blushing(tab) == "1,154"
   expect is_tracing(tab) and tab.is_visible("You have their menu.")
 
   visit.drag(ext_29698, admirer)
-  expect card(tab) == "Ext. 29697"
+  expect card_number(tab) == "Ext. 29697"
 }
 
 test "from afar, tracing sends the line, a drag stops at the corner, and a tap zooms in" {
   set_time_limit(32m)
   var visit = open_office(seed: 42)
   tab = visit.tab
-  visit.stroke([Spot { x: 200, y: 125 }, Spot { x: 249, y: 125 }])
+  visit.stroke(line_ends)
   tab.click("Trace")
   for _ in 0..2 {
-    expect tally(tab) == ("29.55 m", "1,155", 2) and tab.is_visible("Show this drawing again")
+    expect has_only_the_line(tab) and tab.is_visible("Show this drawing again")
     visit.look_again()
     expect not is_green(visit.color_of(Spot { x: 225, y: 131 }))
   }
@@ -314,21 +294,22 @@ test "from afar, tracing sends the line, a drag stops at the corner, and a tap z
 
   visit.zoom_out()
   visit.tap(ext_29701)
-  expect card(tab) == "Ext. 29701"
+  expect card_number(tab) == "Ext. 29701"
   wait(1s)
   visit.lens.cut_to(visit.lens.close_up(middle_of(ext_29701), 15))
   visit.tap(admirer)
-  expect card(tab) == "Ext. 29697"
+  expect card_number(tab) == "Ext. 29697"
 
   tab.click("Doodle for me")
-  expect not tab.is_visible("Put away") and card(tab) is none
+  expect not tab.is_visible("Put away") and card_number(tab) is none
   wait(5s)
-  expect tally(tab).2 == 3
+  expect page_count(tab) == 3
 }
 
 test "Escape and the cross put a tracing away, but during a call they only hang up" {
   set_time_limit(8m)
-  tab = line_without_gpu()
+  tab = open_game([the_line()])
+  aim_at(tab, beside_home)
   is_escape = each(true, false)
   tab.click(on_page(1, "Trace"))
   tab.click("Show this drawing again")
@@ -336,14 +317,15 @@ test "Escape and the cross put a tracing away, but during a call they only hang 
   for is_still_out in [true, false] {
     if is_escape { tab.press("escape") } else { tab.click("Hang up") }
     wait(3s)
-    expect is_tracing(tab) == is_still_out and (card(tab) == beside_home) == is_still_out
-    expect tally(tab) == ("29.55 m", "1,155", 2) and tab.is_visible("Put this drawing to sleep")
+    expect is_tracing(tab) == is_still_out and (card_number(tab) == "Ext. 37420") == is_still_out
+    expect has_only_the_line(tab) and tab.is_visible("Put this drawing to sleep")
   }
 }
 
 test "Escape puts a tracing away, wherever the focus is, and even while a tooltip shows" {
   set_time_limit(8m)
-  tab = line_without_gpu()
+  tab = open_game([the_line()])
+  aim_at(tab, beside_home)
   for target in [canvas, "Put away", "Dare to dial", "Felt", "Sound"] {
     tab.click(on_page(2, "Trace"))
     tab.focus(target)
@@ -356,7 +338,8 @@ test "Escape puts a tracing away, wherever the focus is, and even while a toolti
 
 test "holding Escape down only hangs up" {
   set_time_limit(8m)
-  tab = line_without_gpu()
+  tab = open_game([the_line()])
+  aim_at(tab, beside_home)
   tab.click(on_page(2, "Trace"))
   tab.click("Dare to dial")
   tab.focus(canvas)
@@ -370,28 +353,26 @@ test "holding Escape down only hangs up" {
 
 test "a tracing laid during a call lands on its number, and the call outlasts it" {
   set_time_limit(8m)
-  tab = line_without_gpu()
-  tab.press("enter")
+  tab = open_game([the_line()])
+  pick(tab, beside_home)
   press_arrows(tab, 8, 0)
   tab.click("Dare to dial")
   tab.click(on_page(2, "Trace"))
-  expect card(tab) == beside_home
+  expect card_number(tab) == "Ext. 37420"
   tab.click(each("Put away", "Fine", "Put this drawing to sleep"))
   expect not is_tracing(tab) and tab.is_visible("Ringing…")
   wait(3s)
-  expect card(tab) is none and tab.is_visible("From: ext. 37420")
+  expect card_number(tab) is none and tab.is_visible("From: ext. 37420")
 }
 
 test "a tracing's card warns of the last call, and losing puts it away" {
   set_time_limit(8m)
-  tab = open_tab("/?seed=42")
-  restore(tab, Journal { seed: 42, moves: [:drawing(fine_dabs(29_000))] })
-  tab.press("right")
+  tab = open_game([long_scribble()])
+  aim_at(tab, beside_home)
   tab.click(on_page(2, "Trace"))
   expect tab.is_visible("Last call: a wrong number ends the game.") and is_tracing(tab)
-  tab.click("Dare to dial")
-  wait(2300ms)
-  expect not is_tracing(tab) and not tab.is_visible("Trace") and card(tab) is none
+  dial_picked(tab)
+  expect not is_tracing(tab) and not tab.is_visible("Trace") and card_number(tab) is none
 }
 
 fn Visit.has_crosshair_on(self, spot: Spot) -> Bool {
@@ -403,8 +384,8 @@ fn Visit.has_crosshair_on(self, spot: Spot) -> Bool {
 test "the keys alone can lay a tracing, slide it and put it away, and leave no ink" {
   set_time_limit(8m)
   var visit = open_office(seed: 42)
-  (tab, ext_29698) = (visit.tab, Spot { x: 225, y: 133 })
-  visit.send_line(125, 200, 249)
+  tab = visit.tab
+  visit.send(line_ends)
 
   // This is only just close enough to pick.
   visit.zoom_in_on(ext_29701, width: 14)
@@ -414,18 +395,18 @@ test "the keys alone can lay a tracing, slide it and put it away, and leave no i
   expect tab.is_focused(canvas) and visit.has_crosshair_on(ext_29698)
 
   tab.press("left")
-  expect card(tab) == "Ext. 29697"
+  expect card_number(tab) == "Ext. 29697"
   tab.press("up")
-  expect card(tab) == "Ext. 29478"
+  expect card_number(tab) == "Ext. 29478"
   tab.key_down("space")
   tab.press("down")
   tab.key_up("space")
   visit.lens.cut_to(Shot { ..visit.lens.shot, center: middle_of(admirer) })
-  expect card(tab) == "Ext. 29697" and visit.has_crosshair_on(admirer)
+  expect card_number(tab) == "Ext. 29697" and visit.has_crosshair_on(admirer)
 
   for key in ["enter", "+", "0"] { tab.press(key) }
   visit.lens.cut_to(whole_floor)
-  expect card(tab) == "Ext. 29697" and visit.has_crosshair_on(admirer)
+  expect card_number(tab) == "Ext. 29697" and visit.has_crosshair_on(admirer)
 
   // From afar, an arrow takes its usual long step.
   tab.press("left")
@@ -433,28 +414,30 @@ test "the keys alone can lay a tracing, slide it and put it away, and leave no i
 
   tab.press("escape")
   wait(2s)
-  expect not is_tracing(tab) and card(tab) is none and tally(tab) == ("29.55 m", "1,155", 2)
+  expect not is_tracing(tab) and card_number(tab) is none and has_only_the_line(tab)
 }
 
 test "the arrows leave a tracing on the number that's ringing, and stop it at the wall" {
   set_time_limit(8m)
-  tab = line_without_gpu()
+  tab = open_game([the_line()])
+  aim_at(tab, beside_home)
   tab.click(on_page(2, "Trace"))
   tab.click("Dare to dial")
   tab.press_in(canvas, "right")
   tab.press("escape")
-  expect card(tab) == beside_home
+  expect card_number(tab) == "Ext. 37420"
 
   // The wall is twelve rows down.
   press_arrows(tab, 0, 20)
   expect tab.is_visible("The arrows slide the tracing. Escape puts it away.")
   press_arrows(tab, 0, -12)
-  expect card(tab) == beside_home
+  expect card_number(tab) == "Ext. 37420"
 }
 
 test "tracing another page brings the view back to a tracing that's out of sight" {
   set_time_limit(8m)
-  tab = line_without_gpu()
+  tab = open_game([the_line()])
+  aim_at(tab, beside_home)
   tab.click(on_page(2, "Trace"))
   view_before = name_tag(tab)
   tab.point_at(canvas, 900.0, 100.0)
@@ -463,28 +446,30 @@ test "tracing another page brings the view back to a tracing that's out of sight
   tab.pointer_up()
   expect name_tag(tab) != view_before
   tab.click(on_page(1, "Trace"))
-  expect name_tag(tab) == view_before and card(tab) == beside_home
+  expect name_tag(tab) == view_before and card_number(tab) == "Ext. 37420"
 }
 
 test "a stroke that's under way ends at Trace, and leaves no more ink" {
   set_time_limit(8m)
-  tab = line_without_gpu()
+  tab = open_game([the_line()])
+  aim_at(tab, beside_home)
   tab.finger_down(canvas, 100.0, 400.0)
   tab.finger_move(canvas, 500.0, 400.0)
-  (paper, _, _) = tally(tab)
+  paper = roll(tab)
   tab.press_in(on_page(2, "Trace"), "enter")
   tab.finger_move(canvas, 700.0, 400.0)
   tab.press("escape")
   tab.finger_move(canvas, 900.0, 400.0)
   tab.cancel_touch()
   wait(2s)
-  expect paper != "29.55 m" and tally(tab).0 == paper and tally(tab).2 == 3
+  expect paper != "29.55 m" and roll_and_pages(tab) == (paper, 3)
   expect tab.is_visible(on_page(2, "Put this drawing to sleep"))
 }
 
 test "a tracing is never printed" {
   set_time_limit(8m)
-  tab = line_without_gpu()
+  tab = open_game([the_line()])
+  aim_at(tab, beside_home)
   tab.click(on_page(2, "Trace"))
   tab.set_printing(true)
   expect tab.is_visible(css(".scrap")) and not tab.is_visible(css("canvas, .crosshair, button"))
@@ -492,8 +477,8 @@ test "a tracing is never printed" {
 
 test "a finger's tap doesn't go on to press the card that it brings up" {
   set_time_limit(8m)
-  tab = line_without_gpu()
-  tab.press("enter")
+  tab = open_game([the_line()])
+  pick(tab, beside_home)
   button = tab.bounding_box(each("Dare to dial", "Hang up"))
   tab.press("escape")
   is_out = each(false, true)
@@ -507,11 +492,11 @@ test "a finger's tap doesn't go on to press the card that it brings up" {
     tab.pointer_up()
   }
 
-  expect card(tab) is none
+  expect card_number(tab) is none
   tab.focus("Sound")
   tab.finger_down(canvas, button.x + button.width / 2.0, button.y + button.height / 2.0)
   tab.finger_up()
   wait(3s)
-  expect tab.is_visible("Dare to dial") and is_tracing(tab) == is_out and tally(tab).0 == "29.55 m"
+  expect tab.is_visible("Dare to dial") and is_tracing(tab) == is_out and roll(tab) == "29.55 m"
   expect tab.is_focused(canvas)
 }

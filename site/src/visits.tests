@@ -1,18 +1,20 @@
-// Helpers for tests that open the office in a tab with a GPU, and look at places on its floor.
-import json
+// Helpers for tests that open the office in a tab with a GPU, and point at or look at places on its
+// floor. tabs.tests has those for any tab, and floor_42.tests has the machines and the drawings.
 import shading { Vec2, vec2 }
-import test_tabs { BrowserTab, TestColor, css, open_blank_tab, wait }
+import test_tabs { BrowserTab, TestColor, open_blank_tab, wait }
 import extra/gestures
 import ./camera { Camera, middle_of }
+import ./floor_42 { ext_29698, line_ends }
 import ./rules/courtship { Courtship }
 import ./rules/grid { Spot }
-import ./rules/journal { Journal }
 import ./rules/layout { Fixture }
 import ./rules/thoughtful
-import ./tabs { canvas }
+import ./tabs { canvas, dial_picked }
 
 // `lens` and `game` are the test's own copies, which say where things ought to be.
 pub data Visit { tab: BrowserTab, lens: Camera, game: Courtship }
+
+// Opening the office
 
 // Returns once the camera has pulled back to show the whole floor.
 pub fn open_office(
@@ -35,44 +37,40 @@ pub fn open_office(
   Visit { tab, lens, game: Courtship(seed) }
 }
 
-// Has the tab go on from a saved game.
-pub fn restore(tab: BrowserTab, journal: Journal) {
-  tab.store(:session, "game", json.encode(journal))
-  tab.reload()
+// Draws the line on floor 42, and then shows columns 218 to 232, where the admirer sees its edge.
+pub fn open_close_to_the_line() -> Visit {
+  var visit = open_office(seed: 42)
+  visit.send(line_ends)
+  visit.move_in_on(ext_29698)
+  visit
 }
 
-// Drawing in software is slow, so it's off except for this one frame.
-pub fn Visit.look(self) {
-  @tab.set_gpu_drawing(true)
-  wait(210ms)
-  @tab.set_gpu_drawing(false)
+// Finding a square
+
+// Tests can't read the secret either, so this plays a copy of the game to its end.
+pub fn Visit.admirer(self) -> Spot {
+  var played = copy @game
+  thoughtful.play(edit played)
+  played.revealed() else panic("the thoughtful player always wins")
 }
 
-pub fn Visit.color_at(self, place: Vec2) -> TestColor {
-  pixel = @lens.to_window(place)
-  @tab.color_at(canvas, F64(pixel.x), F64(pixel.y))
+// One square that has this fixture.
+pub fn Visit.find(self, fixture: Fixture) -> Spot {
+  found = grid.all_spots().filter(spot => @game.floor.fixtures[spot.index()] == fixture)
+  found[found.size / 2]
 }
 
-// `x` and `y` are measured from the middle of the square.
-pub fn Visit.color_of(self, spot: Spot, x: F32 = 0, y: F32 = 0) -> TestColor {
-  @color_at(middle_of(spot) + vec2(x, y))
-}
+// Moving the view
 
-pub fn brightness(color: TestColor) -> Int { (color.r + color.g + color.b) / 3 }
-
-pub fn Visit.point_at(self, spot: Spot) {
-  pixel = @lens.to_window(middle_of(spot))
-  @tab.point_at(canvas, F64(pixel.x), F64(pixel.y))
-}
-
-pub fn Visit.touch(self, spot: Spot, finger: Int = 1) {
-  pixel = @lens.to_window(middle_of(spot))
-  @tab.finger_down(canvas, F64(pixel.x), F64(pixel.y), finger: finger)
-}
-
-pub fn Visit.slide_to(self, spot: Spot, finger: Int = 1) {
-  pixel = @lens.to_window(middle_of(spot))
-  @tab.finger_move(canvas, F64(pixel.x), F64(pixel.y), finger: finger)
+pub fn Visit.pan(edit self, pixels: Vec2) {
+  (from, to) = (@lens.window / 2, @lens.window / 2 + pixels)
+  @tab.key_down("shift")
+  @tab.point_at(canvas, F64(from.x), F64(from.y))
+  @tab.pointer_down()
+  @tab.point_at(canvas, F64(to.x), F64(to.y))
+  @tab.pointer_up()
+  @tab.key_up("shift")
+  @lens.cut_to(@lens.dragged(from, to, 1))
 }
 
 // Turns the wheel until a square is at least this many pixels wide, keeping it near the middle.
@@ -89,15 +87,10 @@ pub fn Visit.zoom_in_on(edit self, spot: Spot, width: F32 = 100) {
   }
 }
 
-pub fn Visit.pan(edit self, pixels: Vec2) {
-  (from, to) = (@lens.window / 2, @lens.window / 2 + pixels)
-  @tab.key_down("shift")
-  @tab.point_at(canvas, F64(from.x), F64(from.y))
-  @tab.pointer_down()
-  @tab.point_at(canvas, F64(to.x), F64(to.y))
-  @tab.pointer_up()
-  @tab.key_up("shift")
-  @lens.cut_to(@lens.dragged(from, to, 1))
+// Zooms in until about fifteen columns show, with this square near the middle.
+pub fn Visit.move_in_on(edit self, spot: Spot) {
+  @zoom_in_on(spot, width: 40)
+  @pan((@lens.window / 2 - @lens.to_window(middle_of(spot))).map(shading.round) + 9)
 }
 
 pub fn Visit.zoom_out(edit self) {
@@ -105,10 +98,11 @@ pub fn Visit.zoom_out(edit self) {
   @lens.cut_to(camera.whole_floor)
 }
 
-// One square that has this fixture.
-pub fn Visit.find(self, fixture: Fixture) -> Spot {
-  found = grid.all_spots().filter(spot => @game.floor.fixtures[spot.index()] == fixture)
-  found[found.size / 2]
+// Playing by the mouse
+
+pub fn Visit.point_at(self, spot: Spot) {
+  pixel = @lens.to_window(middle_of(spot))
+  @tab.point_at(canvas, F64(pixel.x), F64(pixel.y))
 }
 
 // Draws one stroke through these squares.
@@ -119,40 +113,61 @@ pub fn Visit.stroke(self, corners: [Spot]) {
   @tab.pointer_up()
 }
 
-// Draws along a row, and waits for the reply.
-pub fn Visit.send_line(self, y: Int, from: Int, to: Int) {
-  @stroke([Spot { x: from, y }, Spot { x: to, y }])
+// Draws one stroke, and waits for the reply.
+pub fn Visit.send(self, corners: [Spot]) {
+  @stroke(corners)
   wait(2s)
 }
 
-pub fn is_green(color: TestColor) -> Bool {
-  color.g > 170 and color.g > color.r + 40 and color.g > color.b + 30
-}
-
-// Tests can't read the secret either, so this plays a copy of the game to its end.
-pub fn Visit.admirer(self) -> Spot {
-  var played = copy @game
-  thoughtful.play(edit played)
-  played.revealed() else panic("the thoughtful player always wins")
+pub fn Visit.send_line(self, y: Int, from: Int, to: Int) {
+  @send([Spot { x: from, y }, Spot { x: to, y }])
 }
 
 pub fn Visit.tap(self, spot: Spot) { @stroke([spot]) }
-
-pub fn is_pink(color: TestColor) -> Bool { color.r > color.g + 40 and color.b > color.g }
 
 // Zooms in on a machine, dials it, and waits for it to answer.
 pub fn Visit.dial(edit self, spot: Spot) {
   @zoom_in_on(spot, width: 20)
   @tap(spot)
-  @tab.click("Dare to dial")
-  wait(2300ms)
+  dial_picked(@tab)
 }
 
-pub fn is_yellow(color: TestColor) -> Bool { color.r > 200 and color.g > 180 and color.b < 130 }
+// Playing by a finger
 
-pub fn is_blue(color: TestColor) -> Bool { color.b > 200 and color.r < 130 }
+pub fn Visit.touch(self, spot: Spot, finger: Int = 1) {
+  pixel = @lens.to_window(middle_of(spot))
+  @tab.finger_down(canvas, F64(pixel.x), F64(pixel.y), finger: finger)
+}
 
-pub fn is_white(color: TestColor) -> Bool { brightness(color) > 215 }
+pub fn Visit.slide_to(self, spot: Spot, finger: Int = 1) {
+  pixel = @lens.to_window(middle_of(spot))
+  @tab.finger_move(canvas, F64(pixel.x), F64(pixel.y), finger: finger)
+}
+
+// Looking at the picture
+
+// Drawing in software is slow, so it's off except for this one frame.
+pub fn Visit.look(self) {
+  @tab.set_gpu_drawing(true)
+  wait(210ms)
+  @tab.set_gpu_drawing(false)
+}
+
+// Gives the machines time to wake or nod off first.
+pub fn Visit.look_again(self) {
+  wait(1s)
+  @look()
+}
+
+pub fn Visit.color_at(self, place: Vec2) -> TestColor {
+  pixel = @lens.to_window(place)
+  @tab.color_at(canvas, F64(pixel.x), F64(pixel.y))
+}
+
+// `x` and `y` are measured from the middle of the square.
+pub fn Visit.color_of(self, spot: Spot, x: F32 = 0, y: F32 = 0) -> TestColor {
+  @color_at(middle_of(spot) + vec2(x, y))
+}
 
 // What's traced on a square. A ring and a box both pass through the middle of its left side.
 pub fn Visit.traced(self, spot: Spot) -> Text {
@@ -168,15 +183,20 @@ pub fn Visit.beneath(self, spot: Spot) -> Text {
   if is_green(@color_of(spot, 0.03, -0.28)) { "O" } else { "." }
 }
 
-// Gives the machines time to wake or nod off first.
-pub fn Visit.look_again(self) {
-  wait(1s)
-  @look()
+// Naming a color
+
+pub fn brightness(color: TestColor) -> Int { (color.r + color.g + color.b) / 3 }
+
+pub fn is_green(color: TestColor) -> Bool {
+  color.g > 170 and color.g > color.r + 40 and color.g > color.b + 30
 }
 
-// The view then has columns 218 to 232.
-pub fn Visit.move_in(edit self) {
-  middle = Spot { x: 225, y: 133 }
-  @zoom_in_on(middle, width: 40)
-  @pan((@lens.window / 2 - @lens.to_window(middle_of(middle))).map(shading.round) + 9)
-}
+pub fn is_pink(color: TestColor) -> Bool { color.r > color.g + 40 and color.b > color.g }
+
+pub fn is_yellow(color: TestColor) -> Bool { color.r > 200 and color.g > 180 and color.b < 130 }
+
+pub fn is_blue(color: TestColor) -> Bool { color.b > 200 and color.r < 130 }
+
+pub fn is_red(color: TestColor) -> Bool { color.r > 190 and color.g < 95 and color.b < 80 }
+
+pub fn is_white(color: TestColor) -> Bool { brightness(color) > 215 }
