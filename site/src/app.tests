@@ -1,5 +1,6 @@
-import test_tabs { css, open_tab, wait }
+import test_tabs { open_tab, wait }
 import ./rules/grid { Spot }
+import ./tabs { blushing }
 import ./visits { brightness, is_green, is_pink, open_office }
 
 with test_tabs
@@ -85,7 +86,7 @@ test "machines blush until a reply rules them out" {
   expect is_pink(visit.color_of(admirer)) and not is_pink(visit.color_of(admirer, y: 20))
 
   // The stroke and all that can see it make a band of about 100 by 21 squares, less the aisles.
-  count = visit.tab.texts(css(".gossip"))[0].cut(' ').0.replace(",", "").to_int()
+  count = blushing(visit.tab).replace(",", "").to_int()
   expect count is some(1200..=2100)
 }
 

@@ -1,7 +1,7 @@
 import test_tabs { BrowserTab, css, open_tab, role, wait }
 import ./camera { middle_of }
 import ./rules/grid { Spot }
-import ./tabs { canvas }
+import ./tabs { canvas, picture_count, roll }
 import ./visits { open_office }
 
 with test_tabs
@@ -11,7 +11,7 @@ test "one finger draws, and a second takes that stroke back and pinches" {
   tab = open_office(seed: 42).tab
   tab.finger_down(canvas, 300.0, 300.0)
   tab.finger_move(canvas, 250.0, 300.0)
-  expect tab.texts(css(".paper-left")) != ["30.00 m"] and tab.is_disabled("Zoom out")
+  expect roll(tab) != "30.00 m" and tab.is_disabled("Zoom out")
 
   wait(200ms)
   tab.finger_down(canvas, 350.0, 300.0, finger: 2)
@@ -19,8 +19,8 @@ test "one finger draws, and a second takes that stroke back and pinches" {
   tab.finger_up()
   tab.finger_up(finger: 2)
   wait(2s)
-  expect tab.texts(css(".paper-left")) == ["30.00 m"] and tab.is_enabled("Zoom out")
-  expect tab.count(css(".scrap")) == 1
+  expect roll(tab) == "30.00 m" and tab.is_enabled("Zoom out")
+  expect picture_count(tab) == 1
 }
 
 test "a stroke that took two seconds outlasts a second finger, or an interrupted touch" {
@@ -42,7 +42,7 @@ test "a stroke that took two seconds outlasts a second finger, or an interrupted
   }
 
   wait(2s)
-  expect tab.count(css(".scrap")) == 2 and tab.texts(css(".paper-left")) == ["29.40 m"]
+  expect picture_count(tab) == 2 and roll(tab) == "29.40 m"
 }
 
 test "a stroke that a second finger has ended is answered, while both go on to move the view" {
@@ -51,11 +51,11 @@ test "a stroke that a second finger has ended is answered, while both go on to m
   tab.finger_down(canvas, 100.0, 400.0)
   tab.finger_move(canvas, 900.0, 400.0)
   wait(1s)
-  (paper, tag) = (tab.texts(css(".paper-left")), tab.bounding_box(css(".name-tag")))
+  (paper, tag) = (roll(tab), tab.bounding_box(css(".name-tag")))
   tab.finger_down(canvas, 300.0, 300.0, finger: 2)
   tab.finger_move(canvas, 600.0, 500.0)
   wait(1s)
-  expect tab.count(css(".scrap")) == 2 and tab.texts(css(".paper-left")) == paper
+  expect picture_count(tab) == 2 and roll(tab) == paper
   expect tab.bounding_box(css(".name-tag")) != tag
 }
 
@@ -86,14 +86,14 @@ test "a touch takes a stroke back just when its first ink is under half a second
   (prelude, is_second_finger) = (each(Prelude.all), each(true, false))
   for age in [3s, 0ms, 500ms, 499ms] {
     lead_in(tab, prelude)
-    without_stroke = tab.texts(css(".paper-left"))
+    without_stroke = roll(tab)
     tab.finger_move(canvas, 500.0, 400.0)
     wait(age)
     tab.finger_move(canvas, 900.0, 400.0)
-    with_stroke = tab.texts(css(".paper-left"))
+    with_stroke = roll(tab)
     expect with_stroke != without_stroke
 
-    replies = tab.count(css(".scrap"))
+    replies = picture_count(tab)
     if is_second_finger {
       tab.finger_down(canvas, 300.0, 300.0, finger: 2)
       tab.finger_up(finger: 2)
@@ -104,8 +104,8 @@ test "a touch takes a stroke back just when its first ink is under half a second
 
     wait(1s)
     is_kept = age >= 500ms
-    expect tab.texts(css(".paper-left")) == (if is_kept { with_stroke } else { without_stroke })
-    expect (tab.count(css(".scrap")) == replies + 1) == (is_kept or prelude == :unsent_stroke)
+    expect roll(tab) == (if is_kept { with_stroke } else { without_stroke })
+    expect (picture_count(tab) == replies + 1) == (is_kept or prelude == :unsent_stroke)
   }
 }
 
@@ -122,7 +122,7 @@ test "your name tag stands over your desk, and the hand drags both for free" {
   visit.send_line(home.y, home.x, home.x + 3)
   moved = visit.tab.bounding_box(css(".name-tag")).x - before.x
   expect (moved - F64(visit.lens.square()) * 3.0).abs() < 2.0
-  expect visit.tab.texts(css(".paper-left")) == ["30.00 m"]
+  expect roll(visit.tab) == "30.00 m"
 }
 
 test "the controls fit a phone" {
@@ -141,7 +141,7 @@ test "a stroke that ends over the tray is still answered" {
   visit.tab.point_at(canvas, 900.0, 400.0)
   visit.tab.pointer_up()
   wait(2s)
-  expect visit.tab.count(css(".scrap")) == 2
+  expect picture_count(visit.tab) == 2
 }
 
 test "an interrupted touch loses only its own new stroke, and the rest is answered" {
@@ -152,11 +152,11 @@ test "an interrupted touch loses only its own new stroke, and the rest is answer
   tab.finger_down(canvas, 300.0, 300.0)
   wait(2s)
   tab.finger_move(canvas, 250.0, 300.0)
-  expect tab.count(css(".scrap")) == 1 and tab.texts(css(".paper-left")) != ["29.40 m"]
+  expect picture_count(tab) == 1 and roll(tab) != "29.40 m"
 
   tab.cancel_touch()
   wait(2s)
-  expect tab.count(css(".scrap")) == 2 and tab.texts(css(".paper-left")) == ["29.40 m"]
+  expect picture_count(tab) == 2 and roll(tab) == "29.40 m"
 }
 
 test "no tool, key or lost GPU refills the roll or changes the admirer" {
@@ -172,14 +172,14 @@ test "no tool, key or lost GPU refills the roll or changes the admirer" {
   for key in ["enter", "escape", "left", "-"] { tab.press_in(canvas, key) }
   tab.lose_gpu(missing_for: 1s)
   wait(6s)
-  expect tab.count(css(".scrap")) == 3 and tab.texts(css(".paper-left")) == ["28.80 m"]
+  expect picture_count(tab) == 3 and roll(tab) == "28.80 m"
   expect not tab.is_visible("Keepsake") and not tab.is_visible("Next floor")
 
   visit.zoom_out()
   visit.dial(visit.admirer())
   tab.click("Keepsake")
   tab.click("Roll it up")
-  expect tab.is_visible("Next floor") and tab.texts(css(".paper-left")) == ["28.80 m"]
+  expect tab.is_visible("Next floor") and roll(tab) == "28.80 m"
 }
 
 test "a stroke wakes the desks that an arrow key slides under the pen" {

@@ -1,6 +1,6 @@
 import test_tabs { css, open_tab, wait }
 import ./rules/grid { Spot }
-import ./tabs { canvas, press_arrows }
+import ./tabs { canvas, picture_count, press_arrows }
 import ./visits { Visit, open_office }
 import ./words/directory
 
@@ -15,7 +15,7 @@ test "the arrows draw while Space is held, and the drawing is answered" {
   tab.press("down")
   tab.key_up("space")
   wait(2s)
-  expect tab.count(css(".scrap")) == 2
+  expect picture_count(tab) == 2
 }
 
 test "a stroke is answered if the focus leaves while Space is held" {
@@ -25,7 +25,7 @@ test "a stroke is answered if the focus leaves while Space is held" {
   tab.press("right")
   tab.press("tab")
   wait(2s)
-  expect tab.count(css(".scrap")) == 2 and tab.count(css(".crosshair")) == 0
+  expect picture_count(tab) == 2 and tab.count(css(".crosshair")) == 0
 }
 
 test "the crosshair shows when Tab brings the focus to the floor" {

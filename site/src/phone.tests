@@ -1,5 +1,6 @@
 import test_tabs { css, open_tab, wait }
-import ./tabs { canvas }
+import ./floor_42 { beside_home }
+import ./tabs { canvas, dish_count, pick, picture_count, roll }
 import ./visits { is_pink, open_office }
 
 with test_tabs
@@ -14,8 +15,8 @@ test "a wrong number sends a menu and uses paper, and can't be dialed twice" {
   tab.click("Dare to dial")
   expect tab.is_disabled("Ringing…")
   wait(3s)
-  expect tab.is_visible(css("span", text: "From: ext. 00001")) and tab.count(css(".dish")) == 4
-  expect tab.texts(css(".paper-left")) == ["28.50 m"]
+  expect tab.is_visible(css("span", text: "From: ext. 00001")) and dish_count(tab) == 4
+  expect roll(tab) == "28.50 m"
 
   visit.tap(first_desk)
   expect tab.is_visible("You have their menu.") and not tab.is_visible("Dare to dial")
@@ -40,24 +41,24 @@ test "hanging up costs nothing, and a stroke made while it rings is paid for fir
   tab.click("Dare to dial")
   tab.click("Hang up")
   wait(3s)
-  expect tab.texts(css(".paper-left")) == ["30.00 m"]
+  expect roll(tab) == "30.00 m"
 
   visit.tap(stranger)
   tab.click("Dare to dial")
   wait(2s)
   visit.send_line(100, 58, 62)
-  expect tab.count(css("li:first-child .dish")) == 4 and tab.count(css(".scrap")) == 2
+  expect tab.count(css("li:first-child .dish")) == 4 and picture_count(tab) == 2
 }
 
 test "Escape hangs up a call that has just been dialed" {
   set_time_limit(8m)
   tab = open_tab("/?seed=42")
-  for key in ["right", "enter"] { tab.press(key) }
+  pick(tab, beside_home)
   tab.click("Dare to dial")
   wait(1s)
   tab.press("escape")
   wait(2s)
-  expect tab.texts(css(".paper-left")) == ["30.00 m"]
+  expect roll(tab) == "30.00 m"
 }
 
 test "Escape hangs up, wherever Tab has taken the focus" {
@@ -71,7 +72,7 @@ test "Escape hangs up, wherever Tab has taken the focus" {
     expect tab.is_visible("Ringing…")
     tab.press("escape")
     wait(3s)
-    expect tab.texts(css(".paper-left")) == ["30.00 m"] and not tab.is_visible("Hang up")
+    expect roll(tab) == "30.00 m" and not tab.is_visible("Hang up")
   }
 }
 

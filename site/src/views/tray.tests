@@ -1,5 +1,7 @@
 import test_tabs { BrowserTab, css, wait }
+import ../floor_42 { line_ends }
 import ../rules/grid { Spot }
+import ../tabs { gossip, picture_count, roll }
 import ../visits { is_green, is_pink, open_office }
 
 with test_tabs
@@ -20,14 +22,14 @@ test "a reply shows the end of a stroke where it is, and the roll pays for it" {
   set_time_limit(8m)
   var visit = open_office()
   (tab, admirer) = (visit.tab, visit.admirer())
-  expect tab.texts(css(".paper-left")) == ["30.00 m"] and tab.count(css(".desk.lit")) == 0
+  expect roll(tab) == "30.00 m" and tab.count(css(".desk.lit")) == 0
 
   visit.zoom_in_on(admirer, width: 20)
   tab.click("Fine")
   visit.send_line(admirer.y - 2, admirer.x + 1, admirer.x + 10)
   expect desks_shown(tab, "lit") == [(4, 1), (5, 1), (6, 1)]
   expect tab.texts(css(".note"))[0].starts_with("A light, up to the right!")
-  expect tab.texts(css(".paper-left")) == ["29.69 m"]
+  expect roll(tab) == "29.69 m"
 
   pictured = desks_shown(tab, "dark") + desks_shown(tab, "lit")
   for k in 0..49 {
@@ -43,22 +45,22 @@ test "quick strokes are one drawing, which can be shown again for free" {
   wait(500ms)
   visit.send_line(100, 30, 90)
   visit.send_line(120, 180, 220)
-  expect visit.tab.count(css(".scrap")) == 3
+  expect picture_count(visit.tab) == 3
 
-  paper = visit.tab.texts(css(".paper-left"))
+  paper = roll(visit.tab)
   visit.tab.click("Show this drawing again")
   wait(1s)
   visit.look()
   spots = [Spot { x: 50, y: 44 }, Spot { x: 60, y: 100 }, Spot { x: 200, y: 120 }]
   expect spots.map(spot => is_green(visit.color_of(spot))) == [true, true, false]
-  expect visit.tab.texts(css(".paper-left")) == paper
+  expect roll(visit.tab) == paper
 }
 
 test "putting a drawing to sleep is free, and shows the blushes until it's shown again" {
   set_time_limit(8m)
   visit = open_office(seed: 42)
   (tab, under_line) = (visit.tab, List.filled_by(7, k => Spot { x: 225 + k, y: 131 }))
-  visit.send_line(125, 200, 249)
+  visit.send(line_ends)
   visit.look()
   expect under_line.all(spot => is_green(visit.color_of(spot)))
 
@@ -66,7 +68,7 @@ test "putting a drawing to sleep is free, and shows the blushes until it's shown
   wait(2s)
   visit.look()
   expect under_line.all(spot => is_pink(visit.color_of(spot)))
-  expect tab.texts(css(".paper-left, .gossip")) == ["1,155 machines are still blushing.", "29.55 m"]
+  expect gossip(tab) == "1,155 machines are still blushing." and roll(tab) == "29.55 m"
 
   tab.click("Show this drawing again")
   wait(1s)
