@@ -1,11 +1,10 @@
-"""Plays floor 42 by the keys in Chromium, and goes from page to page in one tab."""
+"""A player who goes from page to page in one tab."""
 import contextlib
 import os
 import time
 
 import chromium
-
-HOME, ADMIRER, EXT_29698 = (144, 167), (224, 133), (225, 133)
+from playing import HOME, Player
 
 READ_GAME = """() => document.querySelector(".scrap") && [
   document.querySelector(".paper-left").textContent, document.querySelectorAll("#pages li").length,
@@ -19,9 +18,9 @@ NOTE_RETURN = """() => {
 }"""
 
 
-class Player:
+class Traveler(Player):
     def __init__(self, tab):
-        self.tab = tab
+        super().__init__(tab)
         self.arrive()
         self.origin = tab.run("() => location.origin")
 
@@ -81,14 +80,6 @@ class Player:
     def is_busy(self):
         return any(words in self.tab.text("main") for words in ["Ringing…", "Stop Cupid"])
 
-    def walk_to(self, spot):
-        """With no GPU the camera stays close, so each arrow goes one desk."""
-        across, down = spot[0] - self.aim[0], spot[1] - self.aim[1]
-        self.tab.run("() => document.querySelector('canvas').focus()")
-        self.tab.press_keys(*["ArrowRight"] * across, *["ArrowLeft"] * -across,
-                            *["ArrowDown"] * down, *["ArrowUp"] * -down)
-        self.aim = spot
-
     def begin_stroke(self, start, end):
         self.walk_to(start)
         self.tab.call("Input.dispatchKeyEvent", type="keyDown", key=" ")
@@ -99,7 +90,7 @@ class Player:
 
     def draw(self, nib, start, end):
         with self.waiting_for_page():
-            self.tab.click(nib)
+            self.press(nib)
             self.begin_stroke(start, end)
             self.lift_pen()
 
@@ -109,15 +100,6 @@ class Player:
     def draw_the_column(self):
         self.draw("Fine", (226, 120), (226, 149))
 
-    def pick(self, spot):
-        self.walk_to(spot)
-        self.tab.press_keys("Enter")
-        self.tab.wait_for(".dialer")
-
-    def dial(self, spot):
-        self.pick(spot)
-        self.tab.click("Dare to dial")
-
     @contextlib.contextmanager
     def waiting_for_page(self):
         _, pages = self.game()
@@ -126,6 +108,6 @@ class Player:
 
 
 @contextlib.contextmanager
-def open_player():
+def open_traveler():
     with chromium.open_site(os.environ["SITE"], "/?seed=42") as tab:
-        yield Player(tab)
+        yield Traveler(tab)

@@ -4,11 +4,12 @@ import sys
 import time
 
 sys.dont_write_bytecode = True
-from browsing import ADMIRER, EXT_29698, open_player
+from browsing import open_traveler
+from playing import ADMIRER, EXT_29698
 
 
 def back_shows_the_later_game_and_the_next_move_adds_to_it():
-    with open_player() as player:
+    with open_traveler() as player:
         player.draw_the_line()
         player.visit("/")
         player.draw_the_column()
@@ -25,7 +26,7 @@ def back_shows_the_later_game_and_the_next_move_adds_to_it():
 
 
 def back_keeps_a_win():
-    with open_player() as player:
+    with open_traveler() as player:
         player.draw_the_line()
         player.visit("/")
         player.dial(ADMIRER)
@@ -38,7 +39,7 @@ def back_keeps_a_win():
 
 
 def a_look_at_another_floor_leaves_the_game_alone():
-    with open_player() as player:
+    with open_traveler() as player:
         player.draw_the_line()
         player.visit("/?seed=7")
         player.back()
@@ -47,7 +48,7 @@ def a_look_at_another_floor_leaves_the_game_alone():
 
 
 def a_call_that_was_ringing_is_over():
-    with open_player() as player:
+    with open_traveler() as player:
         player.draw_the_line()
         player.dial(EXT_29698)
         player.visit("/")
@@ -59,7 +60,7 @@ def a_call_that_was_ringing_is_over():
 
 
 def an_earlier_page_saves_nothing_however_slow_the_network_is():
-    with open_player() as player:
+    with open_traveler() as player:
         player.begin_stroke((200, 125), (249, 125))
         player.lift_pen()
         player.visit("/")
@@ -72,7 +73,7 @@ def an_earlier_page_saves_nothing_however_slow_the_network_is():
 
 
 def another_site_in_between_makes_no_difference():
-    with open_player() as player:
+    with open_traveler() as player:
         player.draw_the_line()
         player.visit_by_way_of_another_site()
         player.draw_the_column()

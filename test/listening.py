@@ -1,12 +1,11 @@
-"""Plays floor 42 in Chromium, and listens to the samples that reach the loudspeaker."""
+"""A player who listens to the samples that reach the loudspeaker."""
 import contextlib
 import json
 import os
 import time
 
 import chromium
-
-HOME, STRANGER, ADMIRER = (144, 167), (145, 167), (224, 133)
+from playing import Player
 
 # How many seconds each sound of a tune lasts.
 CALL = [0.1] * 5 + [0.45] * 2
@@ -43,29 +42,17 @@ EAR = """() => {
 }"""
 
 
-class Office:
-    def __init__(self, tab):
-        self.tab, self.aim = tab, HOME
-
+class Listener(Player):
     def pick(self, spot):
-        """With no GPU the camera stays close, so each arrow goes one desk."""
-        across, down = spot[0] - self.aim[0], spot[1] - self.aim[1]
-        self.tab.run("() => document.querySelector('canvas').focus()")
-        self.tab.press_keys(*["ArrowRight"] * across, *["ArrowLeft"] * -across,
-                            *["ArrowDown"] * down, *["ArrowUp"] * -down, "Enter")
-        self.tab.wait_for(".dialer")
+        """These keys may be what starts the sound, so the ear gets time to open."""
+        super().pick(spot)
         self.tab.run("() => ear.ready")
-        self.aim = spot
-
-    def dial(self, spot):
-        self.pick(spot)
-        return self.press("Dare to dial")
 
     def draw(self):
         self.tab.drag((200, 300), (600, 300))
 
     def press(self, label):
-        """Returns when the button was pressed."""
+        """Uses the mouse, which may start the sound. Returns when the button was pressed."""
         self.tab.press_button(label)
         return self.last_press()
 
@@ -109,7 +96,7 @@ class Office:
 
 
 @contextlib.contextmanager
-def open_office(moves=()):
+def open_listener(moves=()):
     """`moves` are those of a saved game, to go on from."""
     with chromium.open_site(os.environ["SITE"], "/?seed=42") as tab:
         tab.wait_for(".scrap")
@@ -120,4 +107,4 @@ def open_office(moves=()):
         tab.call("Page.reload")
         tab.wait_for(".scrap")
         tab.run(EAR)
-        yield Office(tab)
+        yield Listener(tab)

@@ -5,7 +5,8 @@ import sys
 import time
 
 sys.dont_write_bytecode = True
-from listening import CALL, DARK_REPLY, MENU, STRANGER, open_office
+from listening import CALL, DARK_REPLY, MENU, open_listener
+from playing import STRANGER
 
 # As in HTML's rules, a finger counts when it's lifted, and Escape doesn't count at all.
 STRICTNESS = """() => {
@@ -29,68 +30,68 @@ STRICTNESS = """() => {
 
 
 @contextlib.contextmanager
-def open_strict_office():
-    with open_office() as office:
-        office.tab.run(STRICTNESS)
-        yield office
+def open_strict_listener():
+    with open_listener() as player:
+        player.tab.run(STRICTNESS)
+        yield player
 
 
-def suspend(office):
+def suspend(player):
     """Returns the time at which the sound's clock has stopped."""
-    return office.tab.run("async () => { await ear.context.suspend(); return ear.now() }")
+    return player.tab.run("async () => { await ear.context.suspend(); return ear.now() }")
 
 
 def a_stroke_resumes_the_sound_and_no_earlier_tune():
-    with open_strict_office() as office:
-        office.dial(STRANGER)
-        office.wait_for_sound()
-        suspended = suspend(office)
-        office.wait_for_pages(2)
-        office.draw()
-        office.expect_heard(suspended, DARK_REPLY)
+    with open_strict_listener() as player:
+        player.dial(STRANGER)
+        player.wait_for_sound()
+        suspended = suspend(player)
+        player.wait_for_pages(2)
+        player.draw()
+        player.expect_heard(suspended, DARK_REPLY)
 
 
 def no_tune_is_played_late_if_the_browser_resumes_unasked():
-    with open_strict_office() as office:
-        office.dial(STRANGER)
-        office.wait_for_pages(2)
-        office.draw()
-        suspended = suspend(office)
+    with open_strict_listener() as player:
+        player.dial(STRANGER)
+        player.wait_for_pages(2)
+        player.draw()
+        suspended = suspend(player)
 
         # Escape gets the page to ask in vain, just before the reply comes.
         time.sleep(0.6)
-        office.tab.press_keys("Escape")
-        office.wait_for_pages(3)
+        player.tab.press_keys("Escape")
+        player.wait_for_pages(3)
         time.sleep(1)
-        office.tab.run("() => ear.context.resume_unasked()")
-        office.expect_silence(suspended, seconds=1)
+        player.tab.run("() => ear.context.resume_unasked()")
+        player.expect_silence(suspended, seconds=1)
 
 
 def the_press_that_resumes_the_sound_can_dial_too():
-    with open_strict_office() as office:
+    with open_strict_listener() as player:
         def press_enter(_):
-            office.tab.run("() => document.querySelector('.dialer button').focus()")
-            office.tab.press_keys("Enter")
+            player.tab.run("() => document.querySelector('.dialer button').focus()")
+            player.tab.press_keys("Enter")
 
-        for step, press in enumerate([office.tab.tap_button, office.tab.press_button, press_enter]):
-            office.pick((STRANGER[0] + step, STRANGER[1]))
-            suspended = suspend(office)
+        for step, press in enumerate([player.tab.tap_button, player.tab.press_button, press_enter]):
+            player.pick((STRANGER[0] + step, STRANGER[1]))
+            suspended = suspend(player)
             press("Dare to dial")
-            office.expect_heard(suspended, CALL + MENU)
+            player.expect_heard(suspended, CALL + MENU)
 
 
 def a_press_starts_the_sound_only_while_it_is_on():
-    with open_strict_office() as office:
-        office.press("Sound")
-        suspend(office)
-        office.draw()
-        office.wait_for_pages(2)
-        assert office.tab.run("() => ear.context.state") == "suspended"
+    with open_strict_listener() as player:
+        player.press("Sound")
+        suspend(player)
+        player.draw()
+        player.wait_for_pages(2)
+        assert player.tab.run("() => ear.context.state") == "suspended"
 
-        unmuted = office.press("Sound")
+        unmuted = player.press("Sound")
         time.sleep(0.3)
-        office.tab.click("Doodle for me")
-        office.expect_heard(unmuted, DARK_REPLY)
+        player.tab.click("Doodle for me")
+        player.expect_heard(unmuted, DARK_REPLY)
 
 
 a_stroke_resumes_the_sound_and_no_earlier_tune()

@@ -4,7 +4,8 @@ import random
 import sys
 
 sys.dont_write_bytecode = True
-from browsing import ADMIRER, HOME, open_player
+from browsing import open_traveler
+from playing import ADMIRER, HOME
 
 strangers = ((x, HOME[1]) for x in range(HOME[0] + 1, 163))
 
@@ -57,7 +58,7 @@ def all_shown(player):
     return [player.tab.text("aside"), player.tab.text(".topbar")]
 
 
-with open_player() as player:
+with open_traveler() as player:
     def visit():
         player.visit("/" if player.tab.run("() => location.search") else "/?seed=42")
 
