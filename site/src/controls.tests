@@ -1,4 +1,4 @@
-import test_tabs { BrowserTab, css, open_tab, role, wait }
+import test_tabs { BrowserTab, css, open_tab, wait }
 import ./camera { middle_of }
 import ./rules/grid { Spot }
 import ./tabs { canvas, picture_count, roll }
@@ -123,14 +123,6 @@ test "your name tag stands over your desk, and the hand drags both for free" {
   moved = visit.tab.bounding_box(css(".name-tag")).x - before.x
   expect (moved - F64(visit.lens.square()) * 3.0).abs() < 2.0
   expect roll(visit.tab) == "30.00 m"
-}
-
-test "the controls fit a phone" {
-  set_time_limit(8m)
-  tab = open_tab("/?seed=9999")
-  tab.resize(390, 800)
-  expect not tab.bounding_box(role(:group, "Tools")).overlaps(tab.bounding_box("Zoom in"))
-  expect not tab.overflows_horizontally(css("header"))
 }
 
 test "a stroke that ends over the tray is still answered" {

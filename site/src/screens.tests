@@ -1,30 +1,53 @@
-import test_tabs { BoundingBox, BrowserTab, css, open_tab, wait }
-import ./floor_42 { admirer, ext_29698, long_scribble }
+// How the page is laid out on screens of each size.
+import test_tabs { BoundingBox, BrowserTab, css, role, wait }
+import ./floor_42 { admirer, beside_home, ext_29698, long_scribble }
 import ./rules/drawing { Dab }
 import ./rules/grid { Spot }
 import ./rules/journal { Move }
-import ./tabs { canvas, open_game, pick, tap_pixel }
+import ./tabs { canvas, card, gossip, on_page, open_game, pick, tap_pixel }
 import ./visits { open_office }
 
 with test_tabs
 
-const widths = [320, 360, 390, 480, 533, 568, 667, 700, 701, 844, 900, 901, 1280]
-const heights = [320, 400, 450, 530, 568, 800]
+// The screens
 
-// These are the sizes in README.md.
-fn is_supported(width: Int, height: Int) -> Bool {
-  if height >= width { height >= 450 } else { width >= 480 }
+data Screen { width: Int, height: Int }
+
+fn every_size(widths: [Int], heights: [Int]) -> List<Screen> {
+  widths.flat_map(width => heights.map(height => Screen { width, height }))
+}
+
+// These are the limits in README.md.
+fn Screen.is_supported(self) -> Bool {
+  if @height >= @width { @height >= 450 } else { @width >= 480 }
 }
 
 // On a smaller screen, you may have to scroll to a reply.
-fn is_roomy(width: Int, height: Int) -> Bool { max(width, height) >= 568 }
+fn Screen.is_roomy(self) -> Bool { max(@width, @height) >= 568 }
 
-test "a phone on its side has room for the floor" {
-  set_time_limit(8m)
-  tab = open_tab("/?seed=7")
-  tab.resize(667, 330)
-  expect tab.bounding_box(css("canvas")).height >= 250.0
+fn supported_screens() -> List<Screen> {
+  widths = [320, 360, 390, 480, 533, 568, 667, 700, 701, 844, 900, 901, 1280]
+  heights = [320, 400, 450, 530, 568, 800]
+
+  // A browser's bars can leave a phone with sizes such as the last two.
+  every_size(widths, heights).filter(screen => screen.is_supported())
+    + [Screen { width: 320, height: 454 }, Screen { width: 667, height: 330 }]
 }
+
+// Gives the tab each size in turn. `checks` says what should hold there, and whether it does.
+fn sweep(tab: BrowserTab, screens: [Screen], checks: fn(Screen) -> List<(Text, Bool)>) {
+  var faults = List<Text>()
+  for screen in screens {
+    tab.resize(screen.width, screen.height)
+    for (wanted, holds) in checks(screen) {
+      if not holds { faults.push("{screen.width}x{screen.height} lacks {wanted}") }
+    }
+  }
+
+  expect not screens.is_empty() and faults.join(", ") == ""
+}
+
+// What's checked on a screen
 
 fn is_inside(inner: BoundingBox, outer: BoundingBox) -> Bool {
   outer.x <= inner.x <= outer.x + outer.width - inner.width
@@ -35,183 +58,37 @@ fn fit_side_by_side(parts: [BoundingBox], outer: BoundingBox) -> Bool {
   parts.all(part => is_inside(part, outer) and parts.count(it => it.overlaps(part)) <= 1)
 }
 
+fn are_apart(tab: BrowserTab, one: Str, other: Str) -> Bool {
+  not tab.bounding_box(one).overlaps(tab.bounding_box(other))
+}
+
+fn has_large_floor(tab: BrowserTab) -> Bool {
+  floor = tab.bounding_box(canvas)
+  min(floor.width, floor.height) >= 250.0
+}
+
 // What lies over the floor.
 const controls = css(".gossip, .dialer, .office button:not(.dialer *)")
 
-// The squares around the middle of the view, once a tap has zoomed in. Wherever that falls on a
-// machine, all of the machine is in here.
-fn middle_of_view(tab: BrowserTab) -> BoundingBox {
+fn controls_fit(tab: BrowserTab) -> Bool {
+  fit_side_by_side(tab.bounding_boxes(controls), tab.bounding_box(canvas))
+}
+
+// Once a tap has zoomed in, all of the machine in the middle of the view is within these squares.
+fn shows_middle(tab: BrowserTab) -> Bool {
   floor = tab.bounding_box(canvas)
   square = min(floor.width, floor.height) / 15.0
   (x, y) = (floor.width / 2.0 - square, floor.height / 2.0 - square)
-  BoundingBox { x, y, width: 2.0 * square, height: 2.0 * square }
-}
-
-fn shows_middle(tab: BrowserTab) -> Bool {
-  middle = middle_of_view(tab)
+  middle = BoundingBox { x, y, width: 2.0 * square, height: 2.0 * square }
   not tab.bounding_boxes(controls).any(part => part.overlaps(middle))
 }
 
-test "every screen has room for the floor, for all that lies over it, and for a whole reply" {
-  set_time_limit(8m)
-  is_last_call = each(false, true)
-  tab = open_game(if is_last_call { [long_scribble()] } else { [] }, seed: 9999)
-  for key in ["up", "enter"] { tab.press(key) }
-  expect tab.is_visible("Dare to dial") and (tab.count(css("#last-call")) == 1) == is_last_call
-  wait(2s)
-
-  var faults = List<Text>()
-  for width in widths {
-    for height in heights {
-      if not is_supported(width, height) { continue }
-      tab.resize(width, height)
-      (size, floor) = ("{width}x{height}", tab.bounding_box(css("canvas")))
-      if min(floor.width, floor.height) < 250.0 { faults.push("{size}: a small floor") }
-
-      parts = tab.bounding_boxes(controls)
-      if not fit_side_by_side(parts, floor) { faults.push("{size}: a hidden control") }
-      if not is_last_call and not shows_middle(tab) { faults.push("{size}: a hidden machine") }
-
-      if tab.overflows_horizontally(css(".dialer"))
-          or not fit_side_by_side(
-            tab.bounding_boxes(css(".dialer :is(p, strong, button)")),
-            tab.bounding_box(css(".dialer")),
-          ) {
-        faults.push("{size}: a cramped card")
-      }
-
-      if tab.overflows_horizontally(css("header"))
-          or is_roomy(width, height)
-            and not is_inside(
-              tab.bounding_box(css("li:first-child .scrap")),
-              tab.bounding_box(css("#pages")),
-            ) {
-        faults.push("{size}: a cramped tray")
-      }
-    }
-  }
-
-  expect faults.join(", ") == ""
+fn parts_fit(tab: BrowserTab, whole: Str, parts: Str) -> Bool {
+  fit_side_by_side(tab.bounding_boxes(css("{whole} :is({parts})")), tab.bounding_box(css(whole)))
 }
 
-test "every screen has room for all five digits and the card's buttons, crossed off or not" {
-  set_time_limit(16m)
-  tab = open_game([long_scribble()], has_touch_screen: each(false, true))
-  pick(tab, ext_29698)
-  expect tab.is_visible("Ext. 29698") and tab.is_visible("Dare to dial")
-
-  var faults = List<Text>()
-  for label in ["Cross off", "Rub out"] {
-    for width in widths {
-      for height in heights {
-        if not is_supported(width, height) { continue }
-        tab.resize(width, height)
-        (size, card) = ("{width}x{height} with {label}", tab.bounding_box(css(".dialer")))
-        contents = tab.bounding_boxes(css(".dialer :is(p, strong, small, em, button)"))
-        if not fit_side_by_side(contents, card) or tab.overflows_horizontally(label) {
-          faults.push("{size}: a cramped card")
-        }
-
-        others = tab.bounding_boxes(css(".gossip, .office button:not(.dialer *)"))
-        if not fit_side_by_side([card] + others, tab.bounding_box(css("canvas"))) {
-          faults.push("{size}: a hidden control")
-        }
-
-        if card.overlaps(tab.bounding_box(css(".toolbar"))) {
-          faults.push("{size}: a card on the toolbar")
-        }
-      }
-    }
-
-    expect tab.has_text(css(".gossip"), "39,998 left to try.") == (label == "Rub out")
-    tab.click(label)
-  }
-
-  expect faults.join(", ") == ""
-}
-
-fn open_with_keepsake_rolled_up(has_touch: Bool = false) -> BrowserTab {
-  tab = open_game([:call(admirer)], has_touch_screen: has_touch)
-  tab.click("Keepsake")
-  tab.click("Roll it up")
-  tab
-}
-
-test "Next floor leaves room for Zoom in on a phone" {
-  set_time_limit(8m)
-  tab = open_with_keepsake_rolled_up()
-  tab.resize(390, 800)
-  expect not tab.bounding_box("Next floor").overlaps(tab.bounding_box("Zoom in"))
-}
-
-test "every screen has room for the controls once the game is over" {
-  set_time_limit(8m)
-  tab = open_with_keepsake_rolled_up(has_touch: each(false, true))
-  var faults = List<Text>()
-  for width in widths {
-    for height in heights {
-      if not is_supported(width, height) { continue }
-      tab.resize(width, height)
-      parts = tab.bounding_boxes(css(".gossip, .office button"))
-      if not fit_side_by_side(parts, tab.bounding_box(css("canvas"))) {
-        faults.push("{width}x{height}")
-      }
-    }
-  }
-
-  expect faults.join(", ") == ""
-}
-
-test "every screen has room for a page's buttons, and for a whole reply under the longer messages" {
-  set_time_limit(8m)
-  edge = Dab { at: Spot { x: 224, y: 125 }, nib: :broad }
-  tab = open_game([:drawing([edge])])
-  if each(false, true) { tab.click(css("li:first-child .trace")) }
-  wait(2s)
-  var faults = List<Text>()
-  for width in widths {
-    for height in heights {
-      if not is_roomy(width, height) { continue }
-      tab.resize(width, height)
-      for page in ["#pages li:first-child", "#pages li:last-child"] {
-        parts = tab.bounding_boxes(css("{page} :is(.scrap, button)"))
-        if not fit_side_by_side(parts, tab.bounding_box(css(page))) {
-          faults.push("{width}x{height}: a cramped page")
-        }
-      }
-
-      floor = tab.bounding_box(css("canvas"))
-      (reply, pages) =
-        (tab.bounding_box(css("li:first-child .scrap")), tab.bounding_box(css("#pages")))
-      if min(floor.width, floor.height) < 250.0 or not is_inside(reply, pages) {
-        faults.push("{width}x{height}: a long message")
-      }
-    }
-  }
-
-  expect faults.join(", ") == ""
-}
-
-test "on every touch screen, any card with no warning leaves the middle of the view in sight" {
-  set_time_limit(16m)
-  (called, crossed) = (Spot { x: 145, y: 167 }, Spot { x: 146, y: 167 })
-  tab = open_game([:call(called)], crosses: [called, crossed], has_touch_screen: true)
-  var faults = List<Text>()
-  for offer in ["You have their menu.", "Crossed off.", "Dare to dial"] {
-    for key in ["right", "enter"] { tab.press(key) }
-    expect tab.is_visible(offer)
-    for width in widths {
-      for height in heights {
-        if not is_supported(width, height) { continue }
-        tab.resize(width, height)
-        if not shows_middle(tab) or tab.overflows_horizontally(css(".dialer")) {
-          faults.push("{width}x{height} with {offer}")
-        }
-      }
-    }
-  }
-
-  expect faults.join(", ") == ""
+fn shows_whole_reply(tab: BrowserTab) -> Bool {
+  is_inside(tab.bounding_box(css("li:first-child .scrap")), tab.bounding_box(css("#pages")))
 }
 
 // Turns the wheel to bring part of the newest page to the top of the tray. Returns whether all of
@@ -226,48 +103,128 @@ fn can_scroll_to(tab: BrowserTab, selector: Str) -> Bool {
     and (selector == ".uses" or not tab.bounding_box(part).overlaps(buttons))
 }
 
+// Sweeps of many screens. A touch screen has larger buttons.
+
+test "every screen has room for the floor, for all that lies over it, and for a whole reply" {
+  set_time_limit(8m)
+  is_last_call = each(false, true)
+  tab = open_game(if is_last_call { [long_scribble()] } else { [] }, seed: 9999)
+  for key in ["up", "enter"] { tab.press(key) }
+  expect tab.is_visible("Dare to dial") and (tab.count(css("#last-call")) == 1) == is_last_call
+  wait(2s)
+  sweep(tab, supported_screens(), screen => [
+    ("a large floor", has_large_floor(tab)),
+    ("room for the controls", controls_fit(tab)),
+    ("room beside the tools", are_apart(tab, role(:group, "Tools"), "Zoom in")),
+    ("a view of the machine", is_last_call or shows_middle(tab)),
+    ("a wide enough card", not tab.overflows_horizontally(css(".dialer"))),
+    ("room on the card", parts_fit(tab, ".dialer", "p, strong, button")),
+    ("a wide enough tray", not tab.overflows_horizontally(css("header"))),
+    ("a whole reply", not screen.is_roomy() or shows_whole_reply(tab)),
+  ])
+}
+
+test "every screen has room for all five digits and the card's buttons, crossed off or not" {
+  set_time_limit(16m)
+  tab = open_game([long_scribble()], has_touch_screen: each(false, true))
+  pick(tab, ext_29698)
+  expect card(tab) == "Ext. 29698 | Dare to dial | Cross off" and tab.is_visible(css("#last-call"))
+  for label in ["Cross off", "Rub out"] {
+    sweep(tab, supported_screens(), _ => [
+      ("room on the card", parts_fit(tab, ".dialer", "p, strong, small, em, button")),
+      ("room for {label}", not tab.overflows_horizontally(label)),
+      ("room for the controls", controls_fit(tab)),
+      ("room above the tools", are_apart(tab, css(".dialer"), css(".toolbar"))),
+    ])
+
+    expect gossip(tab).contains("39,998 left to try.") == (label == "Rub out")
+    tab.click(label)
+  }
+}
+
+test "on every touch screen, any card with no warning leaves the middle of the view in sight" {
+  set_time_limit(16m)
+  (called, crossed) = (beside_home, Spot { x: 146, y: 167 })
+  tab = open_game([:call(called)], crosses: [called, crossed], has_touch_screen: true)
+  for offer in ["You have their menu.", "Crossed off.", "Dare to dial"] {
+    for key in ["right", "enter"] { tab.press(key) }
+    expect tab.is_visible(offer)
+    sweep(tab, supported_screens(), _ => [
+      ("a view of the machine", shows_middle(tab)),
+      ("room for {offer}", not tab.overflows_horizontally(css(".dialer"))),
+    ])
+  }
+}
+
+// The reply to this has an edge in it, which brings one of the display's longer messages.
+fn dot_by_admirer() -> Move { :drawing([Dab { at: Spot { x: 224, y: 125 }, nib: :broad }]) }
+
+test "every screen has room for a page's buttons, and for a whole reply under the longer messages" {
+  set_time_limit(8m)
+  tab = open_game([dot_by_admirer()])
+  if each(false, true) { tab.click(on_page(2, "Trace")) }
+  wait(2s)
+  sweep(tab, supported_screens().filter(screen => screen.is_roomy()), _ => [
+    ("room on the reply", parts_fit(tab, "#pages li:first-child", ".scrap, button")),
+    ("room on the first page", parts_fit(tab, "#pages li:last-child", ".scrap, button")),
+    ("a large floor", has_large_floor(tab)),
+    ("a whole reply", shows_whole_reply(tab)),
+  ])
+}
+
 test "on every small screen, you can scroll to all of a page" {
   set_time_limit(16m)
-  edge = Dab { at: Spot { x: 224, y: 125 }, nib: :broad }
   menus = List.filled_by(17, k => Move.call(Spot { x: 146 + k, y: 167 }))
-  tab = open_game(menus + [:drawing([edge])], has_touch_screen: each(false, true))
+  tab = open_game(menus + [dot_by_admirer()], has_touch_screen: each(false, true))
   wait(2s)
 
   // No menu has a longer word.
   expect tab.has_text(css(".lunch h2"), "Memorandum")
-  var faults = List<Text>()
-  for width in widths {
-    for height in heights {
-      if is_roomy(width, height) or not is_supported(width, height) { continue }
-      tab.resize(width, height)
-      if tab.overflows_horizontally(css("#pages li")) { faults.push("{width}x{height}: cut off") }
-      for part in [".uses", ".scrap", ".sender"] {
-        if not can_scroll_to(tab, part) { faults.push("{width}x{height}: {part}") }
-      }
-    }
-  }
+  sweep(tab, supported_screens().filter(screen => not screen.is_roomy()), _ => [
+    ("wide enough pages", not tab.overflows_horizontally(css("#pages li"))),
+    ("a way to the buttons", can_scroll_to(tab, ".uses")),
+    ("a way to the picture", can_scroll_to(tab, ".scrap")),
+    ("a way to the sender", can_scroll_to(tab, ".sender")),
+  ])
+}
 
-  expect faults.join(", ") == ""
+test "every screen has room for the controls once the game is over" {
+  set_time_limit(8m)
+  tab = open_game([:call(admirer)], has_touch_screen: each(false, true))
+  for label in ["Keepsake", "Roll it up"] { tab.click(label) }
+  expect tab.is_visible("Next floor")
+  sweep(tab, supported_screens(), _ => [("room for the controls", controls_fit(tab))])
+}
+
+test "the reminder and the keepsake's buttons fit a phone" {
+  set_time_limit(8m)
+  tab = open_game(List.filled(20, Move.call(Spot { x: 60, y: 100 })), seed: 7)
+  wait(8s)
+  expect tab.is_visible("The One That Got Away")
+  sweep(tab, [Screen { width: 320, height: 568 }, Screen { width: 568, height: 320 }], screen => {
+    parts = tab.bounding_boxes(css("dialog > :not(footer), footer > *"))
+    [
+      ("the width", parts.all(part => part.x + part.width <= F64(screen.width))),
+      ("the height", parts.all(part => part.y + part.height <= F64(screen.height))),
+      ("room for each part", parts.all(part => parts.count(it => it.overlaps(part)) == 1)),
+    ]
+  })
 }
 
 test "on a screen of any size, the Enter after the zoom picks a machine" {
   set_time_limit(16m)
   tab = open_office(seed: 42).tab
-  var faults = List<Text>()
-  for width in [100, 210, 320, 1280] {
-    for height in [60, 209, 210, 256, 420, 800] {
-      tab.resize(width, height)
-      wait(400ms)
-      for key in ["escape", "0", "enter"] { tab.press_in(canvas, key) }
-      wait(1200ms)
-      expect tab.count(css(".dialer")) == 0
-      tab.press("enter")
-      if tab.count(css(".dialer")) == 0 { faults.push("{width}x{height}") }
-    }
-  }
-
-  expect faults.join(", ") == ""
+  sweep(tab, every_size([100, 210, 320, 1280], [60, 209, 210, 256, 420, 800]), _ => {
+    wait(400ms)
+    for key in ["escape", "0", "enter"] { tab.press_in(canvas, key) }
+    wait(1200ms)
+    expect tab.count(css(".dialer")) == 0
+    tab.press("enter")
+    [("a card to dial from", tab.is_visible("Dare to dial"))]
+  })
 }
+
+// A finger on a short screen
 
 test "at 320 by 480, the tap after the zoom picks a machine, which can still be seen" {
   set_time_limit(8m)
@@ -282,16 +239,6 @@ test "at 320 by 480, the tap after the zoom picks a machine, which can still be 
   expect shows_middle(tab)
 }
 
-test "at 320 by 256, the Enter after the zoom picks a machine" {
-  set_time_limit(8m)
-  tab = open_office(seed: 42, width: 320, height: 256).tab
-  for is_picked in [false, true] {
-    tab.press_in(canvas, "enter")
-    wait(2s)
-    expect tab.is_visible("Dare to dial") == is_picked
-  }
-}
-
 test "at 480 by 320, Zoom in is in sight, and zooms" {
   set_time_limit(8m)
   tab = open_office(seed: 42, width: 480, height: 320, has_touch_screen: true).tab
@@ -300,13 +247,4 @@ test "at 480 by 320, Zoom in is in sight, and zooms" {
   tab.tap("Zoom in")
   wait(1s)
   expect tab.is_enabled("Zoom out") and tab.attribute("Broad", "aria-pressed") == "true"
-}
-
-test "at 320 by 454, the card and its warning are clear of the other controls" {
-  set_time_limit(8m)
-  tab = open_game([long_scribble()], has_touch_screen: true)
-  tab.resize(320, 454)
-  for key in ["right", "enter"] { tab.press(key) }
-  expect tab.is_visible(css("#last-call"))
-  expect fit_side_by_side(tab.bounding_boxes(controls), tab.bounding_box(canvas))
 }

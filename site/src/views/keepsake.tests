@@ -146,20 +146,6 @@ test "after either ending, and on each floor, Next floor waits for the keepsake 
   }
 }
 
-test "the reminder and the keepsake's buttons fit a phone" {
-  set_time_limit(8m)
-  tab = open_game(last_moves(is_won: false), seed: 7)
-  wait(8s)
-  for (width, height) in [(320, 568), (568, 320)] {
-    tab.resize(width, height)
-    parts = tab.bounding_boxes(css("dialog > :not(footer), footer > *"))
-    expect parts.all(
-      part => part.x + part.width <= F64(width) and part.y + part.height <= F64(height)
-    )
-    expect parts.all(part => parts.count(it => it.overlaps(part)) == 1)
-  }
-}
-
 test "the browser's own Print isn't blank once the keepsake is rolled up" {
   set_time_limit(8m)
   tab = open_game(last_moves(is_won: true), seed: 7)
