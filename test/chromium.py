@@ -98,10 +98,10 @@ class Tab:
         self.call("Input.dispatchTouchEvent", type="touchStart", touchPoints=[{"x": x, "y": y}])
         self.call("Input.dispatchTouchEvent", type="touchEnd", touchPoints=[])
 
-    def drag(self, *points):
+    def drag(self, *points, button="left"):
         for kind, (x, y) in [("mousePressed", points[0]), *(("mouseMoved", to) for to in points[1:]),
                              ("mouseReleased", points[-1])]:
-            self.call("Input.dispatchMouseEvent", type=kind, x=x, y=y, button="left", clickCount=1)
+            self.call("Input.dispatchMouseEvent", type=kind, x=x, y=y, button=button, clickCount=1)
 
     def press_keys(self, *keys):
         for key in keys:

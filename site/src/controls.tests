@@ -1,7 +1,7 @@
 import test_tabs { BrowserTab, css, open_tab, wait }
 import ./camera { middle_of }
 import ./rules/grid { Spot }
-import ./tabs { canvas, picture_count, roll }
+import ./tabs { canvas, picture_count, roll, roll_and_pages }
 import ./visits { open_office }
 
 with test_tabs
@@ -107,6 +107,32 @@ test "a touch takes a stroke back just when its first ink is under half a second
     expect roll(tab) == (if is_kept { with_stroke } else { without_stroke })
     expect (picture_count(tab) == replies + 1) == (is_kept or prelude == :unsent_stroke)
   }
+}
+
+test "an interrupted touch doesn't take back the keys' stroke, however new that is" {
+  set_time_limit(8m)
+  tab = open_tab("/?seed=42")
+  wait(1s)
+  tab.finger_down(canvas, 100.0, 400.0)
+  tab.key_down("space")
+  tab.press("right")
+  tab.cancel_touch()
+  wait(2s)
+  expect roll_and_pages(tab) == ("29.69 m", 2)
+}
+
+test "two fingers don't take back Cupid's stroke, however new that is" {
+  set_time_limit(8m)
+  tab = open_tab("/?seed=42")
+  tab.click("Doodle for me")
+  wait(1100ms)
+  paper = roll(tab)
+  tab.finger_down(canvas, 100.0, 400.0)
+  tab.finger_down(canvas, 300.0, 300.0, finger: 2)
+  tab.finger_up()
+  tab.finger_up(finger: 2)
+  wait(2s)
+  expect paper != "30.00 m" and roll_and_pages(tab) == (paper, 2)
 }
 
 test "your name tag stands over your desk, and the hand drags both for free" {

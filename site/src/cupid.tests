@@ -2,7 +2,8 @@ import test_tabs { BrowserTab, becomes_true, css, open_tab, wait }
 import ./floor_42 { beside_home, to_and_fro }
 import ./rules/helpers { fine_dabs }
 import ./tabs {
-  canvas, dish_count, open_game, pick, picture_count, roll, roll_and_pages, tap_pixel,
+  canvas, card_number, dish_count, gossip, open_game, pick, picture_count, roll, roll_and_pages,
+  tap_pixel,
 }
 
 with test_tabs
@@ -12,6 +13,15 @@ test "Cupid plays a whole game" {
   tab = open_tab("/?seed=7")
   tab.click("Watch Cupid")
   expect becomes_true(3m, () => tab.is_visible("Our Correspondence"))
+}
+
+test "on floor 42, Cupid wins with six drawings and no menu" {
+  set_time_limit(8m)
+  tab = open_tab("/?seed=42")
+  tab.click("Watch Cupid")
+  expect becomes_true(3m, () => tab.is_visible("Our Correspondence"))
+  expect gossip(tab) == "It was ext. 29697, in Lost Property." and roll(tab) == "24.73 m"
+  expect tab.is_visible("6 drawings, 0 lunch menus, 5.27 m of paper")
 }
 
 test "Cupid can draw just one doodle, or be stopped partway through another" {
@@ -82,6 +92,18 @@ test "Escape or closing the card hangs up on Cupid, which only pays for a call t
   expect_nothing_spent(tab)
 
   wait_for_cupids_call(tab)
+  expect becomes_true(1m, () => tab.is_visible("Connected. Neither of you is going to hang up."))
+  expect tab.is_visible("From: ext. 01492") and roll(tab) == "2.44 m"
+}
+
+test "Escape doesn't stop Cupid before its call rings" {
+  set_time_limit(8m)
+  tab = open_game([to_and_fro()])
+  expect roll(tab) == "3.94 m"
+  tab.click("Watch Cupid")
+  wait(500ms)
+  expect card_number(tab) is none
+  tab.press_in(canvas, "escape")
   expect becomes_true(1m, () => tab.is_visible("Connected. Neither of you is going to hang up."))
   expect tab.is_visible("From: ext. 01492") and roll(tab) == "2.44 m"
 }

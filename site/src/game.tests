@@ -1,5 +1,5 @@
 import test_tabs { BrowserTab, css, open_tab, wait }
-import ./tabs { canvas, picture_count, roll }
+import ./tabs { canvas, gossip, picture_count, roll, roll_and_pages }
 
 with test_tabs
 
@@ -118,6 +118,32 @@ test "another floor or another tab starts afresh, and leaves the saved game alon
   expect tab.is_visible("Floor 9") and roll(tab) == "30.00 m"
   tab.visit("/?seed=7")
   expect roll(tab) == "29.67 m"
+}
+
+const saved_game = `{"seed":42,"moves":[{"drawing":[{"at":{"x":224,"y":125},"nib":"broad"}]},{"call":{"x":225,"y":133}}],"crosses":[{"x":226,"y":133}]}`
+
+fn expect_saved_game(tab: BrowserTab) {
+  expect tab.is_visible("Floor 42") and roll_and_pages(tab) == ("28.20 m", 3)
+  expect gossip(tab) == "339 machines are still blushing. 338 left to try."
+}
+
+test "a saved game goes on unless the seed is another whole number, and isn't changed by a look" {
+  set_time_limit(8m)
+  tab = open_tab("/?seed=42")
+  tab.store(:session, "game", saved_game)
+  tab.reload()
+  expect_saved_game(tab)
+  tab.visit("/?seed=abc")
+  expect_saved_game(tab)
+
+  for floor in ["0", "-1"] {
+    tab.visit("/?seed={floor}")
+    expect tab.is_visible("Floor {floor}") and roll_and_pages(tab) == ("30.00 m", 1)
+  }
+
+  tab.visit("/")
+  expect_saved_game(tab)
+  expect tab.stored(:session, "game") == saved_game
 }
 
 test "the game goes on if what's saved can't be read, or nothing more can be saved" {

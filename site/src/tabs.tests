@@ -104,6 +104,13 @@ pub fn card(tab: BrowserTab) -> Text { tab.texts(css(".dialer strong, .choices >
 // Returns none if there's no card.
 pub fn card_number(tab: BrowserTab) -> Text? { tab.texts(css(".dialer strong")).first() }
 
+// What a button's tooltip says, once the mouse has rested on it.
+pub fn tip(tab: BrowserTab, label: Str) -> Text {
+  tab.hover(label)
+  wait(1s)
+  only_text(tab, "[role=tooltip]")
+}
+
 // The display and the pages' buttons have to agree on this.
 pub fn is_tracing(tab: BrowserTab) -> Bool {
   is_out = tab.is_visible("Slide the tracing until it fits. Choose a nib to draw.")

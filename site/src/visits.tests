@@ -16,6 +16,25 @@ pub data Visit { tab: BrowserTab, lens: Camera, game: Courtship }
 
 // Opening the office
 
+// Returns as the page opens, before the camera has moved.
+pub fn open_gpu_tab(
+  seed: Int,
+  width: Int = 1000,
+  height: Int = 640,
+  has_touch_screen: Bool = false,
+  has_reduced_motion: Bool = false,
+) -> BrowserTab {
+  tab = open_blank_tab()
+  tab.add_gpu()
+  if has_touch_screen { tab.add_touch_screen() }
+  if has_reduced_motion { tab.set_reduced_motion(true) }
+  tab.resize(width, height)
+  tab.set_frame_rate(5)
+  tab.visit("/?seed={seed}")
+  tab.set_gpu_drawing(false)
+  tab
+}
+
 // Returns once the camera has pulled back to show the whole floor.
 pub fn open_office(
   seed: Int = 7,
@@ -23,13 +42,7 @@ pub fn open_office(
   height: Int = 640,
   has_touch_screen: Bool = false,
 ) -> Visit {
-  tab = open_blank_tab()
-  tab.add_gpu()
-  if has_touch_screen { tab.add_touch_screen() }
-  tab.resize(width, height)
-  tab.set_frame_rate(5)
-  tab.visit("/?seed={seed}")
-  tab.set_gpu_drawing(false)
+  tab = open_gpu_tab(seed, width: width, height: height, has_touch_screen: has_touch_screen)
   wait(6s)
   box = tab.bounding_box(canvas)
   var lens = Camera()

@@ -1,9 +1,9 @@
 import test_tabs { BrowserTab, css, open_tab, role, wait }
-import ../floor_42 { admirer, home }
+import ../floor_42 { admirer, beside_home, home }
 import ../rules/helpers { fine_dabs }
 import ../rules/journal { Move }
 import ../tabs {
-  canvas, card, dial_picked, name_tag, open_game, pick, picture_count, roll, tap_pixel,
+  canvas, card, dial_picked, name_tag, open_game, pick, picture_count, roll, tap_pixel, tip,
 }
 import ../visits { open_office }
 
@@ -19,6 +19,13 @@ fn stranger(number: Int) -> Spot {
 fn eighteen_menus() -> List<Move> { List.filled_by(18, k => Move.call(stranger(k + 1))) }
 
 fn is_warned(tab: BrowserTab) -> Bool { tab.has_text(css(".dialer"), warning) }
+
+test "the tip of Dare to dial gives the price of a menu" {
+  set_time_limit(8m)
+  tab = open_tab("/?seed=42")
+  pick(tab, beside_home)
+  expect tip(tab, "Dare to dial") == "A wrong number uses 1.50 m of paper."
+}
 
 test "a drawing that leaves 1.5 m brings the warning before it's sent" {
   set_time_limit(8m)

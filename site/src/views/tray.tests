@@ -1,7 +1,7 @@
-import test_tabs { BrowserTab, css, wait }
-import ../floor_42 { line_ends }
+import test_tabs { BrowserTab, css, open_tab, wait }
+import ../floor_42 { column_ends, home, line_ends }
 import ../rules/grid { Spot }
-import ../tabs { gossip, picture_count, roll }
+import ../tabs { aim_at, gossip, on_page, page_count, picture_count, roll }
 import ../visits { is_green, is_pink, open_office }
 
 with test_tabs
@@ -74,4 +74,38 @@ test "putting a drawing to sleep is free, and shows the blushes until it's shown
   wait(1s)
   visit.look()
   expect under_line.all(spot => is_green(visit.color_of(spot)))
+}
+
+// Draws by the keys, and waits for the reply. `from` is where their aim is.
+fn send_by_keys(tab: BrowserTab, ends: [Spot], from: Spot) {
+  aim_at(tab, ends[0], from: from)
+  tab.key_down("space")
+  aim_at(tab, ends[1], from: ends[0])
+  tab.key_up("space")
+  wait(2s)
+}
+
+// What each page offers, from the newest to the first.
+fn offers(tab: BrowserTab) -> List<Text> {
+  List.filled_by(page_count(tab), k => {
+    tab.texts(css("#pages li:nth-child({k + 1}) button")).join(" | ")
+  })
+}
+
+test "a sleeping drawing isn't a tracing of the first page, and a reload lights the newest" {
+  set_time_limit(8m)
+  (lit, unlit) = ("Trace | Put this drawing to sleep", "Trace | Show this drawing again")
+  tab = open_tab("/?seed=42")
+  send_by_keys(tab, line_ends, home)
+  tab.click("Fine")
+  send_by_keys(tab, column_ends, line_ends[1])
+
+  tab.click(on_page(2, "Show this drawing again"))
+  expect offers(tab) == [unlit, lit, "Trace"]
+  tab.click("Put this drawing to sleep")
+  expect offers(tab) == [unlit, unlit, "Trace"]
+  tab.click(on_page(1, "Trace"))
+  expect offers(tab) == [unlit, unlit, "Put away"]
+  tab.reload()
+  expect offers(tab) == [lit, unlit, "Trace"] and roll(tab) == "29.22 m"
 }
