@@ -4,7 +4,9 @@ import ./controls
 import ./game
 import ./keys
 import ./leaving
+import ./pencil
 import ./phone
+import ./picking
 import ./rules/courtship { Courtship }
 import ./rules/session { Session }
 import ./stage { Stage }
@@ -27,14 +29,14 @@ claim never uses Session.new except [game.first_session, Session.go_upstairs]
 claim never uses Session.take_back_stroke except [controls.press, controls.cancel]
 
 // Nothing gets around the rule that a tracing stays on a number that's ringing.
-claim never uses Session.slide_tracing except [phone.slide_tracing]
+claim never uses Session.slide_tracing except [picking.slide_tracing]
 
 // A call always rings before it's paid for, so that it can be hung up.
 claim never uses Session.dial except [phone.dial, game.first_session]
 
-// Only the player holds the pencil, and only through the phone, which knows what's picked.
-claim never uses Session.use_pencil except [phone.use_pencil, game.first_session]
-claim never uses phone.use_pencil except [keys.press, Dialer]
+// Only the player holds the pencil, and only on the picked machine.
+claim never uses Session.use_pencil except [pencil.cross_off_or_rub_out, game.first_session]
+claim never uses pencil.cross_off_or_rub_out except [keys.press, Dialer]
 
 view Page() {
   if game.is_stale { return }

@@ -6,7 +6,7 @@ import ./cupid
 import ./double_taps
 import ./game
 import ./pen
-import ./phone
+import ./picking
 import ./rules/drawing { Nib }
 import ./viewpoint
 
@@ -31,13 +31,6 @@ pub fn take_pen(nib: Nib) {
   @is_moving = false
   game.put_tracing_away()
   pen.choose(nib)
-}
-
-// `index` is a reply's place among the exchanges, or none for the first page.
-pub fn take_tracing(index: Int?) {
-  cupid.give_back_pen()
-  let_go()
-  phone.lay_tracing(index)
 }
 
 pub fn press(event: PointerEvent) {
@@ -68,7 +61,7 @@ pub fn move(event: PointerEvent) {
     pen.draw(from, to, now: time_of(event))
     @tip = to
   } else if @grip is some(offset) {
-    phone.slide_tracing(place_under(motion.x, motion.y) - offset)
+    picking.slide_tracing(place_under(motion.x, motion.y) - offset)
   } else {
     viewpoint.follow(motion)
   }
@@ -77,7 +70,7 @@ pub fn move(event: PointerEvent) {
 pub fn lift(event: PointerEvent) {
   if @pointers.lift(event) and event.button == 0 {
     double_taps.note_tap(event)
-    phone.tap(place_under(event.x, event.y))
+    picking.tap(place_under(event.x, event.y))
   }
 
   let_go()
@@ -91,7 +84,8 @@ pub fn cancel(event: PointerEvent) {
 
 pub fn leave() { @hover = none }
 
-fn let_go() {
+// Ends the stroke or the slide that a pointer is making.
+pub fn let_go() {
   (@tip, @grip) = (none, none)
   pen.lift()
 }

@@ -4,6 +4,7 @@ import ./doodles
 import ./game
 import ./pen
 import ./phone
+import ./picking
 import ./rules/grid { Spot }
 import ./viewpoint
 
@@ -23,6 +24,7 @@ pub fn give_back_pen() {
   if not @is_busy { return }
   take_over.stop()
   phone.hang_up()
+  picking.forget_tap()
   pen.lift()
 }
 
@@ -44,6 +46,7 @@ action take_over(plays_to_end: Bool) {
   skip if running
 
   phone.hang_up()
+  picking.forget_tap()
   game.put_tracing_away()
   game.send()
   if not plays_to_end { return await doodle() }

@@ -3,9 +3,11 @@ import shading { Vec2 }
 import extra/gestures
 import ./camera { middle_of }
 import ./cupid
+import ./escape
 import ./game
 import ./pen
-import ./phone
+import ./pencil
+import ./picking
 import ./viewpoint
 
 // Whether the player is steering by the keys, and so has to see the aim.
@@ -30,11 +32,11 @@ pub fn take_floor() {
 
 pub fn press(event: KeyEvent) {
   match event.key {
-    "Escape" => return phone.hang_up()
-    "x" | "X" => return if is_plain(event) { phone.use_pencil() }
+    "Escape" => return escape.hear_on_floor()
+    "x" | "X" => return if is_plain(event) { pencil.cross_off_or_rub_out() }
     "Enter" => {
       cupid.give_back_pen()
-      phone.tap(@crosshair)
+      picking.tap(@crosshair)
     }
     " " => if @tip is none and not game.is_tracing { lower_pen() }
     else => {
@@ -80,8 +82,8 @@ fn steer(motion: gestures.Motion) {
 
 // Wherever a tap could pick a machine, the arrows can bring the tracing to any of them.
 fn steer_tracing(motion: gestures.Motion) {
-  step = if phone.is_far_off() { viewpoint.lens.stride() } else { 1 }
-  phone.slide_tracing(@crosshair + viewpoint.heading(motion) * step)
+  step = if picking.is_far_off() { viewpoint.lens.stride() } else { 1 }
+  picking.slide_tracing(@crosshair + viewpoint.heading(motion) * step)
   viewpoint.center_on(@crosshair, growth: F32(motion.scale))
 }
 

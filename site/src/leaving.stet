@@ -5,6 +5,7 @@ import ./cupid
 import ./game
 import ./pen
 import ./phone
+import ./picking
 
 task hear_comings_and_goings {
   window.on_pagehide(_ => leave())
@@ -29,6 +30,7 @@ task discard_earlier_pages {
 fn leave() {
   cupid.give_back_pen()
   phone.hang_up()
+  picking.forget_tap()
   pen.lift()
 }
 

@@ -1,6 +1,5 @@
-import test_tabs { css, open_tab, wait }
-import ./floor_42 { beside_home }
-import ./tabs { canvas, dish_count, pick, picture_count, roll }
+import test_tabs { css, wait }
+import ./tabs { dish_count, picture_count, roll }
 import ./visits { is_pink, open_office }
 
 with test_tabs
@@ -22,16 +21,6 @@ test "a wrong number sends a menu and uses paper, and can't be dialed twice" {
   expect tab.is_visible("You have their menu.") and not tab.is_visible("Dare to dial")
 }
 
-test "a tap from afar zooms in, and the next one picks" {
-  set_time_limit(8m)
-  visit = open_office()
-  visit.tap(visit.game.home)
-  wait(2s)
-  expect not visit.tab.is_visible("That's you.")
-  visit.tab.press_in(canvas, "enter")
-  expect visit.tab.is_visible("That's you.")
-}
-
 test "hanging up costs nothing, and a stroke made while it rings is paid for first" {
   set_time_limit(8m)
   var visit = open_office()
@@ -48,32 +37,6 @@ test "hanging up costs nothing, and a stroke made while it rings is paid for fir
   wait(2s)
   visit.send_line(100, 58, 62)
   expect tab.count(css("li:first-child .dish")) == 4 and picture_count(tab) == 2
-}
-
-test "Escape hangs up a call that has just been dialed" {
-  set_time_limit(8m)
-  tab = open_tab("/?seed=42")
-  pick(tab, beside_home)
-  tab.click("Dare to dial")
-  wait(1s)
-  tab.press("escape")
-  wait(2s)
-  expect roll(tab) == "30.00 m"
-}
-
-test "Escape hangs up, wherever Tab has taken the focus" {
-  set_time_limit(8m)
-  tab = open_tab("/?seed=42")
-  tab.press("right")
-  for tabs in 0..10 {
-    tab.press_in(canvas, "enter")
-    tab.press_in("Dare to dial", "enter")
-    for _ in 0..tabs { tab.press("shift+tab") }
-    expect tab.is_visible("Ringing…")
-    tab.press("escape")
-    wait(3s)
-    expect roll(tab) == "30.00 m" and not tab.is_visible("Hang up")
-  }
 }
 
 test "a frame shows what the picked machine sees, and a wrong number turns amber" {

@@ -65,7 +65,7 @@ task announce_calls {
   restart on phone.is_ringing
 
   cut(:call)
-  if phone.is_ringing and phone.picked is some(spot) {
+  if phone.ringing is some(spot) {
     play(:call, tunes.dialing(directory.number(game.current.floor, spot)))
   }
 }

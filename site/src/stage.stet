@@ -10,6 +10,7 @@ import ./game
 import ./keys
 import ./pen
 import ./phone
+import ./picking
 import ./scene/marks { Mark }
 import ./scene/scene { Scene }
 import ./viewpoint
@@ -79,11 +80,11 @@ fn guides() -> List<Mark> {
 
   if game.tracing is some(laid) {
     all.append(marks.of_tracing(laid))
-  } else if phone.picked is some(spot) {
+  } else if picking.picked is some(spot) {
     all.push(Mark { kind: :frame, center: middle_of(spot), radius: marks.frame_radius })
   }
 
-  if phone.is_ringing and phone.picked is some(spot) {
+  if phone.ringing is some(spot) {
     all.push(Mark { kind: :ringing, center: middle_of(spot), radius: 5 })
   }
 
@@ -140,7 +141,7 @@ view Crosshair() {
   live pixel = viewpoint.lens.to_window(keys.crosshair)
 
   <span class="crosshair" style.left="{@pixel.x}px" style.top="{@pixel.y}px"></span>
-  if phone.picked is none {
+  if picking.picked is none {
     <p class="key-help">
       if game.is_tracing {
         "The arrows slide the tracing. Escape puts it away."

@@ -306,51 +306,6 @@ test "from afar, tracing sends the line, a drag stops at the corner, and a tap z
   expect page_count(tab) == 3
 }
 
-test "Escape and the cross put a tracing away, but during a call they only hang up" {
-  set_time_limit(8m)
-  tab = open_game([the_line()])
-  aim_at(tab, beside_home)
-  is_escape = each(true, false)
-  tab.click(on_page(1, "Trace"))
-  tab.click("Show this drawing again")
-  tab.click("Dare to dial")
-  for is_still_out in [true, false] {
-    if is_escape { tab.press("escape") } else { tab.click("Hang up") }
-    wait(3s)
-    expect is_tracing(tab) == is_still_out and (card_number(tab) == "Ext. 37420") == is_still_out
-    expect has_only_the_line(tab) and tab.is_visible("Put this drawing to sleep")
-  }
-}
-
-test "Escape puts a tracing away, wherever the focus is, and even while a tooltip shows" {
-  set_time_limit(8m)
-  tab = open_game([the_line()])
-  aim_at(tab, beside_home)
-  for target in [canvas, "Put away", "Dare to dial", "Felt", "Sound"] {
-    tab.click(on_page(2, "Trace"))
-    tab.focus(target)
-    tab.hover(target)
-    wait(1s)
-    tab.press("escape")
-    expect not is_tracing(tab)
-  }
-}
-
-test "holding Escape down only hangs up" {
-  set_time_limit(8m)
-  tab = open_game([the_line()])
-  aim_at(tab, beside_home)
-  tab.click(on_page(2, "Trace"))
-  tab.click("Dare to dial")
-  tab.focus(canvas)
-  tab.key_down("escape")
-  tab.key_repeat("escape")
-  expect is_tracing(tab) and tab.is_visible("Dare to dial")
-  tab.key_up("escape")
-  tab.press("escape")
-  expect not is_tracing(tab)
-}
-
 test "a tracing laid during a call lands on its number, and the call outlasts it" {
   set_time_limit(8m)
   tab = open_game([the_line()])

@@ -2,9 +2,12 @@
 import browser
 import icons { Icon }
 import ../double_taps
+import ../escape
 import ../game
 import ../keys
+import ../pencil
 import ../phone
+import ../picking
 import ../rules/courtship { menu_length }
 import ../rules/grid { Spot }
 import ../words/directory
@@ -13,7 +16,7 @@ import ./tray { meters }
 // When a button or the whole card goes, its focus falls to this box, which passes it to the floor.
 pub view Dialer() {
   <div tabindex="-1" on.focus={Window.focus("floor")} on.keydown={keys.press_on_card(event)}>
-    if phone.picked is some(spot) { <Card spot={spot}/> }
+    if picking.picked is some(spot) { <Card spot={spot}/> }
   </div>
 }
 
@@ -67,13 +70,13 @@ view Card(spot: Spot) {
         </button>
       }
       if @is_crossed_off or game.is_untried(spot) {
-        <button class="pencil" disabled={phone.is_ringing} on.click={phone.use_pencil()}>
+        <button class="pencil" disabled={phone.is_ringing} on.click={pencil.cross_off_or_rub_out()}>
           <Icon name={if @is_crossed_off { icons.eraser } else { icons.pencil }}/>
           if @is_crossed_off { "Rub out" } else { "Cross off" }
         </button>
       }
     </div>
-    <button class="ghost icon" aria-label="Hang up" on.click={phone.close_card()}>
+    <button class="ghost icon" aria-label="Hang up" on.click={escape.back_out()}>
       <Icon name={icons.x}/>
     </button>
   </div>

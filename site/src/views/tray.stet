@@ -1,10 +1,9 @@
 // The player's own machine: its roll, its display, and the pages that it has printed, newest first.
-import ../controls
 import ../cupid
 import ../game
-import ../keys
 import ../pen
 import ../rules/courtship { roll_length }
+import ../tracing
 import ../words/advice
 import ./sheets { FirstPage, MenuPage, ReplyPage }
 
@@ -62,14 +61,11 @@ view Pages() {
 view Trace(index: Int?) {
   live is_out = game.is_tracing and game.shown_index == index
 
-  fn toggle() {
-    if @is_out { return game.put_tracing_away() }
-    controls.take_tracing(index)
-    keys.take_floor()
-  }
-
   if game.current.stage == :courting {
-    <button class="plain trace" on.click={toggle()}>
+    <button
+      class="plain trace"
+      on.click={if @is_out { game.put_tracing_away() } else { tracing.lay(index) }}
+    >
       if @is_out { "Put away" } else { "Trace" }
     </button>
   }
