@@ -4,6 +4,7 @@ import extra/gestures
 import ./camera { middle_of }
 import ./cupid
 import ./escape
+import ./focus
 import ./game
 import ./pen
 import ./pencil
@@ -26,7 +27,7 @@ pub live crosshair = if game.tracing is some(laid) {
 pub fn take_floor() {
   lift_pen()
   if not viewpoint.lens.shows(@crosshair) { viewpoint.center_on(@crosshair) }
-  Window.focus("floor")
+  focus.give_to_floor()
   @are_in_use = true
 }
 
@@ -39,10 +40,7 @@ pub fn press(event: KeyEvent) {
       picking.tap(@crosshair)
     }
     " " => if @tip is none and not game.is_tracing { lower_pen() }
-    else => {
-      window = viewpoint.lens.window.to_f64()
-      steer(gestures.key(event, window.x, window.y) else return)
-    }
+    else => steer(motion_of(event) else return)
   }
 
   @are_in_use = true
@@ -51,9 +49,17 @@ pub fn press(event: KeyEvent) {
 // A button on the card keeps Enter and Space. An arrow or X goes back to the floor.
 pub fn press_on_card(event: KeyEvent) {
   if event.key.starts_with("Arrow") or event.key is "x" | "X" {
-    Window.focus("floor")
-    press(KeyEvent { ..event, target_is_self: true })
+    focus.give_to_floor()
+    press(event)
   }
+}
+
+// `gestures.key` ignores a key that's pressed on something inside the element that hears it, which
+// might have a use for it. The card's buttons have none for the arrows, so it's told that they're
+// pressed on the element itself, as they always are on the floor.
+fn motion_of(event: KeyEvent) -> gestures.Motion? {
+  window = viewpoint.lens.window.to_f64()
+  gestures.key(KeyEvent { ..event, target_is_self: true }, window.x, window.y)
 }
 
 // A key that's held would rub out its own cross, and Ctrl+X belongs to the browser.

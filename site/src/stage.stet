@@ -6,6 +6,7 @@ import shading { Vec2, vec2 }
 import extra/zoomable/buttons
 import ./camera { middle_of }
 import ./controls
+import ./focus
 import ./game
 import ./keys
 import ./pen
@@ -104,7 +105,7 @@ fn nib_places() -> List<Vec2> {
 
 pub view Stage() {
   <canvas
-    id="floor"
+    id={focus.floor_id}
     role="img"
     aria-label="A dark office floor with forty thousand sleeping fax machines"
     class.moving={controls.is_moving or game.is_tracing}
@@ -120,7 +121,7 @@ pub view Stage() {
     on.pointercancel={controls.cancel(event)}
     on.pointerleave={controls.leave()}
     // The click that follows a tap would land on the card that the tap has just brought up.
-    on.touchend.prevent={Window.focus("floor")}
+    on.touchend.prevent={focus.give_to_floor()}
     on.wheel={controls.turn_wheel(event)}
     on.keydown={keys.press(event)}
     on.keyup={keys.release(event)}

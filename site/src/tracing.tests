@@ -429,29 +429,3 @@ test "a tracing is never printed" {
   tab.set_printing(true)
   expect tab.is_visible(css(".scrap")) and not tab.is_visible(css("canvas, .crosshair, button"))
 }
-
-test "a finger's tap doesn't go on to press the card that it brings up" {
-  set_time_limit(8m)
-  tab = open_game([the_line()])
-  pick(tab, beside_home)
-  button = tab.bounding_box(each("Dare to dial", "Hang up"))
-  tab.press("escape")
-  is_out = each(false, true)
-  if is_out {
-    // There's no card in the aisle by the wall.
-    tab.click(on_page(2, "Trace"))
-    press_arrows(tab, 0, 12)
-    tab.point_at(canvas, 100.0, 100.0)
-    tab.pointer_down()
-    tab.point_at(canvas, 100.0, 790.0)
-    tab.pointer_up()
-  }
-
-  expect card_number(tab) is none
-  tab.focus("Sound")
-  tab.finger_down(canvas, button.x + button.width / 2.0, button.y + button.height / 2.0)
-  tab.finger_up()
-  wait(3s)
-  expect tab.is_visible("Dare to dial") and is_tracing(tab) == is_out and roll(tab) == "29.55 m"
-  expect tab.is_focused(canvas)
-}

@@ -1,42 +1,26 @@
 // The card for the machine that's been picked.
-import browser
 import icons { Icon }
-import ../double_taps
 import ../escape
 import ../game
-import ../keys
 import ../pencil
 import ../phone
 import ../picking
 import ../rules/courtship { menu_length }
 import ../rules/grid { Spot }
 import ../words/directory
+import ./card_input { CardInput }
 import ./tray { meters }
 
-// When a button or the whole card goes, its focus falls to this box, which passes it to the floor.
 pub view Dialer() {
-  <div tabindex="-1" on.focus={Window.focus("floor")} on.keydown={keys.press_on_card(event)}>
+  <CardInput>
     if picking.picked is some(spot) { <Card spot={spot}/> }
-  </div>
+  </CardInput>
 }
 
 view Card(spot: Spot) {
   live is_crossed_off = game.crosses.has(spot)
-  var is_second_tap = false
 
-  // This hears each click before its button does. One that comes from a key has a `detail` of 0.
-  fn screen_click(click: browser.PointerEvent) {
-    if replace(edit @is_second_tap, false) and click.detail > 0 {
-      click.stop_propagation()
-      Window.focus("floor")
-    }
-  }
-
-  <div
-    class="dialer"
-    on.mount={element.on_click(click => screen_click(click), capture: true)}
-    on.pointerdown={@is_second_tap = double_taps.is_second_tap(event)}
-  >
+  <div class="dialer">
     // This goes on top, where the tooltip can't cover it.
     if game.is_last_call(spot) {
       <p id="last-call" role="alert">"Last call: a wrong number ends the game."</p>
@@ -58,12 +42,7 @@ view Card(spot: Spot) {
           disabled={phone.is_ringing}
           aria-describedby={if game.is_last_call(spot) { "last-call" } else { none }}
           data-tip="A wrong number uses {meters(menu_length)} of paper."
-          on.click={
-            phone.dial(spot)
-
-            // This button is now disabled, and so hears no keys.
-            Window.focus("floor")
-          }
+          on.click={phone.dial(spot)}
         >
           <Icon name={icons.phone}/>
           if phone.is_ringing { "Ringing…" } else { "Dare to dial" }
