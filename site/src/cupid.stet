@@ -2,6 +2,7 @@
 import ./camera { middle_of }
 import ./doodles
 import ./game
+import ./hands
 import ./pen
 import ./phone
 import ./picking
@@ -23,9 +24,7 @@ pub fn play_to_end() { take_over(plays_to_end: true) }
 pub fn give_back_pen() {
   if not @is_busy { return }
   take_over.stop()
-  phone.hang_up()
-  picking.forget_tap()
-  pen.lift()
+  hands.put_everything_down()
 }
 
 // Otherwise Cupid could wake from a pause on the next floor, and carry on there.
@@ -39,7 +38,7 @@ task bow_out {
 task take_the_hint {
   run while not phone.is_ringing
 
-  if @calling.take() is some(spot) and game.is_untried(spot) { give_back_pen() }
+  if @calling.take() is some(spot) and phone.answered_by != spot { give_back_pen() }
 }
 
 action take_over(plays_to_end: Bool) {

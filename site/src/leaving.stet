@@ -3,9 +3,7 @@
 import browser
 import ./cupid
 import ./game
-import ./pen
-import ./phone
-import ./picking
+import ./hands
 
 task hear_comings_and_goings {
   window.on_pagehide(_ => leave())
@@ -26,12 +24,9 @@ task discard_earlier_pages {
   await until false
 }
 
-// The roll has already paid for a stroke that's under way, and it's saved once the pen is lifted.
 fn leave() {
   cupid.give_back_pen()
-  phone.hang_up()
-  picking.forget_tap()
-  pen.lift()
+  hands.put_everything_down()
 }
 
 fn come_back() {
