@@ -58,7 +58,7 @@ pub fn move(event: PointerEvent) {
   motion = @pointers.move(event) else return
   if @tip is some(from) {
     to = place_under(motion.x, motion.y)
-    pen.draw(from, to, now: time_of(event))
+    pen.draw(from, to, :provisional(time_of(event)))
     @tip = to
   } else if @grip is some(offset) {
     picking.slide_tracing(place_under(motion.x, motion.y) - offset)

@@ -63,7 +63,8 @@ fn doodle() {
   pen.choose(idea.nib())
   await sleep(900ms)
   for step in 0..doodle_steps {
-    pen.draw(idea.place(F32(step) / doodle_steps), idea.place(F32(step + 1) / doodle_steps))
+    (from, to) = (F32(step) / doodle_steps, F32(step + 1) / doodle_steps)
+    pen.draw(idea.place(from), idea.place(to), :permanent)
     await sleep(step_time)
   }
 

@@ -34,7 +34,7 @@ pub fn to_and_fro() -> Move {
   var game = Session(42)
   ends = [Point { x: 2, y: 60 }, Point { x: 279, y: 60 }]
   for length in 0..31 {
-    game.draw(ends[length % 2], ends[1 - length % 2], :broad, 0s)
+    game.draw(ends[length % 2], ends[1 - length % 2], :broad, :permanent)
   }
 
   :drawing(game.draft.dabs)

@@ -4,7 +4,7 @@ import storage
 import ./rules/drawing { Nib }
 import ./rules/grid { Spot }
 import ./rules/journal { Journal }
-import ./rules/session { Session }
+import ./rules/session { Ink, Session }
 import ./rules/strokes { Point }
 
 // Each tab has its own game, so that two can't overwrite each other.
@@ -53,7 +53,7 @@ pub fn is_untried(spot: Spot) -> Bool { @state.is_untried(spot) }
 
 pub fn is_last_call(spot: Spot) -> Bool { @state.is_last_call(spot) }
 
-pub fn draw(from: Point, to: Point, nib: Nib, now: Duration) { @state.draw(from, to, nib, now) }
+pub fn draw(from: Point, to: Point, nib: Nib, ink: Ink) { @state.draw(from, to, nib, ink) }
 
 pub fn finish_stroke() { @state.finish_stroke() }
 

@@ -82,7 +82,7 @@ fn steer(motion: gestures.Motion) {
   if game.is_tracing { return steer_tracing(motion) }
   viewpoint.steer(motion)
   from = @tip else return
-  pen.draw(from, viewpoint.lens.aim)
+  pen.draw(from, viewpoint.lens.aim, :permanent)
   @tip = viewpoint.lens.aim
 }
 

@@ -4,6 +4,7 @@ import shading { Vec2 }
 import ./camera { point_at }
 import ./game
 import ./rules/drawing { Nib }
+import ./rules/session { Ink }
 
 const pause_before_sending = 900ms
 
@@ -13,12 +14,10 @@ pub live is_drawing = not game.draft.dabs.is_empty()
 
 pub fn choose(choice: Nib) { @nib = choice }
 
-// `now` is the time since the page opened. The keys and Cupid leave it out, since their strokes are
-// never the start of a pinch.
-pub fn draw(from: Vec2, to: Vec2, now: Duration = 0s) {
+pub fn draw(from: Vec2, to: Vec2, ink: Ink) {
   (some(start), some(end)) = (point_at(from), point_at(to)) else return
   hold()
-  game.draw(start, end, @nib, now)
+  game.draw(start, end, @nib, ink)
 }
 
 // Keeps the draft from being sent until the next `lift`.

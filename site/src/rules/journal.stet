@@ -39,7 +39,7 @@ pub fn Journal.replay(self) -> Session {
       :drawing(dabs) => {
         for dab in dabs {
           point = Point { x: dab.at.x, y: dab.at.y }
-          game.draw(point, point, dab.nib, 0s)
+          game.draw(point, point, dab.nib, :permanent)
         }
 
         game.finish_stroke()

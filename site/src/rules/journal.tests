@@ -3,7 +3,7 @@ import ./drawing { Nib }
 import ./thoughtful
 
 type Step =
-  | draw(Spot, Spot, Nib, Duration)
+  | draw(Spot, Spot, Nib, session.Ink)
   | finish
   | take_back(Duration)
   | send
@@ -22,8 +22,8 @@ fn admirer_on(seed: Int) -> Spot {
 
 fn take_step(edit game: Session, step: Step) {
   match step {
-    :draw(from, to, nib, now) =>
-      game.draw(Point { x: from.x, y: from.y }, Point { x: to.x, y: to.y }, nib, now)
+    :draw(from, to, nib, ink) =>
+      game.draw(Point { x: from.x, y: from.y }, Point { x: to.x, y: to.y }, nib, ink)
     :finish => game.finish_stroke()
     :take_back(now) => _ = game.take_back_stroke(now)
     :send => game.send()
@@ -52,7 +52,7 @@ test "any game reads back as it was, with its draft sent" (seed: Int, steps: [St
 test "the longest drawing takes under a third of a browser's 5 MB" {
   var game = Session(7)
   for _ in 0..200 {
-    game.draw(Point { x: 100, y: 100 }, Point { x: 287, y: 179 }, :fine, 0s)
+    game.draw(Point { x: 100, y: 100 }, Point { x: 287, y: 179 }, :fine, :provisional(0s))
   }
 
   expect game.paper_left() == 0 and json.encode(Journal.of(game)).size < 1_500_000
@@ -60,9 +60,9 @@ test "the longest drawing takes under a third of a browser's 5 MB" {
 
 test "a cross that's made during a stroke is saved, but not that stroke" {
   var game = Session(7)
-  game.draw(Point { x: 0, y: 10 }, Point { x: 9, y: 10 }, :fine, 0s)
+  game.draw(Point { x: 0, y: 10 }, Point { x: 9, y: 10 }, :fine, :provisional(0s))
   game.finish_stroke()
-  game.draw(Point { x: 0, y: 20 }, Point { x: 9, y: 20 }, :fine, 0s)
+  game.draw(Point { x: 0, y: 20 }, Point { x: 9, y: 20 }, :fine, :provisional(0s))
   game.use_pencil(Spot { x: 60, y: 100 })
   saved = Journal.of(game)
   expect game.take_back_stroke(0s)

@@ -10,8 +10,11 @@ import ./tracing { Tracing }
 // The second finger of a pinch lands sooner than this after the first has left ink.
 const time_to_pinch = 500ms
 
-// `finished_dabs` is how many of the draft's dabs belong to finished strokes. `first_ink` is when
-// the stroke that's under way began to leave ink, even if that part of it has been sent.
+// A pointer's ink may turn out to be the start of a pinch, so its time matters. No other's can.
+pub type Ink = provisional(since: Duration) | permanent
+
+// `finished_dabs` is how many of the draft's dabs belong to finished strokes. `first_ink` is how
+// the stroke that's under way began, even if that part of it has been sent.
 // `shown_index` is the exchange whose drawing lights the floor, while no other is being drawn. A
 // tracing is always of that exchange's reply, or of the first page if there's none. `crosses` are
 // the machines that the player has crossed off in pencil.
@@ -23,12 +26,12 @@ pub type Session {
   pub readonly shown_index: Int? = none,
   pub readonly tracing_middle: Spot? = none,
   pub readonly crosses: Set<Spot> = Set(),
-  first_ink: Duration? = none,
+  first_ink: Ink? = none,
 }
   // The roll can always pay for what the pen has allowed.
   claim @draft.dabs.is_empty() or @courtship.stage == :courting and @draft.price <= @courtship.paper
   claim @finished_dabs <= @draft.dabs.size
-  // Ink that could be taken back always has an age, and a stroke never gets any younger.
+  // An unfinished stroke always has its first ink, and never gets any younger.
   claim @finished_dabs == @draft.dabs.size or @first_ink is not none
   claim every method except [finish_stroke, take_back_stroke, go_upstairs] {
     old @first_ink is none or @first_ink == old @first_ink
@@ -70,10 +73,10 @@ pub fn Session.new(seed: Int) -> Session {
   Session { seed, courtship: Courtship(seed), draft: Drawing() }
 }
 
-pub fn Session.draw(edit self, from: Point, to: Point, nib: Nib, now: Duration) {
+pub fn Session.draw(edit self, from: Point, to: Point, nib: Nib, ink: Ink) {
   claim identical(@courtship, old @courtship)
   claim if old @first_ink is none {
-    @first_ink == (if @draft.dabs.size > old @draft.dabs.size { some(now) } else { none })
+    @first_ink == (if @draft.dabs.size > old @draft.dabs.size { some(ink) } else { none })
   }
 
   claim @tracing_middle == old @tracing_middle
@@ -102,7 +105,7 @@ pub fn Session.draw(edit self, from: Point, to: Point, nib: Nib, now: Duration) 
 
   if @courtship.stage != :courting or @tracing_middle is not none { return }
   strokes.add_line(edit @draft, from, to, nib, @courtship.paper)
-  if @first_ink is none and @draft.dabs.size > @finished_dabs { @first_ink = now }
+  if @first_ink is none and @draft.dabs.size > @finished_dabs { @first_ink = ink }
 }
 
 pub fn Session.finish_stroke(edit self) {
@@ -113,17 +116,23 @@ pub fn Session.finish_stroke(edit self) {
   (@finished_dabs, @first_ink) = (@draft.dabs.size, none)
 }
 
-// Returns false if it's too late for that.
+// Returns false if it's too late for that, or the stroke began in permanent ink.
 pub fn Session.take_back_stroke(edit self, now: Duration) -> Bool {
   claim identical(@courtship, old @courtship)
-  claim result == not (old @first_ink is some(began) and now - began >= 500ms)
+  claim result == match old @first_ink {
+    none => true
+    some(:provisional(since)) => now - since < 500ms
+    some(:permanent) => false
+  }
+
   claim if result {
     @draft.dabs == (old @draft.dabs)[..old @finished_dabs] and @first_ink is none
   } else {
     identical(self, old self)
   }
 
-  if @first_ink is some(began) and now - began >= time_to_pinch { return false }
+  if @first_ink is some(:permanent) { return false }
+  if @first_ink is some(:provisional(since)) and now - since >= time_to_pinch { return false }
   (@draft, @first_ink) = (Drawing.of(@draft.dabs[..@finished_dabs]), none)
   true
 }

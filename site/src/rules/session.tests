@@ -2,7 +2,9 @@
 const admirer = Spot { x: 266, y: 46 }
 const stranger = Spot { x: 60, y: 100 }
 
-fn Session.sweep(edit self, y: Int) { @draw(Point { x: 0, y }, Point { x: 287, y }, :broad, 0s) }
+fn Session.sweep(edit self, y: Int) {
+  @draw(Point { x: 0, y }, Point { x: 287, y }, :broad, :provisional(0s))
+}
 
 test "a drawing that takes the whole roll is answered before a wrong number can use it" {
   var session = Session(7)
@@ -30,12 +32,21 @@ test "taking back a stroke keeps those that were finished, and can't undo a sent
 
 test "a stroke is as old as its first ink, even if that has been sent" {
   var session = Session(7)
-  session.draw(Point { x: -9, y: 10 }, Point { x: -1, y: 10 }, :fine, 1s)
-  session.draw(Point { x: -1, y: 10 }, Point { x: 9, y: 10 }, :fine, 2s)
+  session.draw(Point { x: -9, y: 10 }, Point { x: -1, y: 10 }, :fine, :provisional(1s))
+  session.draw(Point { x: -1, y: 10 }, Point { x: 9, y: 10 }, :fine, :provisional(2s))
   session.dial(stranger)
-  session.draw(Point { x: 9, y: 10 }, Point { x: 19, y: 10 }, :fine, 2400ms)
+  session.draw(Point { x: 9, y: 10 }, Point { x: 19, y: 10 }, :fine, :provisional(2400ms))
   expect not session.take_back_stroke(2500ms) and session.draft.dabs.size == 11
   expect session.take_back_stroke(2499ms) and session.draft.dabs.is_empty()
+}
+
+test "a stroke can be taken back or not by its first ink, whatever follows" {
+  var session = Session(7)
+  (first, second) = each((Ink.permanent, Ink.provisional(0s)), (Ink.provisional(0s), Ink.permanent))
+  session.draw(Point { x: 0, y: 10 }, Point { x: 9, y: 10 }, :fine, first)
+  session.draw(Point { x: 9, y: 10 }, Point { x: 19, y: 10 }, :fine, second)
+  expect session.take_back_stroke(0s) == (first != :permanent)
+  expect session.draft.dabs.size == (if first == :permanent { 20 } else { 0 })
 }
 
 test "the next floor opens only once the game is over, and no ink is carried up to it" {
