@@ -5,6 +5,7 @@ import ./rules/drawing { Nib }
 import ./rules/grid { Spot }
 import ./rules/journal { Journal }
 import ./rules/session { Ink, Session }
+import ./rules/showing { Page }
 import ./rules/strokes { Point }
 
 // Each tab has its own game, so that two can't overwrite each other.
@@ -43,8 +44,9 @@ pub live seed = @state.seed
 pub live current = @state.courtship
 pub live draft = @state.draft
 pub live paper_left = @state.paper_left()
-pub live shown_index = @state.shown_index
+pub live lit_index = @state.showing.lit_index()
 pub live lit_drawing = @state.lit_drawing()
+pub live traced_page = @state.showing.traced_page()
 pub live tracing = @state.laid_tracing()
 pub live is_tracing = @tracing is not none
 pub live crosses = @state.crosses
@@ -67,7 +69,7 @@ pub fn show_again(index: Int) { @state.show_again(index) }
 
 pub fn put_drawing_to_sleep() { @state.put_drawing_to_sleep() }
 
-pub fn trace(index: Int?, landing: Spot) { @state.trace(index, landing) }
+pub fn trace(page: Page, landing: Spot) { @state.trace(page, landing) }
 
 pub fn slide_tracing(to: Point) { @state.slide_tracing(to) }
 

@@ -7,16 +7,16 @@ import ./keys
 import ./phone
 import ./picking
 import ./rules/grid { Spot }
+import ./rules/showing { Page }
 import ./viewpoint
 
-// `index` is a reply's place among the exchanges, or none for the first page.
-pub fn lay(index: Int?) {
+pub fn lay(page: Page) {
   // Nothing draws while a tracing is out.
   cupid.give_back_pen()
   controls.let_go()
 
   viewpoint.hold_still()
-  game.trace(index, landing())
+  game.trace(page, landing())
 
   // The tracing does the picking from now on, and the arrows slide it.
   picking.forget_tap()

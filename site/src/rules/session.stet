@@ -1,9 +1,10 @@
 // All that the page's handlers can change about a game. The drawing that's under way is kept with
 // the courtship, since it has been promised some of the roll.
-import ./courtship { Courtship, menu_length }
+import ./courtship { Courtship, Exchange, menu_length }
 import ./drawing { Dab, Drawing, Nib }
 import ./glimpse { Sight }
 import ./grid { Spot }
+import ./showing { Page, Showing }
 import ./strokes { Point }
 import ./tracing { Tracing }
 
@@ -15,16 +16,13 @@ pub type Ink = provisional(since: Duration) | permanent
 
 // `finished_dabs` is how many of the draft's dabs belong to finished strokes. `first_ink` is how
 // the stroke that's under way began, even if that part of it has been sent.
-// `shown_index` is the exchange whose drawing lights the floor, while no other is being drawn. A
-// tracing is always of that exchange's reply, or of the first page if there's none. `crosses` are
-// the machines that the player has crossed off in pencil.
+// `crosses` are the machines that the player has crossed off in pencil.
 pub type Session {
   pub readonly seed: Int,
   pub readonly courtship: Courtship,
   pub readonly draft: Drawing,
   pub readonly finished_dabs: Size = 0,
-  pub readonly shown_index: Int? = none,
-  pub readonly tracing_middle: Spot? = none,
+  pub readonly showing: Showing = :nothing,
   pub readonly crosses: Set<Spot> = Set(),
   first_ink: Ink? = none,
 }
@@ -45,10 +43,10 @@ pub type Session {
     @draft.dabs.starts_with(old @draft.dabs) or @has_answered(old self)
   }
   // There's no new ink while a tracing is out, and no tracing once the game is over.
-  claim @tracing_middle is none or @draft.dabs.is_empty() and @courtship.stage == :courting
+  claim @showing is not :tracing(_, _) or @draft.dabs.is_empty() and @courtship.stage == :courting
   // Only the player moves a tracing.
   claim every method except [slide_tracing] {
-    old @tracing_middle is none or @tracing_middle is none or @tracing_middle == old @tracing_middle
+    if old @showing is :tracing(_, before) and @showing is :tracing(_, middle) { middle == before }
   }
   // A cross is on somebody else's machine, and there are none once the game is over.
   claim every spot in @crosses {
@@ -79,11 +77,11 @@ pub fn Session.draw(edit self, from: Point, to: Point, nib: Nib, ink: Ink) {
     @first_ink == (if @draft.dabs.size > old @draft.dabs.size { some(ink) } else { none })
   }
 
-  claim @tracing_middle == old @tracing_middle
+  claim @showing == old @showing
 
   // The pen works for as long as the game is on, no tracing is out and the roll can pay.
   claim if @courtship.stage == :courting
-      and @tracing_middle is none
+      and @showing is not :tracing(_, _)
       and @draft.price + nib.price <= @courtship.paper
       and Spot.inside(to.x, to.y) is some(at) {
     @draft.dabs.has(Dab { at, nib })
@@ -91,7 +89,7 @@ pub fn Session.draw(edit self, from: Point, to: Point, nib: Nib, ink: Ink) {
 
   // It leaves no gap on the way there, and no ink anywhere else.
   claim if @courtship.stage == :courting
-      and @tracing_middle is none
+      and @showing is not :tracing(_, _)
       and @draft.price + nib.price <= @courtship.paper {
     every point in strokes.line(from, to) {
       if Spot.inside(point.x, point.y) is some(at) { @draft.dabs.has(Dab { at, nib }) }
@@ -103,7 +101,7 @@ pub fn Session.draw(edit self, from: Point, to: Point, nib: Nib, ink: Ink) {
     dab.nib == nib and strokes.line(from, to).has(Point { x: dab.at.x, y: dab.at.y })
   }
 
-  if @courtship.stage != :courting or @tracing_middle is not none { return }
+  if @courtship.stage != :courting or @showing is :tracing(_, _) { return }
   strokes.add_line(edit @draft, from, to, nib, @courtship.paper)
   if @first_ink is none and @draft.dabs.size > @finished_dabs { @first_ink = ink }
 }
@@ -143,7 +141,7 @@ pub fn Session.send(edit self) {
 
   @finished_dabs = 0
   if @draft.dabs.is_empty() { return }
-  @shown_index = @courtship.exchanges.size
+  @showing = :drawing(@courtship.exchanges.size)
   _ = @courtship.send(replace(edit @draft, Drawing()))
 }
 
@@ -175,42 +173,50 @@ pub fn Session.dial(edit self, spot: Spot) {
   }
 
   // A menu leaves a tracing as it was.
-  claim if @courtship.stage == :courting and old @tracing_middle is not none {
-    @tracing_middle == old @tracing_middle and @shown_index == old @shown_index
+  claim if @courtship.stage == :courting and old @showing is :tracing(_, _) {
+    @showing == old @showing
   }
 
   @send()
   _ = @courtship.dial(spot)
-  if @courtship.stage != :courting {
-    (@shown_index, @tracing_middle, @crosses) = (none, none, Set())
-  }
+  if @courtship.stage != :courting { (@showing, @crosses) = (:nothing, Set()) }
 }
 
 // The drawing that the machines are awake under.
 pub fn Session.lit_drawing(self) -> Drawing {
   if not @draft.dabs.is_empty() { return @draft }
-  match @courtship.exchanges.get(@shown_index else -1) {
+  match @lit_exchange() {
     some(:letter(sent, _)) => sent
     else => Drawing()
   }
 }
 
-pub fn Session.show_again(edit self, index: Int) {
-  claim identical(self, Session { ..old self, shown_index: index })
+fn Session.lit_exchange(self) -> read Exchange? {
+  @courtship.exchanges.get(try @showing.lit_index())
+}
 
-  @shown_index = index
+// A tracing that's out keeps its place, and changes to this exchange's reply.
+pub fn Session.show_again(edit self, index: Int) {
+  claim identical(self, Session { ..old self, showing: @showing })
+  claim @showing.lit_index() == index
+  claim @showing.tracing_middle() == old @showing.tracing_middle()
+
+  @showing = match @showing {
+    :tracing(_, middle) => :tracing(:reply(index), middle)
+    else => :drawing(index)
+  }
 }
 
 pub fn Session.put_drawing_to_sleep(edit self) {
-  claim identical(self, Session { ..old self, shown_index: none, tracing_middle: none })
+  claim identical(self, Session { ..old self, showing: :nothing })
 
-  (@shown_index, @tracing_middle) = (none, none)
+  @showing = :nothing
 }
 
-// Traces this exchange's reply, or the first page. A tracing that's already out keeps its place.
-pub fn Session.trace(edit self, index: Int?, landing: Spot) {
+// A tracing that's already out keeps its place.
+pub fn Session.trace(edit self, page: Page, landing: Spot) {
   claim if @courtship.stage == :courting {
-    @shown_index == index and @tracing_middle == some(old @tracing_middle else landing)
+    @showing == :tracing(page, old @showing.tracing_middle() else landing)
   }
 
   // It's free. All that it can do to the game is to send a drawing that was waiting.
@@ -223,30 +229,37 @@ pub fn Session.trace(edit self, index: Int?, landing: Spot) {
 
   if @courtship.stage != :courting { return }
   @send()
-  (@shown_index, @tracing_middle) = (index, @tracing_middle else landing)
+  @showing = :tracing(page, @showing.tracing_middle() else landing)
 }
 
 pub fn Session.slide_tracing(edit self, to: Point) {
-  claim identical(self, Session { ..old self, tracing_middle: @tracing_middle })
+  claim identical(self, Session { ..old self, showing: @showing })
 
   // Where it stops has nothing to do with who's there.
-  claim @tracing_middle == (old @tracing_middle).map(_ => tracing.nearest_spot(to))
+  claim @showing == match old @showing {
+    :tracing(page, _) => Showing.tracing(page, tracing.nearest_spot(to))
+    else => old @showing
+  }
 
-  if @tracing_middle is not none { @tracing_middle = tracing.nearest_spot(to) }
+  if @showing is :tracing(page, _) { @showing = :tracing(page, tracing.nearest_spot(to)) }
 }
 
 pub fn Session.put_tracing_away(edit self) {
-  claim identical(self, Session { ..old self, tracing_middle: none })
+  claim identical(self, Session { ..old self, showing: @showing })
+  claim @showing is not :tracing(_, _) and @showing.lit_index() == old @showing.lit_index()
 
-  @tracing_middle = none
+  @showing = if @showing.lit_index() is some(index) { :drawing(index) } else { :nothing }
 }
 
 pub fn Session.laid_tracing(self) -> Tracing? {
-  claim if result is some(laid) { @tracing_middle == laid.middle } else { @tracing_middle is none }
+  claim match @showing {
+    :tracing(_, middle) => result is some(laid) and laid.middle == middle
+    else => result is none
+  }
 
   // It's its page's picture, over the drawing that its page answered, wherever it lies.
   claim if result is some(laid) {
-    if @shown_index is some(index)
+    if @showing is :tracing(:reply(index), _)
         and @courtship.exchanges.get(index) is some(:letter(sent, reply)) {
       laid.picture == reply and @lit_drawing().dabs == sent.dabs
     } else {
@@ -254,8 +267,8 @@ pub fn Session.laid_tracing(self) -> Tracing? {
     }
   }
 
-  middle = try @tracing_middle
-  match @courtship.exchanges.get(@shown_index else -1) {
+  middle = try @showing.tracing_middle()
+  match @lit_exchange() {
     some(:letter(_, reply)) => Tracing { picture: reply, middle }
     else => Tracing { picture: @courtship.introduction(), middle }
   }
@@ -263,7 +276,7 @@ pub fn Session.laid_tracing(self) -> Tracing? {
 
 // No square of a tracing can turn the player away from the right machine.
 pub proof fn tracing_fits_the_admirer(game: Session) {
-  require game.tracing_middle == game.courtship.secret()
+  require game.showing.tracing_middle() == game.courtship.secret()
   claim game.laid_tracing() is some(laid) and every square in laid.squares() {
     square.sight == match Spot.inside(square.at.x, square.at.y) {
       some(spot)

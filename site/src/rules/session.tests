@@ -80,7 +80,7 @@ test "the floor shows the newest drawing, or one that's shown again, until the g
 test "tracing sends a drawing that's waiting, and then nothing draws until it's put away" {
   var session = Session(7)
   session.sweep(40)
-  session.trace(none, stranger)
+  session.trace(:first, stranger)
   session.sweep(50)
   expect session.courtship.exchanges.size == 1 and session.paper_left() == 28_836
   expect session.laid_tracing()
@@ -94,21 +94,21 @@ test "tracing sends a drawing that's waiting, and then nothing draws until it's 
 
 test "a tracing's middle stops at the walls, and the rest hangs over" {
   var session = Session(7)
-  session.trace(none, stranger)
+  session.trace(:first, stranger)
   session.slide_tracing(Point { x: 999, y: 180 })
-  expect session.tracing_middle == Spot { x: 287, y: 179 }
+  expect session.showing.tracing_middle() == Spot { x: 287, y: 179 }
   session.slide_tracing(Point { x: -9, y: 1 })
   expect session.laid_tracing()?.squares()[1].at == Point { x: -2, y: -2 }
 }
 
 test "a tracing outlasts a menu, but neither ending" {
   var session = Session(7)
-  session.trace(none, stranger)
+  session.trace(:first, stranger)
   for _ in 0..19 { session.dial(stranger) }
-  expect session.tracing_middle == stranger
+  expect session.showing.tracing_middle() == stranger
   session.dial(each(admirer, stranger))
   expect session.laid_tracing() is none
-  session.trace(none, stranger)
+  session.trace(:first, stranger)
   expect session.laid_tracing() is none
 }
 

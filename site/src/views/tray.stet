@@ -3,6 +3,7 @@ import ../cupid
 import ../game
 import ../pen
 import ../rules/courtship { roll_length }
+import ../rules/showing { Page }
 import ../tracing
 import ../words/advice
 import ./sheets { FirstPage, MenuPage, ReplyPage }
@@ -45,7 +46,7 @@ view Pages() {
         match exchange {
           :letter(_, reply) => {
             <ReplyPage reply={reply} index={index}/>
-            <div class="uses"><Trace index={index}/><Relight index={index}/></div>
+            <div class="uses"><Trace page={:reply(index)}/><Relight index={index}/></div>
           }
           :wrong_number(dialed, _) => <MenuPage dialed={dialed} index={index}/>
         }
@@ -53,18 +54,18 @@ view Pages() {
     }
     <li>
       <FirstPage/>
-      <div class="uses"><Trace index={none}/></div>
+      <div class="uses"><Trace page={:first}/></div>
     </li>
   </ol>
 }
 
-view Trace(index: Int?) {
-  live is_out = game.is_tracing and game.shown_index == index
+view Trace(page: Page) {
+  live is_out = game.traced_page == page
 
   if game.current.stage == :courting {
     <button
       class="plain trace"
-      on.click={if @is_out { game.put_tracing_away() } else { tracing.lay(index) }}
+      on.click={if @is_out { game.put_tracing_away() } else { tracing.lay(page) }}
     >
       if @is_out { "Put away" } else { "Trace" }
     </button>
@@ -72,7 +73,7 @@ view Trace(index: Int?) {
 }
 
 view Relight(index: Int) {
-  live is_shown = game.shown_index == index and not pen.is_drawing
+  live is_shown = game.lit_index == index and not pen.is_drawing
 
   <button
     class="plain relight"
