@@ -74,7 +74,7 @@ fn doodle() {
 
 fn call() {
   crosses = game.crosses
-  spot = doodles.best_match(game.current, crosses: crosses)
+  spot = doodles.best_match(game.current, crosses)
   viewpoint.move_in_on(middle_of(spot))
   await sleep(1200ms)
 

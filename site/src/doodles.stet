@@ -57,7 +57,7 @@ pub fn is_time_to_dial(game: Courtship) -> Bool {
 
 // A suspect that would have sent every one of the replies. If they've all been crossed off, the
 // pencil must be wrong about one of them.
-pub fn best_match(game: Courtship, crosses: Set<Spot> = Set()) -> Spot {
+pub fn best_match(game: Courtship, crosses: Set<Spot>) -> Spot {
   claim game.suspects.has(result) and not game.has_menu_from(result)
   claim never panics
   claim could_have_sent_all(result, game)

@@ -17,6 +17,6 @@ fn drawn(doodle: Doodle, paper: Int) -> Drawing {
 test "hearts and squiggles find the admirer too, with paper to spare for three menus" {
   var game = Courtship(each(0..40))
   while not is_time_to_dial(game) { _ = game.send(drawn(most_telling(game), game.paper)) }
-  expect game.dial(best_match(game)) == :sweetheart
+  expect game.dial(best_match(game, Set())) == :sweetheart
   expect game.paper > 4_500
 }

@@ -22,7 +22,7 @@ fn ink(square: Square) -> Rgb {
   if square.mood == :smitten { return rgb(1, 0.1, 0.25) }
   if square.is_awake() { return unlit }
   if square.is_home { return rgb(1, 0.7, 0.3) }
-  if square.mood == :cross {
+  if square.mood == :sulking {
     amber
   } else {
     rgb(0.08, 0.2, 0.28).mix(rgb(1, 0.6, 0.7), square.blush)
@@ -30,7 +30,7 @@ fn ink(square: Square) -> Rgb {
 }
 
 fn features(at: Vec2, square: Square, time: F32) -> F32 {
-  if square.mood == :cross { return scowl(at) }
+  if square.mood == :sulking { return scowl(at) }
   if square.mood == :smitten { return heart_eyes(at, time) }
   is_blinking = fract(time * 0.25 + square.quirk * 23) < 0.04
   if is_blinking or not (square.is_awake() or square.is_home) { return closed_eyes(at) }

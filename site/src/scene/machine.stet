@@ -27,7 +27,7 @@ pub fn draw(edit paint: Paint, at: Vec2, square: Square, time: F32) {
   paint.glow += paint.color * rgb(0.08, 0.62, 0.24)
     * (square.brightness() * smoothstep(0.75, 0.2, at.length()))
   draw_tongue(edit paint, body - vec2(0.05, 0.09), square.wakefulness, time * 4 + square.quirk * 70)
-  if square.wakefulness == 0 and not square.is_home and square.mood is not :cross | :smitten {
+  if square.wakefulness == 0 and not square.is_home and square.mood is not :sulking | :smitten {
     draw_snore(edit paint, at, time * 0.12 + square.quirk * 31)
   }
 

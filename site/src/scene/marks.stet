@@ -62,16 +62,17 @@ fn Mark.color_at(self, place: Vec2, blur: F32, time: F32) -> Rgba {
       edge = coverage(outline(paper - width / 2, width), blur)
       rgb(1, 0.95, 0.85).with_alpha(max(edge, coverage(paper, blur) * 0.012))
     }
-    :traced(:lit) => pencil(at.length() - 0.41, rgb(1, 0.8, 0.05), blur)
-    :traced(:dark) => pencil(slab(at, 0, 0, 0.82, 0.82, 0.04), rgb(0.12, 0.25, 1), blur)
-    :traced(:no_desk) => pencil(line(at, vec2(-0.36, 0.36), vec2(0.36, -0.36), 0), gray(0.9), blur)
-    :heart => pencil(heart(at / 0.32) * 0.32, pink, blur)
+    :traced(:lit) => traced_line(at.length() - 0.41, rgb(1, 0.8, 0.05), blur)
+    :traced(:dark) => traced_line(slab(at, 0, 0, 0.82, 0.82, 0.04), rgb(0.12, 0.25, 1), blur)
+    :traced(:no_desk) =>
+      traced_line(line(at, vec2(-0.36, 0.36), vec2(0.36, -0.36), 0), gray(0.9), blur)
+    :heart => traced_line(heart(at / 0.32) * 0.32, pink, blur)
   }
 }
 
 // A thin line around a shape, which leaves what's beneath in sight. Its dark edges set it off from
 // a glowing machine.
-fn pencil(distance: F32, color: Rgb, blur: F32) -> Rgba {
+fn traced_line(distance: F32, color: Rgb, blur: F32) -> Rgba {
   stroke = outline(distance, max(0.06, blur))
   black.mix(color, coverage(stroke, blur)).with_alpha(coverage(stroke - 0.02, blur))
 }

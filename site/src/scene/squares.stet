@@ -8,7 +8,8 @@ import ../rules/grid { Spot }
 import ../rules/layout { Fixture }
 import ./shapes { heart }
 
-pub type Mood = calm | blushing | ruled_out | cross | smitten
+// A machine sulks once it has sent a menu.
+pub type Mood = calm | blushing | ruled_out | sulking | smitten
 
 // `quirk` is a random number from 0 to 1, which keeps neighbors from looking and moving alike.
 // `wakefulness` eases toward 1 while the square is under the ink, and otherwise toward 0.
@@ -71,7 +72,7 @@ pub fn moods(courtship: Courtship) -> List<Mood> {
         == if courtship.suspects.has(spot) {
           Mood.blushing
         } else if courtship.has_menu_from(spot) {
-          Mood.cross
+          Mood.sulking
         } else {
           Mood.ruled_out
         }
@@ -81,7 +82,7 @@ pub fn moods(courtship: Courtship) -> List<Mood> {
   if courtship.revealed() is some(admirer) { return final_moods(courtship, admirer) }
   var all = List.filled(grid.squares, Mood.ruled_out)
   put_in_mood(edit all, courtship.suspects, :blushing)
-  put_in_mood(edit all, courtship.wrong_numbers(), :cross)
+  put_in_mood(edit all, courtship.wrong_numbers(), :sulking)
   all
 }
 
@@ -143,7 +144,7 @@ pub fn Square.radiance(self) -> Rgb {
   match @fixture {
     :desk if @mood == :smitten => rgb(20, 5, 8)
     :desk if @is_home => rgb(22, 11, 3.5)
-    :desk if @mood == :cross => amber * 1.5
+    :desk if @mood == :sulking => amber * 1.5
     :desk => phosphor * (@brightness() * 0.5) + rose * (@visible_blush() * 0.3)
     :vending => rgb(3, 1.3, 0.4)
     :cooler => rgb(0.1, 0.4, 1.2)

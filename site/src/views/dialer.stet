@@ -8,8 +8,8 @@ import ../picking
 import ../rules/courtship { menu_length }
 import ../rules/grid { Spot }
 import ../words/directory
+import ../words/lengths { meters }
 import ./card_input { CardInput }
-import ./tray { meters }
 
 pub view Dialer() {
   <CardInput>

@@ -4,10 +4,10 @@ import ../game
 import ../rules/courtship { Exchange, roll_length }
 import ../rules/grid { Spot }
 import ../words/directory
+import ../words/lengths { meters }
 import ../words/notes
 import ./carbon_copy { CarbonCopy }
 import ./sheets { FirstPage, MenuPage, ReplyPage }
-import ./tray { meters }
 
 live is_united = game.current.stage == :united
 

@@ -7,7 +7,7 @@ import ../words/advice
 
 pub view Topbar() {
   <div class="topbar">
-    <p class="gossip">{advice.gossip(game.current, crosses: game.crosses)}</p>
+    <p class="gossip">{advice.gossip(game.current, game.crosses)}</p>
     <div class="helpers">
       if game.current.stage == :courting { <CupidButtons/> }
       <SoundButton/>

@@ -6,6 +6,7 @@ import ../rules/courtship { roll_length }
 import ../rules/showing { Page }
 import ../tracing
 import ../words/advice
+import ../words/lengths { meters }
 import ./sheets { FirstPage, MenuPage, ReplyPage }
 
 live message = if cupid.is_busy {
@@ -13,10 +14,8 @@ live message = if cupid.is_busy {
 } else if pen.is_drawing {
   "Lift the pen a moment to send."
 } else {
-  advice.next_step(game.current, is_tracing: game.is_tracing)
+  advice.next_step(game.current, game.is_tracing)
 }
-
-pub fn meters(millimeters: Int) -> Text { "{(F64(millimeters) / 1000.0).to_fixed(2)} m" }
 
 pub view Tray() {
   <aside aria-label="Your fax machine">

@@ -10,7 +10,7 @@ const few_suspects = 150
 const slide_tracing = "Slide the tracing until it fits. Choose a nib to draw."
 const trace_edge = "They saw an edge! Trace the reply, and slide it along your drawing."
 
-pub fn next_step(game: Courtship, is_tracing: Bool = false) -> Str {
+pub fn next_step(game: Courtship, is_tracing: Bool) -> Str {
   // The player is told to give up drawing just when no nib would work.
   claim result.starts_with("Too little paper")
     == (game.stage == :courting and every nib: Nib { cover_sheet + nib.price > game.paper })
@@ -46,7 +46,7 @@ pub fn next_step(game: Courtship, is_tracing: Bool = false) -> Str {
   }
 }
 
-pub fn gossip(game: Courtship, crosses: Set<Spot> = Set()) -> Text {
+pub fn gossip(game: Courtship, crosses: Set<Spot>) -> Text {
   if game.revealed() is some(admirer) { return "It was {directory.listing(game.floor, admirer)}." }
   if game.exchanges.is_empty() { return "40,000 fax machines. One is in love with yours." }
   blushing = if game.suspects.size == 1 {
