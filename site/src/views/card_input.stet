@@ -7,26 +7,32 @@ import ../keys
 import ../phone
 
 pub view CardInput(children: view()) {
+  var was_ringing = false
+
+  // A second tap counts for nothing, though its press has already taken the focus.
+  fn before_click(click: browser.PointerEvent) {
+    @was_ringing = phone.is_ringing
+    if double_taps.ends_second_tap(click) {
+      click.stop_propagation()
+      focus.give_to_floor()
+    }
+  }
+
+  // Dialing disables its button, which would keep the focus but hear no keys.
+  fn after_click() {
+    if phone.is_ringing and not @was_ringing { focus.give_to_floor() }
+  }
+
+  // The focus falls to this box when a button or the whole card goes, or at a press beside one.
   <div
     role="presentation"
-    on.pointerdown={double_taps.note_press(event)}
-    on.mount={element.on_click(click => screen_click(click), capture: true)}
-    // The focus falls to this box when a button or the whole card goes, or at a press beside one.
     tabindex="-1"
     on.focus={focus.give_to_floor()}
-    // Dialing disables its button, which would keep the focus but hear no keys.
-    on.click={if phone.is_ringing { focus.give_to_floor() }}
+    on.pointerdown={double_taps.note_press(event)}
+    on.mount={element.on_click(click => before_click(click), capture: true)}
+    on.click={after_click()}
     on.keydown={keys.press_on_card(event)}
   >
     children()
   </div>
-}
-
-// This hears each click before its button does. A second tap counts for nothing, though its press
-// has already taken the focus.
-fn screen_click(click: browser.PointerEvent) {
-  if double_taps.ends_second_tap(click) {
-    click.stop_propagation()
-    focus.give_to_floor()
-  }
 }
