@@ -109,3 +109,14 @@ test "a sleeping drawing isn't a tracing of the first page, and a reload lights 
   tab.reload()
   expect offers(tab) == [lit, unlit, "Trace"] and roll(tab) == "29.22 m"
 }
+
+test "the display gives no advice while you're drawing, or while Cupid has the pen" {
+  set_time_limit(8m)
+  tab = open_tab("/?seed=42")
+  expect tab.texts(css(".display")) == ["Drag across the office to draw something big."]
+  tab.key_down("space")
+  tab.press("right")
+  expect tab.texts(css(".display")) == ["Lift the pen a moment to send."]
+  tab.click("Doodle for me")
+  expect tab.texts(css(".display")) == ["Cupid has the pen. Touch the floor to take it back."]
+}
