@@ -1,5 +1,5 @@
-// The machines and the drawings on floor 42, where most of the page's tests play. They're written
-// out, so that no test takes them from the code that it checks.
+// The machines and the drawings on floor 42, where most of the page's tests play. The figures
+// are written out, so that no test takes them from the code that it checks.
 import ./rules/drawing { Dab }
 import ./rules/grid { Spot }
 import ./rules/helpers { fine_dabs }
